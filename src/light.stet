@@ -1,0 +1,130 @@
+// Follows the sun's light outward through the rings.
+//
+// Seen from the sun, a ring is a band around the sky. The sky is cut into patches by which bands
+// cross them, and each patch has one beam, which every ring in its way takes its part of.
+import arrays
+import ./solar { Mass, Orbit, Power, Ring, Tilt, portion, ring_count, sun_output }
+
+// All six bands cross at the hub, and neighbors overlap along a seam. A stripe has just one band.
+table Patch  | percent: solar.Percent {
+  hub        | 4
+  stripe_0   | 14
+  stripe_30  | 14
+  stripe_60  | 14
+  stripe_90  | 14
+  stripe_120 | 14
+  stripe_150 | 14
+  seam_15    | 2
+  seam_45    | 2
+  seam_75    | 2
+  seam_105   | 2
+  seam_135   | 2
+  seam_165   | 2
+}
+
+const patch_count = 13
+
+table crosses(tilt: Tilt, patch: Patch) -> Bool {
+  _       | :hub                                  => true
+  :flat   | :stripe_0 or :seam_165 or :seam_15    => true
+  :by_30  | :stripe_30 or :seam_15 or :seam_45    => true
+  :by_60  | :stripe_60 or :seam_45 or :seam_75    => true
+  :by_90  | :stripe_90 or :seam_75 or :seam_105   => true
+  :by_120 | :stripe_120 or :seam_105 or :seam_135 => true
+  :by_150 | :stripe_150 or :seam_135 or :seam_165 => true
+  _       | _                                     => false
+}
+
+// The light in one band, before anything shades it.
+pub const band_output = sun_output / 100 * 22
+
+// How much of its usual sunlight a planet gets, in parts per million.
+pub const full_daylight = 1_000_000
+
+pub type Daylight = Int where 0 <= it <= full_daylight
+
+// The light that's still traveling outward in each patch.
+type Beams = [Power; patch_count]
+
+fn unshaded_beams() -> Beams {
+  claim result.sum() == sun_output
+
+  arrays.filled_by(index => sun_output / 100 * Patch.all[index].percent)
+}
+
+// Takes a ring's catch out of the beams, and returns it.
+fn intercept(edit beams: Beams, ring: Ring, collectors: Mass) -> Int {
+  // What this ring catches is gone from the beams, so no later ring can catch it too.
+  claim result >= 0 and result + beams.sum() == (old beams).sum()
+
+  // It takes the fraction that it covers from each beam in its band, and leaves the others alone.
+  claim every index in 0..patch_count {
+    (old beams)[index] - beams[index]
+      == if crosses(ring.tilt, Patch.all[index]) {
+        (old beams)[index] * min(collectors, ring.capacity()) / ring.capacity()
+      } else {
+        0
+      }
+  }
+
+  capacity = ring.capacity()
+  var caught = 0
+  for index, patch in Patch.all {
+    if crosses(ring.tilt, patch) {
+      share = portion(beams[index], min(collectors, capacity), capacity)
+      beams[index] -= share
+      caught += share
+    }
+  }
+
+  caught
+}
+
+// The planets move in the flat band, so over a year they get the average of its beams.
+fn daylight_in(beams: Beams) -> Daylight {
+  var light = 0
+  for index, patch in Patch.all {
+    if crosses(:flat, patch) { light += beams[index] }
+  }
+
+  portion(full_daylight, light, band_output)
+}
+
+// Where the sun's output goes.
+pub type Sunlight {
+  caught: List<Power>,  // by each ring's index
+  pub readonly escaping: Power,
+  daylight: List<Daylight>,  // behind each orbit
+}
+  claim @caught.sum() + @escaping == sun_output
+
+// Takes the mass of collectors in each ring, by the ring's index.
+pub fn Sunlight.through(collectors: [Mass; ring_count]) -> Sunlight {
+  var beams = unshaded_beams(), caught = List<Power>(), daylight = List<Daylight>()
+  for orbit in Orbit.all {
+    invariant caught.sum() + beams.sum() == sun_output
+
+    for tilt in Tilt.all {
+      invariant caught.sum() + beams.sum() == sun_output
+
+      ring = Ring { orbit, tilt }
+      caught.push(intercept(edit beams, ring, collectors[ring.index()]))
+    }
+
+    daylight.push(daylight_in(beams))
+  }
+
+  Sunlight { caught, escaping: beams.sum(), daylight }
+}
+
+pub fn Sunlight.caught_by(self, ring: Ring) -> Power { @caught[ring.index()] }
+
+pub fn Sunlight.captured(self) -> Power {
+  claim result + @escaping == sun_output
+
+  @caught.sum()
+}
+
+pub fn Sunlight.daylight_behind(self, orbit: Orbit) -> Daylight { @daylight[Int(orbit)] }
+
+pub fn Sunlight.at_home(self) -> Daylight { @daylight_behind(solar.home_is_behind) }
