@@ -1,0 +1,105 @@
+// Keeps the books on every ton in the solar system. Other modules can only move matter from one
+// place to another, along the routes that `may_move` lists.
+import arrays
+import ./solar { Body, Mass, Ring, all_matter, ring_count }
+
+pub type Place =
+  | rock(Body)  // not mined yet
+  | ore(Body)   // mined or salvaged, and ready to use
+  | factories(Body)
+  | collectors(Ring)
+  | dust  // worn away for good
+
+const place_count = 46
+
+fn Place.index(self) -> Int {
+  claim 0 <= result < place_count
+
+  match self {
+    :rock(body) => Int(body)
+    :ore(body) => 5 + Int(body)
+    :factories(body) => 10 + Int(body)
+    :collectors(ring) => 15 + ring.index()
+    :dust => 45
+  }
+}
+
+// Things are built only from ore, and ore comes only from mining or from salvage.
+pub table may_move(from: Place, to: Place) -> Bool {
+  :rock(_)       | :ore(_)                         => true
+  :ore(_)        | :factories(_) or :collectors(_) => true
+  :factories(_)  | :factories(_) or :ore(_)        => true
+  :collectors(_) | :ore(_) or :dust                => true
+  _              | _                               => false
+}
+
+// It arrives as the decade numbered `due` begins.
+pub data Shipment { from: Place, to: Place, mass: Mass, due: Int }
+
+pub type Matter { held: [Mass; place_count], pub readonly shipments: List<Shipment> }
+  // No ton appears from nowhere, and none goes missing.
+  claim @held.sum() + @shipments.sum(shipment => shipment.mass) == all_matter
+  claim every shipment in @shipments { may_move(shipment.from, shipment.to) }
+
+// The planets, before anything is mined.
+pub fn Matter.new() -> Matter {
+  claim every body: Body { result.at(:rock(body)) == body.rock }
+
+  var held: [Mass; place_count] = [0; place_count]
+  for body in Body.all { held[Place.rock(body).index()] = body.rock }
+  Matter { held, shipments: [] }
+}
+
+pub fn Matter.at(self, place: Place) -> Mass { @held[place.index()] }
+
+// The mass in each ring, by the ring's index.
+pub fn Matter.collectors(self) -> [Mass; ring_count] {
+  arrays.filled_by(index => @held[15 + index])
+}
+
+pub fn Matter.move(edit self, from: Place, to: Place, mass: Mass) {
+  proved require may_move(from, to) and from != to
+  proved require mass <= @at(from)
+  claim every place: Place {
+    @at(place) - (old self).at(place)
+      == if place == to { mass } else if place == from { -mass } else { 0 }
+  }
+
+  @held[from.index()] -= mass
+  @held[to.index()] += mass
+}
+
+pub fn Matter.ship(edit self, shipment: Shipment) {
+  proved require may_move(shipment.from, shipment.to)
+  proved require shipment.mass <= @at(shipment.from)
+  claim every place: Place {
+    (old self).at(place) - @at(place) == if place == shipment.from { shipment.mass } else { 0 }
+  }
+
+  if shipment.mass == 0 { return }
+  @held[shipment.from.index()] -= shipment.mass
+  @shipments.push(shipment)
+}
+
+// Unloads the shipments that are due by this decade.
+pub fn Matter.deliver(edit self, decade: Int) {
+  claim @shipments == (old @shipments).filter(shipment => shipment.due > decade)
+  claim every body: Body { @at(:rock(body)) == (old self).at(:rock(body)) }
+
+  var still_flying = List<Shipment>()
+  for done, shipment in @shipments {
+    invariant still_flying == @shipments[..done].filter(each => each.due > decade)
+    invariant @held.sum()
+        + still_flying.sum(each => each.mass)
+        + @shipments[done..].sum(each => each.mass)
+      == all_matter
+
+    if shipment.due > decade {
+      still_flying.push(shipment)
+    } else {
+      @held[shipment.to.index()] += shipment.mass
+    }
+  }
+
+  @shipments = still_flying
+}
