@@ -61,6 +61,9 @@ pub data Ring { orbit: Orbit, tilt: Tilt }
 
 pub const ring_count = 30
 
+pub const rings: List<Ring> =
+  Orbit.all.flat_map(orbit => Tilt.all.map(tilt => Ring { orbit, tilt }))
+
 // Rings are numbered in the order that sunlight meets them.
 pub fn Ring.index(self) -> Int { Int(@orbit) * Tilt.all.size + Int(@tilt) }
 
@@ -77,4 +80,4 @@ pub fn portion(amount: Int, part: Int, whole: Int) -> Int {
 }
 
 expect Body.all.sum(body => body.rock) == all_matter
-expect Orbit.all.size * Tilt.all.size == ring_count
+expect rings.map(ring => ring.index()) == List.filled_by(ring_count, index => index)
