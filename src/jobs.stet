@@ -1,0 +1,98 @@
+// The three jobs that a planet's factories do. Each takes a budget of energy, and does as much as
+// that and its materials allow. Costs are in gigawatt-decades per megaton.
+import ./matter { Matter, Shipment }
+import ./solar { Body, Mass, Orbit, Percent, Ring }
+import ./transport
+
+// A standing order to fill a ring this far, and to keep it there.
+pub data Plan { ring: Ring, percent: Percent }
+
+pub fn Plan.target(self) -> Mass { solar.portion(@ring.capacity(), @percent, 100) }
+
+// What a job made, and the energy that it spent on that.
+pub data Output { mass: Int = 0, energy: Int = 0 }
+
+type Cost = Int where 1 <= it <= 1000
+
+pub const copy_cost = 120
+
+pub table mining_cost(body: Body) -> Cost {
+  :mercury or :mars => 3
+  :venus            => 6
+  :jupiter          => 12
+  :saturn           => 9
+}
+
+table lift_cost(body: Body) -> Cost {
+  :mercury or :mars => 3
+  :venus            => 7
+  :jupiter          => 24
+  :saturn           => 14
+}
+
+// In km/s, at a distance in hundredths of an AU.
+fn orbital_speed(distance: solar.Distance) -> Int { (88_700 / distance).isqrt() }
+
+// A launch has to climb off the planet, and then match the orbit's speed.
+pub fn launch_cost(body: Body, orbit: Orbit) -> Cost {
+  lift_cost(body) + (orbital_speed(body.distance) - orbital_speed(orbit.distance)).abs() / 3
+}
+
+pub fn mine(edit matter: Matter, body: Body, budget: Int) -> Output {
+  require budget >= 0
+  claim 0 <= result.energy <= budget
+  claim result.energy == result.mass * mining_cost(body)
+  claim matter.at(:ore(body)) == (old matter).at(:ore(body)) + result.mass
+
+  mass = min(matter.at(:rock(body)), budget / mining_cost(body))
+  matter.move(:rock(body), :ore(body), mass)
+  Output { mass, energy: mass * mining_cost(body) }
+}
+
+pub fn copy_factories(edit matter: Matter, body: Body, budget: Int) -> Output {
+  require budget >= 0
+  claim 0 <= result.energy <= budget
+  claim result.energy == result.mass * copy_cost
+  claim matter.at(:factories(body)) == (old matter).at(:factories(body)) + result.mass
+
+  mass = min(matter.at(:ore(body)), budget / copy_cost)
+  matter.move(:ore(body), :factories(body), mass)
+  Output { mass, energy: mass * copy_cost }
+}
+
+// Serves the plans in order, so a later one gets only what the earlier ones have no room for. This
+// decade's wear has to have been taken already.
+pub fn launch(edit matter: Matter, body: Body, budget: Int, plans: [Plan], decade: Int) -> Output {
+  require budget >= 0
+  claim 0 <= result.energy <= budget
+  claim matter.at(:ore(body)) == (old matter).at(:ore(body)) - result.mass
+
+  var output = Output {}
+  for plan in plans {
+    cost = launch_cost(body, plan.ring.orbit)
+    affordable = min(matter.at(:ore(body)), (budget - output.energy) / cost)
+    due = decade + 1 + transport.travel_decades(body.distance, plan.ring.orbit.distance)
+    mass = min(affordable, room_on_arrival(matter, plan, decade, due))
+    matter.ship(Shipment { from: :ore(body), to: :collectors(plan.ring), mass, due })
+    output.mass += mass
+    output.energy += mass * cost
+  }
+
+  output
+}
+
+// How much a launch in this decade can add without ever taking the ring past its plan. It allows
+// for the panels that will fail before the launch is due, and for all that's already on its way.
+fn room_on_arrival(matter: Matter, plan: Plan, decade: Int, due: Int) -> Int {
+  claim result >= 0
+
+  inbound = matter.shipments.filter(shipment => shipment.to == :collectors(plan.ring))
+  var expected: Int = matter.at(:collectors(plan.ring))
+  for arrival in decade + 1..due {
+    expected += inbound.sum(shipment => if shipment.due == arrival { shipment.mass } else { 0 })
+    expected = transport.surviving(plan.ring, expected)
+  }
+
+  expected += inbound.sum(shipment => if shipment.due >= due { shipment.mass } else { 0 })
+  max(plan.target() - expected, 0)
+}

@@ -1,0 +1,53 @@
+const close = Ring { orbit: :au_0_2, tilt: :by_90 }
+const far = Ring { orbit: :au_1_2, tilt: :by_90 }
+const plenty = solar.sun_output
+
+fn with_ore(body: Body, mass: Mass) -> Matter {
+  var matter = Matter.new()
+  matter.move(:rock(body), :ore(body), mass)
+  matter
+}
+
+test launch_cost {
+  :mercury, :au_0_2 => 9
+  :mercury, :au_0_3 => 5
+  :venus, :au_0_8   => 7
+  :jupiter, :au_1_2 => 28
+}
+
+test "mining stops when the energy or the planet runs out" {
+  var matter = Matter.new()
+  expect mine(edit matter, :venus, 65) == Output { mass: 10, energy: 60 }
+  expect mine(edit matter, :venus, plenty).mass == Body.venus.rock - 10
+  expect mine(edit matter, :venus, plenty) == Output {}
+}
+
+test "copying stops when the energy or the ore runs out" {
+  var matter = with_ore(:mars, 5)
+  expect copy_factories(edit matter, :mars, 250) == Output { mass: 2, energy: 240 }
+  expect copy_factories(edit matter, :mars, plenty) == Output { mass: 3, energy: 360 }
+}
+
+test "launches fill the first plan, and spill over into the next" {
+  plans = [Plan { ring: close, percent: 1 }, Plan { ring: far, percent: 100 }]
+  var matter = with_ore(:mercury, Body.mercury.rock)
+  budget = plans[0].target() * 9 + 50 * launch_cost(:mercury, far.orbit)
+  expect launch(edit matter, :mercury, budget, plans, 0).energy == budget
+
+  matter.deliver(2)
+  expect matter.at(:collectors(close)) == plans[0].target()
+  expect matter.at(:collectors(far)) == 50
+}
+
+test "a ring is held at its plan, however fast it wears and however long the trip" {
+  body = each(Body.venus, :saturn)
+  plan = Plan { ring: each(close, far), percent: 10 }
+  var matter = with_ore(body, body.rock)
+  for decade in 0..12 {
+    _ = transport.wear_rings(edit matter, decade)
+    _ = launch(edit matter, body, plenty, [plan], decade)
+    matter.deliver(decade + 1)
+    has_arrived = decade >= transport.travel_decades(body.distance, plan.ring.orbit.distance)
+    expect matter.at(:collectors(plan.ring)) == if has_arrived { plan.target() } else { 0 }
+  }
+}
