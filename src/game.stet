@@ -1,0 +1,142 @@
+// The state of a game, the orders that change it, and the passing of a decade.
+import ./climate { Temperature }
+import ./jobs { Plan }
+import ./light { Sunlight }
+import ./matter { Matter }
+import ./solar { Body, Percent, Ring, portion }
+import ./transport
+import ./works { Shift, Split }
+
+pub const first_year = 2100
+pub const last_decade = 50
+pub const goal_percent = 90
+
+// The first factories come with reactors that can just run them, and that never wear out.
+const first_factories = 1_000_000
+pub const reactor_power = first_factories * works.gigawatts_per_megaton
+
+pub type Decade = Int where 0 <= it <= last_decade
+
+pub fn year_of(decade: Int) -> Int { first_year + 10 * decade }
+
+pub type Game {
+  pub readonly matter: Matter,
+  pub readonly decade: Decade = 0,
+  pub readonly temperature: Temperature = climate.unshaded,
+  pub readonly coldest: Temperature = climate.unshaded,
+  pub readonly split: Split = Split { mining: 35, copying: 25, launching: 40 },
+  pub readonly plans: List<Plan> = [],
+}
+
+pub fn Game.new() -> Game {
+  var matter = Matter.new()
+  matter.move(:rock(:mercury), :ore(:mercury), first_factories)
+  matter.move(:ore(:mercury), :factories(:mercury), first_factories)
+  Game { matter }
+}
+
+pub fn Game.sunlight(self) -> Sunlight { Sunlight.through(@matter.collectors()) }
+
+pub fn power_supply(sunlight: Sunlight) -> Int { sunlight.captured() + reactor_power }
+
+pub fn Game.is_frozen(self) -> Bool { climate.is_frozen(@temperature) }
+
+pub type Ending = won | frozen | out_of_time
+
+pub fn Game.ending(self) -> Ending? {
+  claim (result == :frozen) == @is_frozen()
+  claim if @decade == last_decade { result is not none }
+
+  if @is_frozen() { return :frozen }
+  if meets_goal(@sunlight()) { return :won }
+  if @decade == last_decade { :out_of_time } else { none }
+}
+
+// It doesn't count if home is only still warm because its oceans are slow to cool.
+fn meets_goal(sunlight: Sunlight) -> Bool {
+  sunlight.captured() >= solar.sun_output / 100 * goal_percent
+    and not climate.is_frozen(climate.settles_at(sunlight.at_home()))
+}
+
+// What happened in a decade.
+pub data Record { supply: Int, split: Split, shifts: List<Shift>, worn: Int }
+
+// Plays one decade, under the sunlight that it begins with.
+pub fn Game.advance(edit self) -> Record {
+  proved require @decade < last_decade
+  claim @decade == old @decade + 1
+  claim result.shifts.sum(shift => shift.power) <= power_supply((old self).sunlight())
+
+  sunlight = @sunlight()
+  supply = power_supply(sunlight)
+  worn = transport.wear_rings(edit @matter, @decade)
+  shifts = works.work(edit @matter, sunlight, supply, @split, @plans, @decade)
+  @temperature = climate.after_decade(@temperature, sunlight.at_home())
+  @coldest = min(@coldest, @temperature)
+  @decade += 1
+  @matter.deliver(@decade)
+  Record { supply, split: @split, shifts, worn }
+}
+
+// An order that takes effect at once.
+pub type Order =
+  | split(Split)
+  | build(Plan)
+  | stop(Ring)
+  | stop_all
+  | scrap_ring(Ring)
+  | scrap_factories(body: Body, percent: Percent)
+  | send(from: Body, to: Body, percent: Percent)
+
+pub table Refusal | message: Str {
+  not_planned     | "You aren't building that ring."
+  empty_ring      | "That ring has no collectors to scrap."
+  no_factories    | "There aren't enough factories there."
+  same_planet     | "Those factories are there already."
+  last_factories  | "Those are your last factories, and nothing else can make more."
+}
+
+pub fn Game.obey(edit self, order: Order) {
+  claim if fails { identical(self, old self) }
+  claim @decade == old @decade and @temperature == old @temperature
+
+  match order {
+    :split(split) => @split = split
+    :build(plan) => match @plans.find_where(each => each.ring == plan.ring) {
+      some(index) => @plans[index] = plan
+      none => @plans.push(plan)
+    }
+    :stop(ring) => {
+      if not @plans.any(plan => plan.ring == ring) { fail Refusal.not_planned }
+      @plans.retain(plan => plan.ring != ring)
+    }
+    :stop_all => @plans.clear()
+    :scrap_ring(ring) => {
+      mass = @matter.at(:collectors(ring))
+      if mass == 0 { fail Refusal.empty_ring }
+      transport.salvage(edit @matter, ring, mass, @decade)
+      @plans.retain(plan => plan.ring != ring)
+    }
+    :scrap_factories(body, percent) => {
+      mass = factories_picked(@matter, body, percent)
+      if mass == @all_factories() { fail Refusal.last_factories }
+      @matter.move(:factories(body), :ore(body), mass)
+    }
+    :send(from, to, percent) => {
+      if from == to { fail Refusal.same_planet }
+      mass = factories_picked(@matter, from, percent)
+      transport.send_factories(edit @matter, from, to, mass, @decade)
+    }
+  }
+}
+
+fn factories_picked(matter: Matter, body: Body, percent: Percent) -> solar.Mass {
+  mass = portion(matter.at(:factories(body)), percent, 100)
+  if mass == 0 { fail Refusal.no_factories }
+  mass
+}
+
+// This counts the ones in transit too.
+pub fn Game.all_factories(self) -> Int {
+  Body.all.sum(body => @matter.at(:factories(body)) + transport.inbound(@matter, :factories(body)))
+}

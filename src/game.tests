@@ -1,0 +1,79 @@
+const polar = Ring { orbit: :au_0_3, tilt: :by_90 }
+const flat = Ring { orbit: :au_0_3, tilt: :flat }
+
+fn build(ring: Ring, percent: Percent = 100) -> Order { :build(Plan { ring, percent }) }
+
+fn played(orders: [Order], decades: Int) -> Game {
+  var game = Game.new()
+  for order in orders { game.obey(order) }
+  for _ in 0..decades {
+    if game.ending() is none { _ = game.advance() }
+  }
+
+  game
+}
+
+test "collectors spend a decade in transit, and then growth runs away" {
+  expect played([build(polar)], 1).sunlight().captured() == 0
+  expect played([build(polar)], 2).sunlight().captured() > 10 * reactor_power
+  expect played([build(polar)], 12).sunlight().captured()
+    > 3 * played([build(polar)], 11).sunlight().captured()
+}
+
+test "a flat ring inside home's orbit freezes it, and a polar one doesn't" {
+  expect played([build(flat)], last_decade).ending() == :frozen
+  expect played([build(polar)], last_decade).ending() == :out_of_time
+}
+
+test "a new target keeps a plan's place in line" {
+  expect played([build(polar), build(flat), build(polar, 5)], 0).plans
+    == [Plan { ring: polar, percent: 5 }, Plan { ring: flat, percent: 100 }]
+  expect played([build(polar), build(flat), :stop(polar)], 0).plans.map(plan => plan.ring) == [flat]
+}
+
+test "a scrapped ring stops shading at once, and all of it comes back as ore" {
+  var game = played([build(flat)], 5)
+  place = matter.Place.ore(:mercury)
+  expected = transport.inbound(game.matter, place) + game.matter.at(:collectors(flat))
+  game.obey(:scrap_ring(flat))
+  expect game.sunlight().captured() == 0
+  expect game.plans.is_empty()
+  expect transport.inbound(game.matter, place) == expected
+}
+
+test "factories take three decades to reach Jupiter" {
+  expect played([:send(:mercury, :jupiter, 10)], 2).matter.at(:factories(:jupiter)) == 0
+  expect played([:send(:mercury, :jupiter, 10)], 3).matter.at(:factories(:jupiter)) == 100_000
+}
+
+test "scrapped factories become ore" {
+  expect played([:scrap_factories(:mercury, 25)], 0).matter.at(:ore(:mercury)) == 250_000
+}
+
+test "orders that can't be carried out are refused" {
+  expect played([:stop(polar)], 0) fails :not_planned
+  expect played([:scrap_ring(polar)], 0) fails :empty_ring
+  expect played([:send(:mars, :venus, 50)], 0) fails :no_factories
+  expect played([:send(:mercury, :mercury, 50)], 0) fails :same_planet
+  expect played([:scrap_factories(:mercury, 100)], 0) fails :last_factories
+}
+
+type Turns = List<(Order, u8)> where it.size <= 12
+
+test "whatever the orders, no ring overfills and all that's built was mined" (turns: Turns) {
+  var game = played([build(polar), :send(:mercury, :venus, 50)], 10)
+  for (order, wait) in turns {
+    game.obey(order) catch _ {}
+    for _ in 0..Int(wait % 4) {
+      if game.ending() is none { _ = game.advance() }
+    }
+
+    stock = game.matter
+    expect solar.rings.all(ring => stock.at(:collectors(ring)) <= ring.capacity())
+    expect Body.all.sum(body => body.rock - stock.at(:rock(body)))
+      == Body.all.sum(body => stock.at(:ore(body)) + stock.at(:factories(body)))
+        + stock.collectors().sum()
+        + stock.shipments.sum(shipment => shipment.mass)
+        + stock.at(:dust)
+  }
+}
