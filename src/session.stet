@@ -1,0 +1,100 @@
+// Stands between the player and the game, and holds back whatever would freeze the home world until
+// the player has been warned. The game can't be changed except through this module.
+import ./game { Decade, Game, Order, Record }
+
+// When home freezes, if the game is left to run to its end. The forecast plays the real game, so it
+// can't disagree with what then happens.
+pub fn freeze_decade(game: Game) -> Decade? {
+  claim if game.is_frozen() { result == game.decade }
+
+  var future = copy game
+  while future.ending() is none { _ = future.advance() }
+  if future.is_frozen() { future.decade } else { none }
+}
+
+pub type Action = order(Order) | next_decade
+
+pub type Warning =
+  | brings_freeze(Decade)
+  | hastens_freeze(from: Decade, to: Decade)
+  | past_stopping(Decade)  // Home freezes then, even if nothing more is launched.
+
+fn order_warning(before: Game, after: Game) -> Warning? {
+  freeze = try freeze_decade(after)
+  earlier_forecast = freeze_decade(before) else return :brings_freeze(freeze)
+  if freeze < earlier_forecast { :hastens_freeze(earlier_forecast, freeze) } else { none }
+}
+
+// A player may accept a risky order, meaning to stop in time. This marks their last chance to.
+fn decade_warning(after: Game) -> Warning? {
+  claim if after.is_frozen() { result is not none }
+
+  if freeze_decade(after) is none { return none }
+  var halted = copy after
+  halted.obey(:stop_all) catch _ { panic("stopping is never refused") }
+  :past_stopping(try freeze_decade(halted))
+}
+
+pub type Outcome = warned(Warning) | obeyed(Order) | advanced(Record)
+
+// The game as an action would leave it.
+data Preview { game: Game, outcome: Outcome }
+
+pub type Session {
+  pub readonly game: Game,
+  pub readonly has_overruled_warning: Bool = false,
+  held_back: Preview? = none,
+}
+  // Home never freezes unless the player has said yes to a warning.
+  claim if @game.is_frozen() { @has_overruled_warning }
+
+pub fn Session.new() -> Session { Session { game: Game.new() } }
+
+pub fn Session.awaits_answer(self) -> Bool { @held_back is not none }
+
+// Takes the action, unless it draws a warning. Either way, it drops one that was held back earlier.
+pub fn Session.attempt(edit self, action: Action) -> Outcome {
+  proved require @game.decade < game.last_decade
+  claim @has_overruled_warning == old @has_overruled_warning
+  claim @awaits_answer() == (succeeds and result is :warned(_))
+  claim if fails or result is :warned(_) { identical(@game, old @game) }
+
+  // An order that goes through without a warning neither brings a freeze nor brings one nearer.
+  claim if succeeds and action is :order(_) and freeze_decade(@game) is some(freeze) {
+    freeze_decade(old @game) is some(before) and before <= freeze
+  }
+
+  @held_back = none
+  var after = copy @game
+  (outcome, warning) = match action {
+    :order(order) => {
+      after.obey(order)
+      (Outcome.obeyed(order), order_warning(@game, after))
+    }
+    :next_decade => {
+      record = after.advance()
+      (Outcome.advanced(record), decade_warning(after))
+    }
+  }
+
+  if warning is some(danger) {
+    @held_back = Preview { game: after, outcome }
+    return :warned(danger)
+  }
+
+  @game = after
+  outcome
+}
+
+// Takes the action that was held back, if there is one.
+pub fn Session.confirm(edit self) -> Outcome? {
+  claim (result is not none) == (old self).awaits_answer()
+  claim if result is none { identical(self, old self) }
+
+  Preview { game, outcome } = try @held_back.take()
+  @game = game
+  @has_overruled_warning = true
+  outcome
+}
+
+pub fn Session.cancel(edit self) { @held_back = none }

@@ -1,0 +1,80 @@
+import ./jobs { Plan }
+import ./solar { Orbit, Percent, Ring, Tilt }
+import ./works { Split }
+
+fn build(orbit: Orbit, tilt: Tilt, percent: Percent = 100) -> Action {
+  :order(:build(Plan { ring: Ring { orbit, tilt }, percent }))
+}
+
+// Lets decades pass until one draws a warning, or the game ends.
+fn Session.run(edit self) -> Warning? {
+  while @game.ending() is none {
+    if @attempt(:next_decade) is :warned(warning) { return warning }
+  }
+
+  none
+}
+
+fn on_course_to_freeze() -> Session {
+  var session = Session.new()
+  expect session.attempt(build(:au_0_3, :flat)) is :warned(:brings_freeze(_))
+  expect session.confirm() is some(:obeyed(_))
+  session
+}
+
+test "a ring that home can live with draws no warning" {
+  var session = Session.new()
+  action = each(build(:au_0_3, :by_90), build(:au_0_3, :flat, 15), build(:au_1_2, :flat))
+  expect session.attempt(action) is :obeyed(_)
+  expect session.run() is none
+}
+
+test "an order that's canceled or replaced can't be confirmed later" {
+  var session = Session.new()
+  expect session.attempt(build(:au_0_3, :flat)) is :warned(_)
+  if each(true, false) { session.cancel() } else { _ = session.attempt(:next_decade) }
+  expect session.confirm() is none
+  expect session.game.plans.is_empty()
+}
+
+test "on course to freeze, only an order that hastens it draws another warning" {
+  var session = on_course_to_freeze()
+  expect session.attempt(:order(:split(Split { mining: 25, copying: 30, launching: 45 })))
+    is :warned(:hastens_freeze(_, _))
+  expect session.attempt(:order(:split(Split { mining: 40, copying: 20, launching: 40 })))
+    is :obeyed(_)
+}
+
+test "stopping at the last warning saves home" {
+  var session = on_course_to_freeze()
+  expect session.run() is some(:past_stopping(_))
+  expect session.attempt(:order(:stop_all)) is :obeyed(_)
+  expect session.run() is none
+  expect session.game.ending() == :out_of_time
+}
+
+test "overruling every warning freezes home in the decade that was forecast" {
+  var session = on_course_to_freeze()
+  forecast = freeze_decade(session.game)
+  while session.run() is not none { _ = session.confirm() }
+  expect session.game.ending() == :frozen
+  expect forecast == session.game.decade
+}
+
+type Turns = List<(Order, u8)> where it.size <= 6
+
+test "a player who never says yes can leave the game to run, and home stays warm" (turns: Turns) {
+  var session = Session.new()
+  _ = session.attempt(build(:au_0_3, :flat, 15))
+  _ = session.attempt(:order(:send(:mercury, :venus, 50)))
+  for (order, wait) in turns {
+    if session.game.ending() is not none { break }
+    _ = session.attempt(:order(order)) catch _ {}
+    for _ in 0..Int(wait % 6) {
+      if session.game.ending() is none { expect session.attempt(:next_decade) is :advanced(_) }
+    }
+  }
+
+  expect session.run() is none
+  expect session.game.coldest >= 0
+}
