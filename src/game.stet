@@ -24,7 +24,7 @@ pub type Game {
   pub readonly decade: Decade = 0,
   pub readonly temperature: Temperature = climate.unshaded,
   pub readonly coldest: Temperature = climate.unshaded,
-  pub readonly split: Split = Split { mining: 35, copying: 25, launching: 40 },
+  pub readonly split: Split = Split { mining: 35, copying: 25 },
   pub readonly plans: List<Plan> = [],
 }
 

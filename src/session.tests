@@ -39,10 +39,9 @@ test "an order that's canceled or replaced can't be confirmed later" {
 
 test "on course to freeze, only an order that hastens it draws another warning" {
   var session = on_course_to_freeze()
-  expect session.attempt(:order(:split(Split { mining: 25, copying: 30, launching: 45 })))
+  expect session.attempt(:order(:split(Split { mining: 25, copying: 30 })))
     is :warned(:hastens_freeze(_, _))
-  expect session.attempt(:order(:split(Split { mining: 40, copying: 20, launching: 40 })))
-    is :obeyed(_)
+  expect session.attempt(:order(:split(Split { mining: 40, copying: 20 }))) is :obeyed(_)
 }
 
 test "stopping at the last warning saves home" {

@@ -4,9 +4,10 @@ import ./light { Sunlight, full_daylight }
 import ./matter { Matter }
 import ./solar { Body, Percent, portion }
 
-// How the player divides the energy.
-pub data Split { mining: Percent, copying: Percent, launching: Percent }
-  where mining + copying + launching == 100
+// How the player divides the energy. Launching gets the rest.
+pub data Split { mining: Percent, copying: Percent } where mining + copying <= 100
+
+pub fn Split.launching(self) -> Percent { 100 - @mining - @copying }
 
 // The most that a megaton of factories can use, in full daylight.
 pub const gigawatts_per_megaton = 1000
@@ -19,7 +20,7 @@ pub fn Shift.spent(self) -> Int { @mined.energy + @copied.energy + @launched.ene
 spec fn keeps_to(shift: Shift, split: Split) -> Bool {
   shift.mined.energy * 100 <= shift.power * split.mining
     and shift.copied.energy * 100 <= shift.power * split.copying
-    and shift.launched.energy * 100 <= shift.power * split.launching
+    and shift.launched.energy * 100 <= shift.power * split.launching()
 }
 
 // The mass of factories that can work. Their furnaces need sunlight, so shade idles some of them,
@@ -77,6 +78,6 @@ fn work_shift(
 
   mined = jobs.mine(edit matter, body, portion(power, split.mining, 100))
   copied = jobs.copy_factories(edit matter, body, portion(power, split.copying, 100))
-  launched = jobs.launch(edit matter, body, portion(power, split.launching, 100), plans, decade)
+  launched = jobs.launch(edit matter, body, portion(power, split.launching(), 100), plans, decade)
   Shift { body, power, mined, copied, launched }
 }

@@ -1,7 +1,7 @@
 import ./fixtures { add_collectors, add_factories }
 import ./solar { Ring }
 
-const thirds = Split { mining: 30, copying: 30, launching: 40 }
+const thirds = Split { mining: 30, copying: 30 }
 const polar = Plan { ring: Ring { orbit: :au_0_3, tilt: :by_90 }, percent: 100 }
 
 fn work_once(edit matter: Matter, supply: Int) -> List<Shift> {
