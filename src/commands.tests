@@ -1,0 +1,38 @@
+const polar = Ring { orbit: :au_0_3, tilt: :by_90 }
+
+test parse {
+  "  "                     => :blank
+  "split 20 30% 50"        => :order(:split(Split { mining: 20, copying: 30 }))
+  "split 0 0 100"          => :order(:split(Split { mining: 0, copying: 0 }))
+  "build .3 90"            => :order(:build(Plan { ring: polar, percent: 100 }))
+  "BUILD 0.3 AU, 90° 40%"  => :order(:build(Plan { ring: polar, percent: 40 }))
+  "stop 0.3 90"            => :order(:stop(polar))
+  "stop all"               => :order(:stop_all)
+  "scrap 0.3 90"           => :order(:scrap_ring(polar))
+  "scrap mars 90"          => :order(:scrap_factories(:mars, 90))
+  "send Mercury Venus"     => :order(:send(:mercury, :venus, 100))
+  "send mercury saturn 10" => :order(:send(:mercury, :saturn, 10))
+  "next"                   => :next(1)
+  "next 12"                => :next(12)
+  "y"                      => :yes
+  "n"                      => :no
+  "status"                 => :show(:status)
+}
+
+expect parse("dance") fails :unknown_command
+expect parse("yes please") fails :unknown_command
+expect parse("split 50 50 50") fails :split_usage
+expect parse("split 110 -10 0") fails :split_usage
+expect parse("build 0.3") fails :build_usage
+expect parse("build 1.0 90") fails :bad_orbit
+expect parse("build nan 90") fails :bad_orbit
+expect parse("build 0.3 45") fails :bad_tilt
+expect parse("build 0.3 90 0") fails :bad_percent
+expect parse("build 0.3 90 101") fails :bad_percent
+expect parse("stop") fails :stop_usage
+expect parse("scrap mars") fails :scrap_usage
+expect parse("send mars") fails :send_usage
+expect parse("send mars pluto") fails :bad_planet
+expect parse("send mars earth") fails :home_planet
+expect parse("next 0") fails :next_usage
+expect parse("next 99999999999999999999") fails :next_usage
