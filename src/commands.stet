@@ -6,7 +6,7 @@ import ./works { Split }
 
 pub type Report = status | help
 
-pub type Command = order(Order) | next(decades: Int) | show(Report) | yes | no | quit | blank
+pub type Command = order(Order) | next(decades: Int) | show(Report) | yes | no | quit
 
 pub table Mistake | message: Str {
   unknown_command | "That isn't a command. Type `help` to see them."
@@ -28,7 +28,6 @@ pub fn parse(line: Str) -> Command {
   plain = line.lower_ascii().replace(",", " ")
   words = plain.words().filter(word => word != "au")
   match words {
-    [] => :blank
     ["split", ..] => :order(:split(parse_split(words[1..]) else fail Mistake.split_usage))
     ["build", orbit, tilt] => :order(:build(Plan { ring: parse_ring(orbit, tilt), percent: 100 }))
     ["build", orbit, tilt, percent] => {

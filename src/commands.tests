@@ -1,7 +1,6 @@
 const polar = Ring { orbit: :au_0_3, tilt: :by_90 }
 
 test parse {
-  "  "                     => :blank
   "split 20 30% 50"        => :order(:split(Split { mining: 20, copying: 30 }))
   "split 0 0 100"          => :order(:split(Split { mining: 0, copying: 0 }))
   "build .3 90"            => :order(:build(Plan { ring: polar, percent: 100 }))

@@ -1,6 +1,7 @@
 // Writes numbers that span twenty orders of magnitude. All of them round down, so a ring is never
 // shown as full, a goal as met or home as above freezing when it isn't.
 import ./solar
+import ./works
 
 // Writes `value / 10^places` to three significant digits, without trailing zeros.
 fn three_digits(value: Int, places: Int) -> Text {
@@ -26,6 +27,8 @@ pub fn percent(part: Int, whole: Int) -> Text {
   if billionths == 0 and part > 0 { "a trace" } else { "{three_digits(billionths, 9)}%" }
 }
 
+pub fn share_of_sun(gigawatts: Int) -> Text { percent(gigawatts, solar.sun_output) }
+
 pub fn temperature(hundredths: Int) -> Text {
   tenths = hundredths.floor_div(10)
   sign = if tenths < 0 { "-" } else { "" }
@@ -38,6 +41,10 @@ pub fn bar(part: Int, whole: Int, width: Int) -> Text {
 }
 
 pub fn ring(ring: solar.Ring) -> Text { "{ring.orbit.label} AU, {ring.tilt.degrees}°" }
+
+pub fn split(split: works.Split) -> Text {
+  "{split.mining}% to mining, {split.copying}% to copying and {split.launching()}% to launching"
+}
 
 test mass {
   0                => "0"

@@ -1,0 +1,89 @@
+// Answers each of the player's commands with text. It uses no ports.
+import ./commands { Command, Report }
+import ./game { Order }
+import ./reports
+import ./session { Outcome, Session }
+import ./story
+
+pub type Dialog { session: Session }
+
+pub fn Dialog.new() -> Dialog { Dialog { session: Session.new() } }
+
+pub fn Dialog.greeting(self) -> Text { "{story.opening}\n\n{reports.status(@session.game)}" }
+
+pub fn Dialog.answer(edit self, command: Command) -> Text {
+  // Nothing but `yes` overrules a warning.
+  claim if command is not :yes {
+    @session.has_overruled_warning == old @session.has_overruled_warning
+  }
+
+  match command {
+    :order(order) => @give(order)
+    :next(decades) => @pass_time(decades)
+    :show(report) => @show(report)
+    :yes => {
+      outcome = @session.confirm() else return nothing_asked
+      @describe(outcome) + @closing(outcome)
+    }
+    :no => {
+      if not @session.awaits_answer() { return nothing_asked }
+      @session.cancel()
+      "Dropped. Nothing has changed."
+    }
+    :quit => "Goodbye."
+  }
+}
+
+const nothing_asked = "There's no warning to answer."
+const game_over = "The game is over. You can still read the reports, or `quit`."
+
+fn Dialog.give(edit self, order: Order) -> Text {
+  if @session.game.ending() is not none { return game_over }
+  outcome = @session.attempt(:order(order)) catch refusal { return refusal.message }
+  @describe(outcome) + @closing(outcome)
+}
+
+// Stops early at a warning, or at the end of the game.
+fn Dialog.pass_time(edit self, decades: Int) -> Text {
+  if @session.game.ending() is not none { return game_over }
+  var lines = List<Text>()
+  loop {
+    outcome = @session.attempt(:next_decade) catch _ { panic("only an order can be refused") }
+    if outcome is :warned(_) and not lines.is_empty() {
+      return [lines.join("\n"), reports.status(@session.game), @describe(outcome)].join("\n\n")
+    }
+
+    lines.push(@describe(outcome))
+    if outcome is :warned(_) or lines.size >= decades or @session.game.ending() is not none {
+      return lines.join("\n") + @closing(outcome)
+    }
+  }
+}
+
+fn Dialog.describe(self, outcome: Outcome) -> Text {
+  match outcome {
+    :warned(warning) => story.warning(warning)
+    :obeyed(order) => story.acknowledgment(order, @session.game)
+    :advanced(record) => story.chronicle(record, @session.game)
+  }
+}
+
+// What follows the last outcome of a command: how things stand, and the ending if it has come.
+fn Dialog.closing(self, outcome: Outcome) -> Text {
+  game = @session.game
+  standing = match outcome {
+    :warned(_) => ""
+    :obeyed(_) => reports.freeze_notice(game).map(notice => "\n{notice}") else ""
+    :advanced(_) => "\n\n{reports.status(game)}"
+  }
+
+  ending = game.ending() else return standing
+  "{standing}\n\n{story.epilogue(ending, game)}"
+}
+
+fn Dialog.show(self, report: Report) -> Text {
+  match report {
+    :status => reports.status(@session.game)
+    :help => story.help
+  }
+}
