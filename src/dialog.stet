@@ -84,6 +84,9 @@ fn Dialog.closing(self, outcome: Outcome) -> Text {
 fn Dialog.show(self, report: Report) -> Text {
   match report {
     :status => reports.status(@session.game)
+    :light => reports.light_path(@session.game)
+    :home => reports.home(@session.game)
+    :transit => reports.transit(@session.game)
     :help => story.help
   }
 }

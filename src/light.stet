@@ -36,7 +36,7 @@ table crosses(tilt: Tilt, patch: Patch) -> Bool {
 }
 
 // The light in one band, before anything shades it.
-pub const band_output = sun_output / 100 * 22
+const band_output = sun_output / 100 * 22
 
 // How much of its usual sunlight a planet gets, in parts per million.
 pub const full_daylight = 1_000_000
@@ -80,6 +80,12 @@ fn intercept(edit beams: Beams, ring: Ring, collectors: Mass) -> Int {
   caught
 }
 
+// What a ring would catch with nothing in front of it.
+pub fn unshaded_catch(ring: Ring, collectors: Mass) -> Int {
+  var beams = unshaded_beams()
+  intercept(edit beams, ring, collectors)
+}
+
 // The planets move in the flat band, so over a year they get the average of its beams.
 fn daylight_in(beams: Beams) -> Daylight {
   var light = 0
@@ -94,23 +100,17 @@ fn daylight_in(beams: Beams) -> Daylight {
 pub type Sunlight {
   caught: List<Power>,  // by each ring's index
   pub readonly escaping: Power,
-  daylight: List<Daylight>,  // behind each orbit
+  daylight: List<Daylight>,  // behind each ring
 }
   claim @caught.sum() + @escaping == sun_output
 
 // Takes the mass of collectors in each ring, by the ring's index.
 pub fn Sunlight.through(collectors: [Mass; ring_count]) -> Sunlight {
   var beams = unshaded_beams(), caught = List<Power>(), daylight = List<Daylight>()
-  for orbit in Orbit.all {
+  for ring in solar.rings {
     invariant caught.sum() + beams.sum() == sun_output
 
-    for tilt in Tilt.all {
-      invariant caught.sum() + beams.sum() == sun_output
-
-      ring = Ring { orbit, tilt }
-      caught.push(intercept(edit beams, ring, collectors[ring.index()]))
-    }
-
+    caught.push(intercept(edit beams, ring, collectors[ring.index()]))
     daylight.push(daylight_in(beams))
   }
 
@@ -125,6 +125,15 @@ pub fn Sunlight.captured(self) -> Power {
   @caught.sum()
 }
 
-pub fn Sunlight.daylight_behind(self, orbit: Orbit) -> Daylight { @daylight[Int(orbit)] }
+pub fn Sunlight.daylight_behind(self, orbit: Orbit) -> Daylight {
+  @daylight[Ring { orbit, tilt: :by_150 }.index()]
+}
 
 pub fn Sunlight.at_home(self) -> Daylight { @daylight_behind(solar.home_is_behind) }
+
+// How much of home's daylight this ring takes.
+pub fn Sunlight.shade_on_home(self, ring: Ring) -> Daylight {
+  if Int(ring.orbit) > Int(solar.home_is_behind) { return 0 }
+  index = ring.index()
+  (if index == 0 { full_daylight } else { @daylight[index - 1] }) - @daylight[index]
+}

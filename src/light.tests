@@ -63,3 +63,8 @@ test "the escaping light agrees with a model in floats" (fills: List<(Ring, sola
 
   expect (F64(sunlight(fills).escaping) / F64(sun_output) - escaping).abs() < 1.0e-12
 }
+
+test "the rings' shade accounts for all that home loses" (fills: List<(Ring, solar.Percent)>) {
+  light = sunlight(fills)
+  expect solar.rings.sum(ring => light.shade_on_home(ring)) + light.at_home() == full_daylight
+}

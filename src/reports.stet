@@ -3,8 +3,9 @@ import unicode
 import ./climate
 import ./game { Game, goal_percent, last_decade, power_supply, year_of }
 import ./light { full_daylight }
+import ./matter { Place, Shipment }
 import ./session
-import ./solar { Body, Ring, sun_output }
+import ./solar { Body, Orbit, Ring, Tilt, sun_output }
 import ./transport
 import ./units
 
@@ -89,4 +90,123 @@ fn ring_row(game: Game, ring: Ring, plan: Str) -> List<Text> {
     units.power(game.sunlight().caught_by(ring)),
     units.mass(transport.inbound(game.matter, :collectors(ring))),
   ]
+}
+
+// Follows the light outward from the sun, past each orbit and planet.
+pub fn light_path(game: Game) -> Text {
+  sunlight = game.sunlight()
+  var header: List<Text> = ["Tilt"]
+  header.extend(Tilt.all.map(tilt => "{tilt.degrees}°"))
+  header.push("Caught")
+  var rows: List<List<Text>> = [header]
+  for orbit in Orbit.all {
+    rings = solar.rings.filter(ring => ring.orbit == orbit)
+    var row: List<Text> = ["{orbit.label} AU"]
+    row.extend(rings.map(ring => fill_cell(game.matter.at(:collectors(ring)), ring.capacity())))
+    row.push(units.share_of_sun(rings.sum(ring => sunlight.caught_by(ring))))
+    rows.push(row)
+  }
+
+  lines = grid(rows).lines().map(line => copy line)
+  var map: List<Text> = [lines[0]]
+  for orbit in Orbit.all {
+    map.push(lines[Int(orbit) + 1])
+    planets = planets_behind(orbit)
+    if not planets.is_empty() {
+      map.push("   o  {planets.join(", ")}: {daylight(sunlight.daylight_behind(orbit))} daylight")
+    }
+  }
+
+  var sections: List<Text> = ["How full each ring is, going outward from the sun:", map.join("\n")]
+  if catch_table(game) is some(catches) { sections.push(catches) }
+  sections.push(grid([
+    ledger_row("Captured", sunlight.captured()),
+    ledger_row("Escaping", sunlight.escaping),
+    ledger_row("The sun's output", sun_output),
+  ]))
+  sections.join("\n\n")
+}
+
+fn fill_cell(mass: Int, capacity: Int) -> Text {
+  percent = solar.portion(100, mass, capacity)
+  (if mass == 0 { "." } else if percent == 0 { "<1%" } else { "{percent}%" }).pad_start(4)
+}
+
+fn planets_behind(orbit: Orbit) -> List<Str> {
+  if orbit == solar.home_is_behind { return ["HOME"] }
+  Body.all.filter(body => body.behind == orbit).map(body => body.title)
+}
+
+fn ledger_row(label: Str, gigawatts: Int) -> List<Text> {
+  [label, "{gigawatts.with_commas()} GW", units.share_of_sun(gigawatts)]
+}
+
+fn catch_table(game: Game) -> Text? {
+  sunlight = game.sunlight()
+  var rows: List<List<Text>> = [["Ring", "Catches", "Of the sun", "Lost to shade"]]
+  for ring in solar.rings {
+    mass = game.matter.at(:collectors(ring))
+    if mass == 0 { continue }
+    caught = sunlight.caught_by(ring)
+    unshaded = light.unshaded_catch(ring, mass)
+    lost = 100 - (caught.mul_div(100, unshaded, :half_even) else panic("a megaton catches light"))
+    rows.push([units.ring(ring), units.power(caught), units.share_of_sun(caught), "{lost}%"])
+  }
+
+  if rows.size > 1 { grid(rows) } else { none }
+}
+
+pub fn home(game: Game) -> Text {
+  sunlight = game.sunlight()
+  settled = climate.settles_at(sunlight.at_home())
+  var sections: List<Text> = [
+    """
+      Home is {home_summary(game)}.
+      {climate.climate_at(game.temperature).description}
+      In this light it settles at {units.temperature(settled)}, going half way there each decade.
+      It freezes below 0 °C, and needs about 81% of its daylight to stay above that.
+      """,
+  ]
+
+  var rows: List<List<Text>> = [["Shaded by", "Daylight taken"]]
+  for ring in solar.rings {
+    shade = sunlight.shade_on_home(ring)
+    if shade > 0 { rows.push([units.ring(ring), daylight(shade)]) }
+  }
+
+  if rows.size > 1 { sections.push(grid(rows)) }
+  if game.ending() is none {
+    sections.push(freeze_notice(game) else "On your present orders, home never freezes.")
+  }
+
+  sections.join("\n\n")
+}
+
+pub fn transit(game: Game) -> Text {
+  if game.matter.shipments.is_empty() { return "Nothing is in transit." }
+  var rows: List<List<Text>> = [["Cargo", "Mass", "Arrives"]]
+  for shipment in game.matter.shipments.sorted_by(shipment => shipment.due) {
+    rows.push([cargo(shipment), units.mass(shipment.mass), "{year_of(shipment.due)}"])
+  }
+
+  grid(rows)
+}
+
+fn cargo(shipment: Shipment) -> Text {
+  kind = match shipment.to {
+    :collectors(_) => "Collectors"
+    :factories(_) => "Factories"
+    :ore(_) => "Salvage"
+    :rock(_) | :dust => panic("nothing is shipped there")
+  }
+
+  "{kind} from {location(shipment.from)} to {location(shipment.to)}"
+}
+
+fn location(place: Place) -> Text {
+  match place {
+    :rock(body) | :ore(body) | :factories(body) => body.title
+    :collectors(ring) => units.ring(ring)
+    :dust => panic("dust is never shipped")
+  }
 }

@@ -28,6 +28,9 @@ pub const help = """
 
   Reports
     status   how things stand
+    light    where the sunlight goes
+    home     how the home climate is holding up
+    transit  what's on its way, and when it arrives
 
   Mining turns rock into ore. Copying turns ore into factories, which let you use
   more power. Launching turns ore into collectors, which make more power.

@@ -1,0 +1,71 @@
+import ./jobs { Plan }
+import ./works
+
+fn Game.wait(edit self, decades: Int) {
+  for _ in 0..decades { _ = @advance() }
+}
+
+// Half of a polar ring at 0.3 AU, and a tenth of another behind it, both held steady.
+fn settled_game() -> Game {
+  var game = Game.new()
+  game.obey(:build(Plan { ring: Ring { orbit: :au_0_3, tilt: :by_90 }, percent: 50 }))
+  game.obey(:build(Plan { ring: Ring { orbit: :au_0_8, tilt: :by_90 }, percent: 10 }))
+  game.obey(:send(:mercury, :venus, 50))
+  game.obey(:split(works.Split { mining: 35, copying: 15 }))
+  game.wait(28)
+  game
+}
+
+test "the light report accounts for the sun's whole output" {
+  expect light_path(settled_game()) == """
+    How full each ring is, going outward from the sun:
+
+    Tilt      0°   30°   60°   90°  120°  150°  Caught
+    0.2 AU     .     .     .     .     .     .      0%
+    0.3 AU     .     .     .   50%     .     .     11%
+       o  Mercury: 90.9% daylight
+    0.5 AU     .     .     .     .     .     .      0%
+       o  Venus: 90.9% daylight
+    0.8 AU     .     .     .   10%     .     .    1.1%
+       o  HOME: 90% daylight
+    1.2 AU     .     .     .     .     .     .      0%
+       o  Mars, Jupiter, Saturn: 90% daylight
+
+    Ring         Catches  Of the sun  Lost to shade
+    0.3 AU, 90°  42.1 YW         11%             0%
+    0.8 AU, 90°  4.21 YW        1.1%            50%
+
+    Captured           46,318,800,000,000,000 GW  12.1%
+    Escaping          336,481,200,000,000,000 GW  87.9%
+    The sun's output  382,800,000,000,000,000 GW   100%
+    """
+}
+
+test "the home report says which rings take its light" {
+  expect home(settled_game()) == """
+    Home is 7.5 °C and harsh, in 90% of its daylight.
+    Harvests fail in the north, and ports ice over each winter.
+    In this light it settles at 7.5 °C, going half way there each decade.
+    It freezes below 0 °C, and needs about 81% of its daylight to stay above that.
+
+    Shaded by    Daylight taken
+    0.3 AU, 90°           9.09%
+    0.8 AU, 90°          0.909%
+
+    On your present orders, home never freezes.
+    """
+}
+
+test "the transit report lists shipments as they'll arrive" {
+  var game = Game.new()
+  expect transit(game) == "Nothing is in transit."
+
+  game.obey(:send(:mercury, :saturn, 50))
+  game.obey(:build(Plan { ring: Ring { orbit: :au_0_3, tilt: :by_90 }, percent: 50 }))
+  game.wait(1)
+  expect transit(game) == """
+    Cargo                                     Mass  Arrives
+    Collectors from Mercury to 0.3 AU, 90°   40 Tt     2120
+    Factories from Mercury to Saturn        500 Gt     2150
+    """
+}
