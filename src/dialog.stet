@@ -87,6 +87,9 @@ fn Dialog.show(self, report: Report) -> Text {
     :light => reports.light_path(@session.game)
     :home => reports.home(@session.game)
     :transit => reports.transit(@session.game)
+    :energy => reports.energy(@session.game)
+    :mass => reports.mass_ledger(@session.game)
+    :atlas => reports.atlas()
     :help => story.help
   }
 }

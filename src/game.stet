@@ -26,6 +26,7 @@ pub type Game {
   pub readonly coldest: Temperature = climate.unshaded,
   pub readonly split: Split = Split { mining: 35, copying: 25 },
   pub readonly plans: List<Plan> = [],
+  pub readonly last_record: Record? = none,
 }
 
 pub fn Game.new() -> Game {
@@ -75,7 +76,9 @@ pub fn Game.advance(edit self) -> Record {
   @coldest = min(@coldest, @temperature)
   @decade += 1
   @matter.deliver(@decade)
-  Record { supply, split: @split, shifts, worn }
+  record = Record { supply, split: @split, shifts, worn }
+  @last_record = record
+  record
 }
 
 // An order that takes effect at once.

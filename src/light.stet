@@ -35,8 +35,9 @@ table crosses(tilt: Tilt, patch: Patch) -> Bool {
   _       | _                                     => false
 }
 
-// The light in one band, before anything shades it.
-const band_output = sun_output / 100 * 22
+// The part of the sky that one band covers, and the light in it before anything shades it.
+const band_percent = 22
+const band_output = sun_output / 100 * band_percent
 
 // How much of its usual sunlight a planet gets, in parts per million.
 pub const full_daylight = 1_000_000
@@ -84,6 +85,12 @@ fn intercept(edit beams: Beams, ring: Ring, collectors: Mass) -> Int {
 pub fn unshaded_catch(ring: Ring, collectors: Mass) -> Int {
   var beams = unshaded_beams()
   intercept(edit beams, ring, collectors)
+}
+
+// The percentage of their daylight that a full ring takes from the planets behind it.
+pub fn full_ring_shade_percent(tilt: Tilt) -> Int {
+  shared = Patch.all.filter(patch => crosses(tilt, patch) and crosses(:flat, patch))
+  100 * shared.sum(patch => patch.percent) / band_percent
 }
 
 // The planets move in the flat band, so over a year they get the average of its beams.

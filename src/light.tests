@@ -68,3 +68,5 @@ test "the rings' shade accounts for all that home loses" (fills: List<(Ring, sol
   light = sunlight(fills)
   expect solar.rings.sum(ring => light.shade_on_home(ring)) + light.at_home() == full_daylight
 }
+
+expect Tilt.all.map(tilt => full_ring_shade_percent(tilt)) == [100, 27, 18, 18, 18, 27]

@@ -2,12 +2,14 @@
 import unicode
 import ./climate
 import ./game { Game, goal_percent, last_decade, power_supply, year_of }
+import ./jobs
 import ./light { full_daylight }
 import ./matter { Place, Shipment }
 import ./session
 import ./solar { Body, Orbit, Ring, Tilt, sun_output }
 import ./transport
 import ./units
+import ./works
 
 // The first column is aligned left, and the others right.
 fn grid(rows: [List<Text>]) -> Text {
@@ -209,4 +211,111 @@ fn location(place: Place) -> Text {
     :collectors(ring) => units.ring(ring)
     :dust => panic("dust is never shipped")
   }
+}
+
+pub fn energy(game: Game) -> Text {
+  record = game.last_record else return "No decade has passed yet."
+  var rows: List<List<Text>> = [["Job", "Share", "Spent", "Made"]]
+  for shift in record.shifts {
+    rows.push(["{shift.body.title}, given {units.power(shift.power)}"])
+    rows.push(job_row("mining", record.split.mining, shift.mined, shift.power))
+    rows.push(job_row("copying", record.split.copying, shift.copied, shift.power))
+    rows.push(job_row("launching", record.split.launching(), shift.launched, shift.power))
+  }
+
+  given = record.shifts.sum(shift => shift.power)
+  spent = record.shifts.sum(shift => shift.spent())
+  summary = """
+    In the {year_of(game.decade - 1)}s you had {units.power(record.supply)}. Factories could take {units.percent(given, record.supply)}, and spent {units.percent(spent, record.supply)}.
+    Collectors that wore out: {units.mass(record.worn)}. Half of their mass is salvaged.
+    """
+  if record.shifts.is_empty() { summary } else { "{summary}\n\n{grid(rows)}" }
+}
+
+fn job_row(job: Str, share: Int, output: jobs.Output, power: Int) -> List<Text> {
+  spent = if power == 0 { 0 } else { output.energy.mul_div(100, power, :half_even) else never }
+  ["  {job}", "{share}%", "{spent}%", units.mass(output.mass)]
+}
+
+pub fn mass_ledger(game: Game) -> Text {
+  matter = game.matter
+  var rows = List<List<Text>>(), mined = 0
+  for body in Body.all {
+    taken = body.rock - matter.at(:rock(body))
+    if taken > 0 { rows.push(mass_row("Mined from {body.title}", taken)) }
+    mined += taken
+  }
+
+  uses = [
+    ("Ore", Body.all.sum(body => matter.at(:ore(body)))),
+    ("Factories", Body.all.sum(body => matter.at(:factories(body)))),
+    ("Collectors", matter.collectors().sum()),
+    ("In transit", matter.shipments.sum(shipment => shipment.mass)),
+    ("Worn to dust", matter.at(:dust)),
+  ]
+  rows.append([mass_row("Total mined", mined), []])
+  rows.extend(uses.map(((label, mass)) => mass_row(label, mass)))
+  rows.push(mass_row("Total accounted for", uses.sum(use => use.1)))
+  grid(rows)
+}
+
+fn mass_row(label: Str, megatons: Int) -> List<Text> {
+  [label, "{megatons.with_commas()} Mt", units.mass(megatons)]
+}
+
+pub fn atlas() -> Text {
+  """
+    {orbit_atlas()}
+
+    {tilt_atlas()}
+    A ring covers 22% of the sky, and all six tilts cover the whole of it. Every tilt
+    crosses the same 4%, and neighbors share another 2%, so their shade overlaps.
+    Home is at 1 AU, so no ring at 1.2 AU can shade it.
+
+    {planet_atlas()}
+    Costs are the GW that handle 1 Mt in a decade. Copying costs {jobs.copy_cost}, and 1 Mt of
+    factories can use {works.gigawatts_per_megaton} GW in full daylight. A trip takes a decade, and one more
+    for every 2 AU. Launches leave at the end of the decade that makes them.
+    """
+}
+
+fn orbit_atlas() -> Text {
+  var rows: List<List<Text>> = [["Orbit", "GW per Mt", "Wear per decade", "A full ring"]]
+  for orbit in Orbit.all {
+    ring = Ring { orbit, tilt: :flat }
+    yield = light.unshaded_catch(ring, ring.capacity()) / ring.capacity()
+    rows.push(["{orbit.label} AU", "{yield}", "{orbit.wear}%", units.mass(ring.capacity())])
+  }
+
+  grid(rows)
+}
+
+fn tilt_atlas() -> Text {
+  var tilts: List<Text> = ["Tilt"], shades: List<Text> = ["Daylight it takes from planets behind"]
+  for tilt in Tilt.all {
+    tilts.push("{tilt.degrees}°")
+    shades.push("{light.full_ring_shade_percent(tilt)}%")
+  }
+
+  grid([tilts, shades])
+}
+
+fn planet_atlas() -> Text {
+  var header: List<Text> = ["Planet", "AU", "Rock", "Mining", "Launch to"]
+  header.extend(Orbit.all.map(orbit => "{orbit.label}"))
+  var rows: List<List<Text>> = [header]
+  for body in Body.all {
+    distance = "{body.distance / 100}.{(body.distance % 100).zero_pad(2)}"
+    var row: List<Text> = [
+      body.title,
+      distance,
+      units.mass(body.rock),
+      "{jobs.mining_cost(body)}",
+      "",
+    ]
+    row.extend(Orbit.all.map(orbit => "{jobs.launch_cost(body, orbit)}"))
+    rows.push(row)
+  }
+
+  grid(rows)
 }

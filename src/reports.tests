@@ -69,3 +69,39 @@ test "the transit report lists shipments as they'll arrive" {
     Factories from Mercury to Saturn        500 Gt     2150
     """
 }
+
+test "the energy report shows a share that went unspent" {
+  var game = Game.new()
+  expect energy(game) == "No decade has passed yet."
+
+  game.wait(1)
+  expect energy(game) == """
+    In the 2100s you had 1 EW. Factories could take 100%, and spent 59.9%.
+    Collectors that wore out: 0. Half of their mass is salvaged.
+
+    Job                  Share  Spent     Made
+    Mercury, given 1 EW
+      mining               35%    35%   116 Tt
+      copying              25%    25%  2.08 Tt
+      launching            40%     0%        0
+    """
+}
+
+test "the mass report's two totals agree" {
+  totals = mass_ledger(settled_game())
+    .lines()
+    .filter(line => line.starts_with("Total"))
+    .map(line => copy line[20..])
+  expect totals.size == 2 and totals[0] == totals[1]
+}
+
+test "the atlas shows that close orbits yield more and wear faster" {
+  expect atlas().starts_with("""
+    Orbit   GW per Mt  Wear per decade  A full ring
+    0.2 AU        339              60%       248 Et
+    0.3 AU        150              20%       558 Et
+    0.5 AU         54               5%      1.55 Zt
+    0.8 AU         21               2%      3.96 Zt
+    1.2 AU          9               1%      8.92 Zt
+    """)
+}

@@ -31,6 +31,9 @@ pub const help = """
     light    where the sunlight goes
     home     how the home climate is holding up
     transit  what's on its way, and when it arrives
+    energy   what the last decade's energy was spent on
+    mass     where every mined ton is now
+    atlas    the orbits, tilts and planets, and what each costs
 
   Mining turns rock into ore. Copying turns ore into factories, which let you use
   more power. Launching turns ore into collectors, which make more power.
