@@ -72,10 +72,12 @@ pub fn launch(edit matter: Matter, body: Body, budget: Int, plans: [Plan], decad
     cost = launch_cost(body, plan.ring.orbit)
     affordable = min(matter.at(:ore(body)), (budget - output.energy) / cost)
     due = decade + 1 + transport.travel_decades(body.distance, plan.ring.orbit.distance)
-    mass = min(affordable, room_on_arrival(matter, plan, decade, due))
+    room = room_on_arrival(matter, plan, decade, due)
+    mass = min(affordable, room)
     matter.ship(Shipment { from: :ore(body), to: :collectors(plan.ring), mass, due })
     output.mass += mass
     output.energy += mass * cost
+    if mass < room { break }
   }
 
   output

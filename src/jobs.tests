@@ -39,6 +39,13 @@ test "launches fill the first plan, and spill over into the next" {
   expect matter.at(:collectors(far)) == 50
 }
 
+test "small change isn't spent on a cheaper plan that's further back in line" {
+  cheap = Ring { orbit: :au_0_5, tilt: :flat }
+  plans = [Plan { ring: close, percent: 100 }, Plan { ring: cheap, percent: 100 }]
+  var matter = with_ore(:mercury, 100)
+  expect launch(edit matter, :mercury, 17, plans, 0) == Output { mass: 1, energy: 9 }
+}
+
 test "a ring is held at its plan, however fast it wears and however long the trip" {
   body = each(Body.venus, :saturn)
   plan = Plan { ring: each(close, far), percent: 10 }
