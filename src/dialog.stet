@@ -1,6 +1,7 @@
 // Answers each of the player's commands with text. It uses no ports.
 import ./commands { Command, Report }
-import ./game { Order }
+import ./game { Game, Order }
+import ./news
 import ./reports
 import ./session { Outcome, Session }
 import ./story
@@ -22,8 +23,9 @@ pub fn Dialog.answer(edit self, command: Command) -> Text {
     :next(decades) => @pass_time(decades)
     :show(report) => @show(report)
     :yes => {
+      before = @session.game
       outcome = @session.confirm() else return nothing_asked
-      @describe(outcome) + @closing(outcome)
+      @describe(outcome, before) + @closing(outcome)
     }
     :no => {
       if not @session.awaits_answer() { return nothing_asked }
@@ -39,32 +41,40 @@ const game_over = "The game is over. You can still read the reports, or `quit`."
 
 fn Dialog.give(edit self, order: Order) -> Text {
   if @session.game.ending() is not none { return game_over }
+  before = @session.game
   outcome = @session.attempt(:order(order)) catch refusal { return refusal.message }
-  @describe(outcome) + @closing(outcome)
+  @describe(outcome, before) + @closing(outcome)
 }
 
-// Stops early at a warning, or at the end of the game.
+// Stops early at a warning, at the end of the game, or when a planet is running out.
 fn Dialog.pass_time(edit self, decades: Int) -> Text {
   if @session.game.ending() is not none { return game_over }
   var lines = List<Text>()
   loop {
+    before = copy @session.game
     outcome = @session.attempt(:next_decade) catch _ { panic("only an order can be refused") }
-    if outcome is :warned(_) and not lines.is_empty() {
-      return [lines.join("\n"), reports.status(@session.game), @describe(outcome)].join("\n\n")
+    text = @describe(outcome, before)
+    if outcome is :warned(_) {
+      if lines.is_empty() { return text }
+      return [lines.join("\n"), reports.status(@session.game), text].join("\n\n")
     }
 
-    lines.push(@describe(outcome))
-    if outcome is :warned(_) or lines.size >= decades or @session.game.ending() is not none {
+    lines.push(text)
+    if lines.size == decades or @session.game.ending() is not none {
       return lines.join("\n") + @closing(outcome)
+    }
+
+    if news.calls_for_pause(before, @session.game) {
+      return "{lines.join("\n")}\nPaused early, in case you have new orders.{@closing(outcome)}"
     }
   }
 }
 
-fn Dialog.describe(self, outcome: Outcome) -> Text {
+fn Dialog.describe(self, outcome: Outcome, before: Game) -> Text {
   match outcome {
     :warned(warning) => story.warning(warning)
     :obeyed(order) => story.acknowledgment(order, @session.game)
-    :advanced(record) => story.chronicle(record, @session.game)
+    :advanced(record) => story.chronicle(record, before, @session.game)
   }
 }
 

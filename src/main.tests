@@ -47,14 +47,16 @@ test "an order that would freeze home is warned of, and no drops it" with scenar
   })
 }
 
-test "a long wait stops for the last warning, and home freezes only after yes" with scenarios {
+test "a long wait stops for news and for warnings, and home freezes only after yes" with scenarios {
   with_tool(() => {
-    warned = play(["build 0.3 0", "status", "yes", "next 50"])
+    opening: List<Str> = ["build 0.3 0", "status", "yes", "next 50", "next 50"]
+    warned = play(opening)
+    expect warned.contains("More than half of Mercury is gone.\nPaused early")
     expect warned.contains("DANGER: On your present orders")
     expect warned.ends_with("Type `yes` to go on anyway.\n\n")
     expect not warned.contains("YOU LOSE")
 
-    lost = play(["build 0.3 0", "yes", "next 50", "yes", "next", "yes", "next", "yes", "next"])
+    lost = play(opening + ["yes", "next", "yes", "next", "yes", "next"])
     expect lost.contains("YOU LOSE")
     expect lost.ends_with("The game is over. You can still read the reports, or `quit`.\n\n")
   })

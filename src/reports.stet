@@ -5,6 +5,7 @@ import ./game { Game, goal_percent, last_decade, power_supply, year_of }
 import ./jobs
 import ./light { full_daylight }
 import ./matter { Place, Shipment }
+import ./news
 import ./session
 import ./solar { Body, Orbit, Ring, Tilt, sun_output }
 import ./transport
@@ -35,7 +36,12 @@ pub fn status(game: Game) -> Text {
   ]
   if planet_table(game) is some(planets) { sections.push(planets) }
   if ring_table(game) is some(rings) { sections.push(rings) }
-  if freeze_notice(game) is some(notice) { sections.push(notice) }
+  if game.ending() is none {
+    var notices = news.advice(game).map(line => "Hint: {line}")
+    if freeze_notice(game) is some(notice) { notices.push(notice) }
+    if not notices.is_empty() { sections.push(notices.join("\n")) }
+  }
+
   sections.join("\n\n")
 }
 

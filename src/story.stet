@@ -1,5 +1,6 @@
 // What the game says of its own accord: its opening, its replies and its endings.
 import ./game { Ending, Game, Order, Record, year_of }
+import ./news
 import ./session { Warning }
 import ./transport
 import ./units
@@ -64,12 +65,14 @@ pub fn acknowledgment(order: Order, game: Game) -> Text {
   }
 }
 
-// One line on the decade that has just brought the game to where it is.
-pub fn chronicle(record: Record, game: Game) -> Text {
+// One line on a decade's work, and then its news.
+pub fn chronicle(record: Record, before: Game, after: Game) -> Text {
   mined = units.mass(record.shifts.sum(shift => shift.mined.mass))
   copied = units.mass(record.shifts.sum(shift => shift.copied.mass))
   launched = units.mass(record.shifts.sum(shift => shift.launched.mass))
-  "{year_of(game.decade - 1)}s: mined {mined}, copied {copied}, launched {launched}."
+  var text = "{year_of(before.decade)}s: mined {mined}, copied {copied}, launched {launched}."
+  for headline in news.headlines(before, after) { text.add("\n  * {headline}") }
+  text
 }
 
 pub fn warning(danger: Warning) -> Text {

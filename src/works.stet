@@ -13,7 +13,14 @@ pub fn Split.launching(self) -> Percent { 100 - @mining - @copying }
 pub const gigawatts_per_megaton = 1000
 
 // One planet's work in one decade. `power` is what it was given.
-pub data Shift { body: Body, power: Int, mined: Output, copied: Output, launched: Output }
+pub data Shift {
+  body: Body,
+  power: Int,
+  mined: Output,
+  copied: Output,
+  launched: Output,
+  ran_out_of_ore: Bool,
+}
 
 pub fn Shift.spent(self) -> Int { @mined.energy + @copied.energy + @launched.energy }
 
@@ -79,5 +86,5 @@ fn work_shift(
   mined = jobs.mine(edit matter, body, portion(power, split.mining, 100))
   copied = jobs.copy_factories(edit matter, body, portion(power, split.copying, 100))
   launched = jobs.launch(edit matter, body, portion(power, split.launching(), 100), plans, decade)
-  Shift { body, power, mined, copied, launched }
+  Shift { body, power, mined, copied, launched, ran_out_of_ore: matter.at(:ore(body)) == 0 }
 }

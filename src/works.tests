@@ -21,6 +21,7 @@ test "each job gets its share, and factories take no more power than they can us
       mined: Output { mass: 1200, energy: 3600 },
       copied: Output { mass: 30, energy: 3600 },
       launched: Output { mass: 960, energy: 4800 },
+      ran_out_of_ore: false,
     },
   ]
 }

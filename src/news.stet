@@ -1,0 +1,102 @@
+// Notices what a decade changed, and what's holding growth back.
+import ./climate { climate_at }
+import ./game { Game, Record }
+import ./solar { Body, sun_output }
+import ./units
+import ./works { Shift }
+
+table Milestone | captured: Int          | headline: Str {
+  first_light   | 1                      | "First light: your collectors have begun to send power."
+  millionth     | sun_output / 1_000_000 | "A millionth of the sun is yours: 2,000 times what falls on Earth."
+  thousandth    | sun_output / 1000      | "At dawn and dusk, people can see a glittering thread by the sun."
+  tenth         | sun_output / 10        | "A tenth of the sun is yours. The rings can be seen at noon."
+  half          | sun_output / 2         | "Half of the sun is yours. Far-off astronomers will wonder what happened."
+}
+
+pub fn headlines(before: Game, after: Game) -> List<Text> {
+  var lines = List<Text>()
+  (had, has) = (before.sunlight().captured(), after.sunlight().captured())
+  for milestone in Milestone.all {
+    if had < milestone.captured <= has { lines.push(milestone.headline) }
+  }
+
+  for body in Body.all {
+    if planet_headline(before, after, body) is some(line) { lines.push(line) }
+    if has_landing(before, after, body) { lines.push("Factories have landed on {body.title}.") }
+  }
+
+  climate = climate_at(after.temperature)
+  if climate != climate_at(before.temperature) {
+    lines.push("Home is now {climate.name}. {climate.description}")
+  }
+
+  lines
+}
+
+fn has_landing(before: Game, after: Game, body: Body) -> Bool {
+  before.matter.shipments.any(each => each.to == :factories(body) and each.due <= after.decade)
+}
+
+fn planet_headline(before: Game, after: Game, body: Body) -> Text? {
+  (had, has) = (before.matter.at(:rock(body)), after.matter.at(:rock(body)))
+  if has == 0 and had > 0 { return "{body.title} is gone." }
+  if has < body.rock / 2 <= had { "More than half of {body.title} is gone." } else { none }
+}
+
+// A planet that's running out needs new orders, so a long wait shouldn't rush past that.
+pub fn calls_for_pause(before: Game, after: Game) -> Bool {
+  Body.all.any(body => planet_headline(before, after, body) is not none)
+}
+
+pub fn advice(game: Game) -> List<Text> {
+  var lines = List<Text>()
+  if game.plans.is_empty() and game.decade > 0 {
+    lines.push("You aren't building any ring. Try `build ORBIT TILT`, and see `atlas`.")
+  }
+
+  if Body.all.any(body => game.matter.at(:rock(body)) > 0) {
+    for body in Body.all {
+      if game.matter.at(:rock(body)) == 0 and game.matter.at(:factories(body)) > 0 {
+        lines.push("Factories on {body.title} have nothing left to mine. `send` them on.")
+      }
+    }
+  }
+
+  // The last decade is only a guide if nothing plainer is wrong, and the split hasn't changed
+  // since.
+  if lines.is_empty() and game.last_record is some(record) and record.split == game.split {
+    if bottleneck_advice(record) is some(line) { lines.push(line) }
+  }
+
+  lines
+}
+
+table Bottleneck | advice: Str {
+  factories      | "for want of working factories. Copy more."
+  ore            | "for want of ore. Mine more."
+  room           | "because your rings are as full as planned. `build` another."
+}
+
+// The energy that went unused in a decade for this reason.
+fn wasted(record: Record, bottleneck: Bottleneck) -> Int {
+  match bottleneck {
+    :factories => record.supply - record.shifts.sum(shift => shift.power)
+    :ore =>
+      record.shifts.filter(shift => shift.ran_out_of_ore).sum(shift => unlaunched(shift, record))
+    :room => record.shifts
+      .filter(shift => not shift.ran_out_of_ore)
+      .sum(shift => unlaunched(shift, record))
+  }
+}
+
+fn unlaunched(shift: Shift, record: Record) -> Int {
+  solar.portion(shift.power, record.split.launching(), 100) - shift.launched.energy
+}
+
+// Names the worst bottleneck, if it wasted more than a fifth of the energy.
+fn bottleneck_advice(record: Record) -> Text? {
+  worst = Bottleneck.all.max_by(bottleneck => wasted(record, bottleneck)) else never
+  waste = wasted(record, worst)
+  if waste <= record.supply / 5 { return none }
+  "{units.percent(waste, record.supply)} of your energy went unused {worst.advice}"
+}
