@@ -72,7 +72,7 @@ fn Dialog.pass_time(edit self, decades: Int) -> Text {
 
 fn Dialog.describe(self, outcome: Outcome, before: Game) -> Text {
   match outcome {
-    :warned(warning) => story.warning(warning)
+    :warned(warning) => story.warning(warning, @session.darkest_ring())
     :obeyed(order) => story.acknowledgment(order, @session.game)
     :advanced(record) => story.chronicle(record, before, @session.game)
   }

@@ -1,14 +1,23 @@
 // Stands between the player and the game, and holds back whatever would freeze the home world until
 // the player has been warned. The game can't be changed except through this module.
 import ./game { Decade, Game, Order, Record }
+import ./solar { Ring }
 
-// When home freezes, if the game is left to run to its end. The forecast plays the real game, so it
-// can't disagree with what then happens.
-pub fn freeze_decade(game: Game) -> Decade? {
-  claim if game.is_frozen() { result == game.decade }
+// The game as it ends, if it's left to run. The forecast plays the real game, so it can't disagree
+// with what then happens.
+fn forecast(game: Game) -> Game {
+  claim if game.is_frozen() { identical(result, game) }
 
   var future = copy game
   while future.ending() is none { _ = future.advance() }
+  future
+}
+
+// When home freezes, if the game is left to run.
+pub fn freeze_decade(game: Game) -> Decade? {
+  claim if game.is_frozen() { result == game.decade }
+
+  future = forecast(game)
   if future.is_frozen() { future.decade } else { none }
 }
 
@@ -51,6 +60,15 @@ pub type Session {
 pub fn Session.new() -> Session { Session { game: Game.new() } }
 
 pub fn Session.awaits_answer(self) -> Bool { @held_back is not none }
+
+// The ring that would take the most of home's light, if the action that's held back were taken.
+pub fn Session.darkest_ring(self) -> Ring {
+  require @awaits_answer()
+
+  preview = @held_back else never
+  sunlight = forecast(preview.game).sunlight()
+  solar.rings.max_by(ring => sunlight.shade_on_home(ring)) else panic("there are rings")
+}
 
 // Takes the action, unless it draws a warning. Either way, it drops one that was held back earlier.
 pub fn Session.attempt(edit self, action: Action) -> Outcome {

@@ -1,5 +1,5 @@
 import ./jobs { Plan }
-import ./solar { Orbit, Percent, Ring, Tilt }
+import ./solar { Orbit, Percent, Tilt }
 import ./works { Split }
 
 fn build(orbit: Orbit, tilt: Tilt, percent: Percent = 100) -> Action {
@@ -35,6 +35,14 @@ test "an order that's canceled or replaced can't be confirmed later" {
   if each(true, false) { session.cancel() } else { _ = session.attempt(:next_decade) }
   expect session.confirm() is none
   expect session.game.plans.is_empty()
+}
+
+test "a warning blames the ring that shades home, whichever order brought it on" {
+  var session = Session.new()
+  expect session.attempt(build(:au_0_3, :by_90)) is :obeyed(_)
+  expect session.attempt(build(:au_0_2, :flat)) is :obeyed(_)  // Mercury runs out before its turn.
+  expect session.attempt(:order(:send(:mercury, :venus, 50))) is :warned(:brings_freeze(_))
+  expect session.darkest_ring() == Ring { orbit: :au_0_2, tilt: :flat }
 }
 
 test "on course to freeze, only an order that hastens it draws another warning" {

@@ -2,6 +2,7 @@
 import ./game { Ending, Game, Order, Record, year_of }
 import ./news
 import ./session { Warning }
+import ./solar { Ring }
 import ./transport
 import ./units
 
@@ -75,21 +76,24 @@ pub fn chronicle(record: Record, before: Game, after: Game) -> Text {
   text
 }
 
-pub fn warning(danger: Warning) -> Text {
-  match danger {
-    :brings_freeze(decade) => """
-      WARNING: Left to run, that order freezes home in {year_of(decade)}.
-      Type `yes` to give it anyway, or `no` to drop it.
-      """
-    :hastens_freeze(from, to) => """
-      WARNING: Left to run, that order freezes home in {year_of(to)} instead of {year_of(from)}.
-      Type `yes` to give it anyway, or `no` to drop it.
-      """
-    :past_stopping(decade) => """
-      WARNING: After this decade, home freezes in {year_of(decade)} even if you launch no more.
-      To save it, `stop` or `scrap` the rings that shade it. Type `yes` to go on anyway.
-      """
+pub fn warning(danger: Warning, darkest: Ring) -> Text {
+  forecast = match danger {
+    :brings_freeze(decade) => "Left to run, that order freezes home in {year_of(decade)}."
+    :hastens_freeze(from, to) => {
+      "Left to run, that order freezes home in {year_of(to)} instead of {year_of(from)}."
+    }
+    :past_stopping(decade) => {
+      "After this decade, home freezes in {year_of(decade)} even if you launch no more."
+    }
   }
+
+  choice = if danger is :past_stopping(_) {
+    "To save home, `stop` or `scrap` what shades it. Type `yes` to go on anyway."
+  } else {
+    "Type `yes` to give the order anyway, or `no` to drop it."
+  }
+
+  "WARNING: {forecast}\nThe worst shade comes from the ring at {units.ring(darkest)}.\n{choice}"
 }
 
 pub fn epilogue(ending: Ending, game: Game) -> Text {
