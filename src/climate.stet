@@ -30,9 +30,9 @@ pub fn is_frozen(temperature: Temperature) -> Bool { temperature < 0 }
 
 pub table Climate | description: Str {
   mild            | "Harvests are good, and few people look up."
-  cool            | "Summers are short, and the vineyards have moved south."
-  harsh           | "Harvests fail in the north, and ports ice over each winter."
-  glacial         | "Ice sheets are on the march, and people crowd the equator."
+  cool            | "Summers are short, and vineyards move south."
+  harsh           | "Northern harvests fail, and ports ice over."
+  glacial         | "Ice sheets advance, and people crowd the equator."
   frozen          | "The oceans have frozen from pole to pole."
 }
 

@@ -24,6 +24,7 @@ pub type Game {
   pub readonly decade: Decade = 0,
   pub readonly temperature: Temperature = climate.unshaded,
   pub readonly coldest: Temperature = climate.unshaded,
+  pub readonly most_captured: solar.Power = 0,
   pub readonly split: Split = Split { mining: 35, copying: 25 },
   pub readonly plans: List<Plan> = [],
   pub readonly last_record: Record? = none,
@@ -76,6 +77,7 @@ pub fn Game.advance(edit self) -> Record {
   @coldest = min(@coldest, @temperature)
   @decade += 1
   @matter.deliver(@decade)
+  @most_captured = max(@most_captured, @sunlight().captured())
   record = Record { supply, split: @split, shifts, worn }
   @last_record = record
   record

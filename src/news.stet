@@ -1,6 +1,7 @@
 // Notices what a decade changed, and what's holding growth back.
 import ./climate { climate_at }
 import ./game { Game, Record }
+import ./matter { Matter }
 import ./solar { Body, sun_output }
 import ./units
 import ./works { Shift }
@@ -15,9 +16,10 @@ table Milestone | captured: Int          | headline: Str {
 
 pub fn headlines(before: Game, after: Game) -> List<Text> {
   var lines = List<Text>()
-  (had, has) = (before.sunlight().captured(), after.sunlight().captured())
   for milestone in Milestone.all {
-    if had < milestone.captured <= has { lines.push(milestone.headline) }
+    if before.most_captured < milestone.captured <= after.most_captured {
+      lines.push(milestone.headline)
+    }
   }
 
   for body in Body.all {
@@ -62,31 +64,31 @@ pub fn advice(game: Game) -> List<Text> {
     }
   }
 
-  // The last decade is only a guide if nothing plainer is wrong, and the split hasn't changed
-  // since.
-  if lines.is_empty() and game.last_record is some(record) and record.split == game.split {
-    if bottleneck_advice(record) is some(line) { lines.push(line) }
+  // The last decade is only a guide if there was work to do, and the split hasn't changed since.
+  record = game.last_record else return lines
+  if not game.plans.is_empty() and not record.shifts.is_empty() and record.split == game.split {
+    if bottleneck_advice(record, game.matter) is some(line) { lines.push(line) }
   }
 
   lines
 }
 
 table Bottleneck | advice: Str {
-  factories      | "for want of working factories. Copy more."
+  factories      | "for want of factories. Copy more."
   ore            | "for want of ore. Mine more."
-  room           | "because your rings are as full as planned. `build` another."
+  room           | "as every plan is met. `build` another."
 }
 
-// The energy that went unused in a decade for this reason.
-fn wasted(record: Record, bottleneck: Bottleneck) -> Int {
-  match bottleneck {
-    :factories => record.supply - record.shifts.sum(shift => shift.power)
-    :ore =>
-      record.shifts.filter(shift => shift.ran_out_of_ore).sum(shift => unlaunched(shift, record))
-    :room => record.shifts
-      .filter(shift => not shift.ran_out_of_ore)
-      .sum(shift => unlaunched(shift, record))
+// The energy that went unused in a decade for this reason. A planet that's mined out is left out
+// of the want of ore, since no split would help it.
+fn wasted(record: Record, matter: Matter, bottleneck: Bottleneck) -> Int {
+  shifts = match bottleneck {
+    :factories => return record.supply - record.shifts.sum(shift => shift.power)
+    :ore => record.shifts.filter(shift => shift.ran_out_of_ore and matter.at(:rock(shift.body)) > 0)
+    :room => record.shifts.filter(shift => not shift.ran_out_of_ore)
   }
+
+  shifts.sum(shift => unlaunched(shift, record))
 }
 
 fn unlaunched(shift: Shift, record: Record) -> Int {
@@ -94,9 +96,9 @@ fn unlaunched(shift: Shift, record: Record) -> Int {
 }
 
 // Names the worst bottleneck, if it wasted more than a fifth of the energy.
-fn bottleneck_advice(record: Record) -> Text? {
-  worst = Bottleneck.all.max_by(bottleneck => wasted(record, bottleneck)) else never
-  waste = wasted(record, worst)
+fn bottleneck_advice(record: Record, matter: Matter) -> Text? {
+  worst = Bottleneck.all.max_by(bottleneck => wasted(record, matter, bottleneck)) else never
+  waste = wasted(record, matter, worst)
   if waste <= record.supply / 5 { return none }
   "{units.percent(waste, record.supply)} of your energy went unused {worst.advice}"
 }

@@ -23,7 +23,29 @@ test "advice names the bottleneck, and is silent when there's none" {
   expect only_advice(played(Split { mining: 40, copying: 5 }, 100, 8)).ends_with("Copy more.")
   expect only_advice(played(Split { mining: 10, copying: 20 }, 100, 8)).ends_with("Mine more.")
   expect only_advice(played(balanced, 1, 15)).ends_with("`build` another.")
-  expect only_advice(played(balanced, 100, 20)).starts_with("Factories on Mercury have nothing")
+}
+
+test "idle factories don't hide a bottleneck elsewhere" {
+  var game = played(balanced, 100, 16)
+  game.obey(:send(:mercury, :venus, 1))
+  for _ in 0..2 { _ = game.advance() }
+
+  // Mercury is still working off its last salvage, which is no reason to mine more.
+  expect only_advice(game).starts_with("Factories on Mercury")
+
+  _ = game.advance()
+  lines = advice(game)
+  expect lines.size == 2
+  expect lines[0] == "Factories on Mercury have nothing left to mine. `send` them on."
+  expect lines[1].ends_with("Copy more.")
+}
+
+test "a milestone that's lost and regained isn't news" {
+  var game = played(balanced, 100, 3)
+  game.obey(:scrap_ring(game.plans[0].ring))
+  before = game
+  _ = game.advance()
+  expect game.sunlight().captured() > 0 and headlines(before, game).is_empty()
 }
 
 test "each piece of news is told once" {

@@ -274,8 +274,8 @@ pub fn atlas() -> Text {
     {orbit_atlas()}
 
     {tilt_atlas()}
-    A ring covers 22% of the sky, and all six tilts cover the whole of it. Every tilt
-    crosses the same 4%, and neighbors share another 2%, so their shade overlaps.
+    A ring covers 22% of the sky, and the six tilts together cover all of it. They
+    all cross the same 4%, and neighbors share another 2%, so their shade overlaps.
     Home is at 1 AU, so no ring at 1.2 AU can shade it.
 
     {planet_atlas()}

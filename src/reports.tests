@@ -44,7 +44,7 @@ test "the light report accounts for the sun's whole output" {
 test "the home report says which rings take its light" {
   expect home(settled_game()) == """
     Home is 7.5 °C and harsh, in 90% of its daylight.
-    Harvests fail in the north, and ports ice over each winter.
+    Northern harvests fail, and ports ice over.
     In this light it settles at 7.5 °C, going half way there each decade.
     It freezes below 0 °C, and needs about 81% of its daylight to stay above that.
 
