@@ -77,3 +77,19 @@ test "whatever the orders, no ring overfills and all that's built was mined" (tu
         + stock.at(:dust)
   }
 }
+
+fn sunlight_with_shell(orbit: solar.Orbit, tilts: [solar.Tilt]) -> Sunlight {
+  var collectors: [solar.Mass; solar.ring_count] = [0; solar.ring_count]
+  for tilt in tilts {
+    ring = Ring { orbit, tilt }
+    collectors[ring.index()] = ring.capacity()
+  }
+
+  Sunlight.through(collectors)
+}
+
+test "the goal takes 90% of the light, and a home that can stay warm" {
+  expect meets_goal(sunlight_with_shell(:au_1_2, solar.Tilt.all))
+  expect not meets_goal(sunlight_with_shell(:au_1_2, solar.Tilt.all[1..]))
+  expect not meets_goal(sunlight_with_shell(:au_0_8, solar.Tilt.all))
+}

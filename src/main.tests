@@ -61,3 +61,18 @@ test "a long wait stops for news and for warnings, and home freezes only after y
     expect lost.ends_with("The game is over. You can still read the reports, or `quit`.\n\n")
   })
 }
+
+const quick_game: [u8] = embed "../test/games/quick.txt"
+const kind_game: [u8] = embed "../test/games/kind.txt"
+
+test "the game can be won quickly at home's expense, or slowly and kindly" with scenarios {
+  with_tool(() => {
+    quick = play([quick_game.utf8_lossy()])
+    expect quick.contains("YOU WIN") and not quick.contains("WARNING")
+    expect quick.contains("It took 32 decades, and at its coldest\nhome was 0.9 °C.")
+
+    kind = play([kind_game.utf8_lossy()])
+    expect kind.contains("YOU WIN") and not kind.contains("WARNING")
+    expect kind.contains("It took 48 decades, and at its coldest\nhome was 11.6 °C.")
+  })
+}

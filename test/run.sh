@@ -14,3 +14,14 @@ expect_text usage
   "$PROGRAM" > out
 expect_text "That isn't a command"
 expect_text '=== 2120, with 48 decades left ==='
+
+# The busiest game: all 30 rings, all five planets, and every report in every decade.
+{
+  echo 'split 30 25 45'
+  for orbit in 0.3 0.2 0.5 0.8 1.2; do
+    for tilt in 90 60 120 30 150 0; do echo "build $orbit $tilt 1"; done
+  done
+  for planet in venus mars jupiter saturn; do echo "send mercury $planet 20"; done
+  for _ in $(seq 50); do printf '%s\n' next light home transit energy mass atlas help; done
+} | "$PROGRAM" > out
+expect_text 'TIME IS UP. In 2600'
