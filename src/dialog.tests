@@ -19,10 +19,24 @@ fn midgame() -> Dialog {
   dialog
 }
 
-test "in any game, reports work and change nothing, and a freeze follows a warning" (steps: Steps) {
-  var dialog = midgame(), last_warning = ""
+// Answers a command, and checks that warnings are shown and that a freeze comes only through one.
+fn Dialog.check_answer(edit self, command: Command, edit last_reply: Text) {
+  was_frozen = @session.game.is_frozen()
+  reply = @answer(command)
+  expect reply.contains("WARNING") == @session.awaits_answer()
+  if @session.game.is_frozen() and not was_frozen {
+    expect command == :yes and last_reply.contains("even if you launch no more")
+  }
+
+  last_reply = reply
+}
+
+test "in any game, a freeze follows a warning, and reports change nothing" (
+  steps: Steps,
+  is_reckless: Bool,
+) {
+  var dialog = midgame(), last_reply = ""
   for step in steps {
-    was_frozen = dialog.session.game.is_frozen()
     command: Command = match step {
       :order(order) => :order(order)
       :wait(decades) => :next(Int(decades % 8) + 1)
@@ -30,13 +44,16 @@ test "in any game, reports work and change nothing, and a freeze follows a warni
       :no => :no
     }
 
-    reply = dialog.answer(command)
-    expect reply.contains("WARNING") == dialog.session.awaits_answer()
-    if dialog.session.game.is_frozen() and not was_frozen {
-      expect step == :yes and last_warning.contains("even if you launch no more")
-    }
+    dialog.check_answer(command, edit last_reply)
+  }
 
-    last_warning = reply
+  if is_reckless {
+    flat = Plan { ring: Ring { orbit: :au_0_3, tilt: :flat }, percent: 100 }
+    dialog.check_answer(:order(:build(flat)), edit last_reply)
+    while dialog.session.game.ending() is none {
+      dialog.check_answer(:yes, edit last_reply)
+      dialog.check_answer(:next(50), edit last_reply)
+    }
   }
 
   before = dialog.session

@@ -47,6 +47,18 @@ test "an order that would freeze home is warned of, and no drops it" with scenar
   })
 }
 
+test "an order that brings a freeze nearer says by how much" with scenarios {
+  with_tool(() => {
+    expect play(["build 0.3 0", "yes", "split 26 32 42"]).ends_with("""
+      WARNING: Left to run, that order freezes home in 2250 instead of 2270.
+      The worst shade comes from the ring at 0.3 AU, 0°.
+      Type `yes` to give the order anyway, or `no` to drop it.
+
+
+      """)
+  })
+}
+
 test "a long wait stops for news and for warnings, and home freezes only after yes" with scenarios {
   with_tool(() => {
     opening: List<Str> = ["build 0.3 0", "status", "yes", "next 50", "next 50"]

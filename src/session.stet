@@ -77,6 +77,9 @@ pub fn Session.attempt(edit self, action: Action) -> Outcome {
   claim @awaits_answer() == (succeeds and result is :warned(_))
   claim if fails or result is :warned(_) { identical(@game, old @game) }
 
+  // However many warnings were overruled before, the step that freezes home needs its own yes.
+  claim if @game.is_frozen() { (old @game).is_frozen() }
+
   // An order that goes through without a warning neither brings a freeze nor brings one nearer.
   claim if succeeds and action is :order(_) and freeze_decade(@game) is some(freeze) {
     freeze_decade(old @game) is some(before) and before <= freeze
