@@ -12,3 +12,20 @@ SPEC.md is a short brief, so these were decided here.
 3. Every ton that I build comes from a mined body or from salvage, and no ton goes missing.
 4. An order that would freeze my home draws a warning first, and does nothing until I say yes.
 5. My factories never spend more energy than I have, or more on a job than the share that I gave it.
+
+## Other rules
+- The first factories are mined from Mercury. Their reactors give a steady 1 EW that isn't sunlight, so losing every ring isn't the end.
+- A decade runs under the light that it begins with. Panels wear first, then the factories work, and then shipments arrive.
+- Energy can't be stored. What a job doesn't spend is lost, and isn't passed to another job.
+- Planets share the power in proportion to their working factories, and all use the same split. Factories work in proportion to their planet's daylight, whatever its distance from the sun, and stop when it has no rock and no ore.
+- Ore stays on the planet where it is. Copying gets it before launching does.
+- Launches fill the planned rings in the order that they were asked for, and replace worn panels up to each plan's target, never past it. `build` on a planned ring changes its target and keeps its place. A lower target removes nothing.
+- In one orbit, light meets the lower tilts first.
+- Half of the mass of worn panels is salvaged, and the rest is lost as dust. Whatever is scrapped is salvaged whole.
+- Salvage goes to the planet with the most factories, counting those on their way, and preferring one that still has rock.
+- Scrapping a ring ends its shade and its plan at once. Collectors that are already in transit still arrive.
+- Moving and scrapping cost no energy. The last factories can't be scrapped.
+- A warning waits through reports and typing mistakes. `no`, another order or `next` drops it. `yes` to a `next` plays one decade.
+- `next N` stops early at a warning, at the end of the game, and when a planet becomes half gone or all gone.
+- After the game ends, the reports still work and orders don't.
+- Amounts are rounded down for display, apart from the "Spent" and "Lost to shade" columns, which go to the nearest percent.
