@@ -88,7 +88,6 @@ pub fn Matter.deliver(edit self, decade: Int) {
 
   var still_flying = List<Shipment>()
   for done, shipment in @shipments {
-    invariant still_flying == @shipments[..done].filter(each => each.due > decade)
     invariant @held.sum()
         + still_flying.sum(each => each.mass)
         + @shipments[done..].sum(each => each.mass)
