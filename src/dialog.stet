@@ -14,6 +14,7 @@ pub fn Dialog.greeting(self) -> Text { "{story.opening}\n\n{reports.status(@sess
 
 pub fn Dialog.answer(edit self, command: Command) -> Text {
   // Nothing but `yes` overrules a warning.
+  claim if command is not :yes { Session.confirm never called }
   claim if command is not :yes {
     @session.has_overruled_warning == old @session.has_overruled_warning
   }

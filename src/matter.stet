@@ -81,10 +81,19 @@ pub fn Matter.ship(edit self, shipment: Shipment) {
   @shipments.push(shipment)
 }
 
+spec fn arriving(shipments: [Shipment], index: Int, decade: Int) -> Int {
+  shipments.sum(each => if each.due <= decade and each.to.index() == index { each.mass } else { 0 })
+}
+
 // Unloads the shipments that are due by this decade.
 pub fn Matter.deliver(edit self, decade: Int) {
   claim @shipments == (old @shipments).filter(shipment => shipment.due > decade)
   claim every body: Body { @at(:rock(body)) == (old self).at(:rock(body)) }
+
+  // Each place gains just what was shipped to it.
+  claim every index in 0..place_count {
+    @held[index] == (old @held)[index] + arriving(old @shipments, index, decade)
+  }
 
   var still_flying = List<Shipment>()
   for done, shipment in @shipments {
@@ -92,6 +101,9 @@ pub fn Matter.deliver(edit self, decade: Int) {
         + still_flying.sum(each => each.mass)
         + @shipments[done..].sum(each => each.mass)
       == all_matter
+    invariant every index in 0..place_count {
+      @held[index] == (old @held)[index] + arriving(@shipments[..done], index, decade)
+    }
 
     if shipment.due > decade {
       still_flying.push(shipment)
