@@ -2,7 +2,6 @@
 //
 // Seen from the sun, a ring is a band around the sky. The sky is cut into patches by which bands
 // cross them, and each patch has one beam, which every ring in its way takes its part of.
-import arrays
 import ./solar { Mass, Orbit, Power, Ring, Tilt, portion, ring_count, sun_output }
 
 // All six bands cross at the hub, and neighbors overlap along a seam. A stripe has just one band.
@@ -50,7 +49,9 @@ type Beams = [Power; patch_count]
 fn unshaded_beams() -> Beams {
   claim result.sum() == sun_output
 
-  arrays.filled_by(index => sun_output / 100 * Patch.all[index].percent)
+  var beams: Beams = [0; patch_count]
+  for index, patch in Patch.all { beams[index] = sun_output / 100 * patch.percent }
+  beams
 }
 
 // Takes a ring's catch out of the beams, and returns it.

@@ -1,6 +1,5 @@
 // Keeps the books on every ton in the solar system. Other modules can only move matter from one
 // place to another, along the routes that `may_move` lists.
-import arrays
 import ./solar { Body, Mass, Ring, all_matter, ring_count }
 
 pub type Place =
@@ -54,7 +53,9 @@ pub fn Matter.at(self, place: Place) -> Mass { @held[place.index()] }
 
 // The mass in each ring, by the ring's index.
 pub fn Matter.collectors(self) -> [Mass; ring_count] {
-  arrays.filled_by(index => @held[15 + index])
+  var masses: [Mass; ring_count] = [0; ring_count]
+  for ring in solar.rings { masses[ring.index()] = @at(:collectors(ring)) }
+  masses
 }
 
 pub fn Matter.move(edit self, from: Place, to: Place, mass: Mass) {
