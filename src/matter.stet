@@ -1,5 +1,5 @@
 // Keeps the books on every ton in the solar system. Other modules can only move matter from one
-// place to another, along the routes that `may_move` lists.
+// place to another, along the routes that `may_move` and `may_ship` list.
 import ./solar { Body, Mass, Ring, all_matter, ring_count }
 
 pub type Place =
@@ -23,13 +23,50 @@ fn Place.index(self) -> Int {
   }
 }
 
-// Things are built only from ore, and ore comes only from mining or from salvage.
-pub table may_move(from: Place, to: Place) -> Bool {
-  :rock(_)       | :ore(_)                         => true
-  :ore(_)        | :factories(_) or :collectors(_) => true
-  :factories(_)  | :factories(_) or :ore(_)        => true
-  :collectors(_) | :ore(_) or :dust                => true
-  _              | _                               => false
+// What can happen on the spot, and so at once.
+pub fn may_move(from: Place, to: Place) -> Bool {
+  match (from, to) {
+    (:rock(here), :ore(there)) => here == there
+    (:ore(here), :factories(there)) => here == there
+    (:factories(here), :ore(there)) => here == there
+    (:collectors(_), :dust) => true
+    else => false
+  }
+}
+
+// What can cross space, which takes time.
+pub fn may_ship(from: Place, to: Place) -> Bool {
+  match (from, to) {
+    (:ore(_), :collectors(_)) | (:collectors(_), :ore(_)) => true
+    (:factories(here), :factories(there)) => here != there
+    else => false
+  }
+}
+
+spec fn planet_of(place: Place) -> Body? {
+  match place {
+    :rock(body) | :ore(body) | :factories(body) => body
+    :collectors(_) | :dust => none
+  }
+}
+
+// What no route may ever do, whichever ones are added.
+pub proof fn routes_are_honest(from: Place, to: Place) {
+  require may_move(from, to) or may_ship(from, to)
+
+  // Nothing turns back into rock, and dust is lost for good.
+  claim to is not :rock(_) and from is not :dust
+
+  // Rock only becomes ore, and things are built only from ore.
+  claim if from is :rock(_) { to is :ore(_) }
+  claim if to is :collectors(_) { from is :ore(_) }
+  claim if to is :factories(_) { from is :ore(_) | :factories(_) }
+
+  // Nothing reaches or leaves a planet at once, and only factories go from one planet to another.
+  claim if may_move(from, to) { planet_of(from) == planet_of(to) }
+  claim if planet_of(from) is some(here) and planet_of(to) is some(there) and here != there {
+    from is :factories(_) and to is :factories(_)
+  }
 }
 
 // It arrives as the decade numbered `due` begins.
@@ -38,7 +75,12 @@ pub data Shipment { from: Place, to: Place, mass: Mass, due: Int }
 pub type Matter { held: [Mass; place_count], pub readonly shipments: List<Shipment> }
   // No ton appears from nowhere, and none goes missing.
   claim @held.sum() + @shipments.sum(shipment => shipment.mass) == all_matter
-  claim every shipment in @shipments { may_move(shipment.from, shipment.to) }
+  claim every shipment in @shipments { may_ship(shipment.from, shipment.to) }
+
+  // A planet never grows back.
+  claim every method {
+    every body: Body { @at(:rock(body)) <= (old self).at(:rock(body)) }
+  }
 
 // The planets, before anything is mined.
 pub fn Matter.new() -> Matter {
@@ -59,23 +101,27 @@ pub fn Matter.collectors(self) -> [Mass; ring_count] {
 }
 
 pub fn Matter.move(edit self, from: Place, to: Place, mass: Mass) {
-  proved require may_move(from, to) and from != to
+  proved require may_move(from, to)
   proved require mass <= @at(from)
   claim every place: Place {
     @at(place) - (old self).at(place)
       == if place == to { mass } else if place == from { -mass } else { 0 }
   }
 
+  claim @shipments == old @shipments
+
   @held[from.index()] -= mass
   @held[to.index()] += mass
 }
 
 pub fn Matter.ship(edit self, shipment: Shipment) {
-  proved require may_move(shipment.from, shipment.to)
+  proved require may_ship(shipment.from, shipment.to)
   proved require shipment.mass <= @at(shipment.from)
   claim every place: Place {
     (old self).at(place) - @at(place) == if place == shipment.from { shipment.mass } else { 0 }
   }
+
+  claim @shipments == if shipment.mass == 0 { old @shipments } else { old @shipments + [shipment] }
 
   if shipment.mass == 0 { return }
   @held[shipment.from.index()] -= shipment.mass

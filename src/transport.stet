@@ -50,7 +50,7 @@ pub fn wear_rings(edit matter: Matter, decade: Int) -> Int {
 }
 
 pub fn send_factories(edit matter: Matter, from: Body, to: Body, mass: Mass, departs: Int) {
-  proved require mass <= matter.at(:factories(from))
+  proved require from != to and mass <= matter.at(:factories(from))
 
   due = departs + travel_decades(from.distance, to.distance)
   matter.ship(Shipment { from: :factories(from), to: :factories(to), mass, due })
