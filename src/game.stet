@@ -39,7 +39,12 @@ pub fn Game.new() -> Game {
 
 pub fn Game.sunlight(self) -> Sunlight { Sunlight.through(@matter.collectors()) }
 
-pub fn power_supply(sunlight: Sunlight) -> Int { sunlight.captured() + reactor_power }
+pub fn power_supply(sunlight: Sunlight) -> Int {
+  // It's the light that didn't escape, counted once, and the reactors' 1 EW.
+  claim result == solar.sun_output - sunlight.escaping + 1_000_000_000
+
+  sunlight.captured() + reactor_power
+}
 
 pub fn Game.is_frozen(self) -> Bool { climate.is_frozen(@temperature) }
 
@@ -67,7 +72,13 @@ pub data Record { supply: Int, split: Split, shifts: List<Shift>, worn: Int }
 pub fn Game.advance(edit self) -> Record {
   proved require @decade < last_decade
   claim @decade == old @decade + 1
-  claim result.shifts.sum(shift => shift.power) <= power_supply((old self).sunlight())
+
+  // The decade has the light that the rings stop as it begins, and the reactors' power.
+  claim result.supply
+    == solar.sun_output
+      - light.light_past((old @matter).collectors(), solar.ring_count)
+      + reactor_power
+  claim result.shifts.sum(shift => shift.power) <= result.supply
 
   sunlight = @sunlight()
   supply = power_supply(sunlight)

@@ -48,10 +48,31 @@ type Beams = [Power; patch_count]
 
 fn unshaded_beams() -> Beams {
   claim result.sum() == sun_output
+  claim every index in 0..patch_count {
+    result[index] == sun_output / 100 * Patch.all[index].percent
+  }
 
   var beams: Beams = [0; patch_count]
   for index, patch in Patch.all { beams[index] = sun_output / 100 * patch.percent }
   beams
+}
+
+// The light in a patch once it has passed this many rings. Each ring whose band crosses the patch
+// takes the fraction that it covers from what the rings before it let through.
+spec fn beam_past(collectors: [Mass; ring_count], patch: Patch, passed: Int) -> Int {
+  require 0 <= passed <= ring_count
+
+  if passed == 0 { return sun_output / 100 * patch.percent }
+  (ring, arriving) = (solar.rings[passed - 1], beam_past(collectors, patch, passed - 1))
+  if not crosses(ring.tilt, patch) { return arriving }
+  arriving - arriving * min(collectors[passed - 1], ring.capacity()) / ring.capacity()
+}
+
+// The same, over the whole sky.
+pub spec fn light_past(collectors: [Mass; ring_count], passed: Int) -> Int {
+  require 0 <= passed <= ring_count
+
+  Patch.all.sum(patch => beam_past(collectors, patch, passed))
 }
 
 // Takes a ring's catch out of the beams, and returns it.
@@ -110,13 +131,31 @@ pub type Sunlight {
   pub readonly escaping: Power,
   daylight: List<Daylight>,  // behind each ring
 }
+  claim @caught.size == ring_count and @daylight.size == ring_count
   claim @caught.sum() + @escaping == sun_output
 
 // Takes the mass of collectors in each ring, by the ring's index.
 pub fn Sunlight.through(collectors: [Mass; ring_count]) -> Sunlight {
+  // A ring catches just the light that gets to it and doesn't get past it, and the rest escapes.
+  claim every ring: Ring {
+    result.caught_by(ring)
+      == light_past(collectors, ring.index()) - light_past(collectors, ring.index() + 1)
+  }
+
+  claim result.escaping == light_past(collectors, ring_count)
+
   var beams = unshaded_beams(), caught = List<Power>(), daylight = List<Daylight>()
-  for ring in solar.rings {
+  for passed, ring in solar.rings {
+    invariant caught.size == passed and daylight.size == passed
     invariant caught.sum() + beams.sum() == sun_output
+    invariant every index in 0..patch_count {
+      beams[index] == beam_past(collectors, Patch.all[index], passed)
+    }
+
+    invariant beams.sum() == light_past(collectors, passed)
+    invariant every index in 0..passed {
+      caught[index] == light_past(collectors, index) - light_past(collectors, index + 1)
+    }
 
     caught.push(intercept(edit beams, ring, collectors[ring.index()]))
     daylight.push(daylight_in(beams))

@@ -95,6 +95,8 @@ pub fn Matter.at(self, place: Place) -> Mass { @held[place.index()] }
 
 // The mass in each ring, by the ring's index.
 pub fn Matter.collectors(self) -> [Mass; ring_count] {
+  claim every ring: Ring { result[ring.index()] == @at(:collectors(ring)) }
+
   var masses: [Mass; ring_count] = [0; ring_count]
   for ring in solar.rings { masses[ring.index()] = @at(:collectors(ring)) }
   masses

@@ -67,6 +67,18 @@ pub const rings: List<Ring> =
 // Rings are numbered in the order that sunlight meets them.
 pub fn Ring.index(self) -> Int { Int(@orbit) * Tilt.all.size + Int(@tilt) }
 
+// Each ring has a number of its own, and light meets a nearer orbit first, and then a lower tilt.
+pub proof fn rings_are_in_order(first: Ring, second: Ring) {
+  claim rings.size == ring_count
+  claim rings[first.index()] == first by {
+    prove every index in 0..ring_count { rings[index].index() == index }
+  }
+
+  claim (first.index() < second.index())
+    == (first.orbit.distance < second.orbit.distance
+      or (first.orbit == second.orbit and first.tilt.degrees < second.tilt.degrees))
+}
+
 // The mass of collectors that fills the ring, which grows with the square of its radius.
 pub fn Ring.capacity(self) -> Mass { 620_000_000_000 * @orbit.distance * @orbit.distance }
 
