@@ -80,6 +80,19 @@ pub fn Game.advance(edit self) -> Record {
       + reactor_power
   claim result.shifts.sum(shift => shift.power) <= result.supply
 
+  // Each planet works, and home warms or cools, in the daylight at its own distance.
+  claim every shift in result.shifts {
+    shift.power * light.full_daylight
+      <= (old @matter).at(:factories(shift.body))
+        * light.daylight_at((old @matter).collectors(), shift.body.distance)
+        * works.gigawatts_per_megaton
+  }
+
+  claim @temperature == climate.after_decade(
+    old @temperature,
+    light.daylight_at((old @matter).collectors(), solar.home_distance),
+  )
+
   sunlight = @sunlight()
   supply = power_supply(sunlight)
   worn = transport.wear_rings(edit @matter, @decade)

@@ -2,7 +2,7 @@
 //
 // Seen from the sun, a ring is a band around the sky. The sky is cut into patches by which bands
 // cross them, and each patch has one beam, which every ring in its way takes its part of.
-import ./solar { Mass, Orbit, Power, Ring, Tilt, portion, ring_count, sun_output }
+import ./solar { Body, Mass, Orbit, Power, Ring, Tilt, portion, ring_count, sun_output }
 
 // All six bands cross at the hub, and neighbors overlap along a seam. A stripe has just one band.
 table Patch  | percent: solar.Percent {
@@ -75,6 +75,20 @@ pub spec fn light_past(collectors: [Mass; ring_count], passed: Int) -> Int {
   Patch.all.sum(patch => beam_past(collectors, patch, passed))
 }
 
+// The part of the flat band's light that's left once it has passed this many rings.
+spec fn daylight_past(collectors: [Mass; ring_count], passed: Int) -> Int {
+  require 0 <= passed <= ring_count
+
+  flat_band = [Patch.hub, :stripe_0, :seam_15, :seam_165]
+  full_daylight * flat_band.sum(patch => beam_past(collectors, patch, passed))
+    / flat_band.sum(patch => beam_past(collectors, patch, 0))
+}
+
+// A world is shaded by every ring that's closer to the sun than it is, and by no other.
+pub spec fn daylight_at(collectors: [Mass; ring_count], distance: solar.Distance) -> Int {
+  daylight_past(collectors, solar.rings_inside(distance))
+}
+
 // Takes a ring's catch out of the beams, and returns it.
 fn intercept(edit beams: Beams, ring: Ring, collectors: Mass) -> Int {
   // What this ring catches is gone from the beams, so no later ring can catch it too.
@@ -117,6 +131,13 @@ pub fn full_ring_shade_percent(tilt: Tilt) -> Int {
 
 // The planets move in the flat band, so over a year they get the average of its beams.
 fn daylight_in(beams: Beams) -> Daylight {
+  claim result
+    == full_daylight
+      * (
+        beams[Int(Patch.hub)] + beams[Int(Patch.stripe_0)] + beams[Int(Patch.seam_15)]
+          + beams[Int(Patch.seam_165)]
+      ) / band_output
+
   var light = 0
   for index, patch in Patch.all {
     if crosses(:flat, patch) { light += beams[index] }
@@ -144,6 +165,12 @@ pub fn Sunlight.through(collectors: [Mass; ring_count]) -> Sunlight {
 
   claim result.escaping == light_past(collectors, ring_count)
 
+  claim every body: Body {
+    result.at_planet(body) == daylight_at(collectors, body.distance)
+  }
+
+  claim result.at_home() == daylight_at(collectors, solar.home_distance)
+
   var beams = unshaded_beams(), caught = List<Power>(), daylight = List<Daylight>()
   for passed, ring in solar.rings {
     invariant caught.size == passed and daylight.size == passed
@@ -156,6 +183,8 @@ pub fn Sunlight.through(collectors: [Mass; ring_count]) -> Sunlight {
     invariant every index in 0..passed {
       caught[index] == light_past(collectors, index) - light_past(collectors, index + 1)
     }
+
+    invariant every index in 0..passed { daylight[index] == daylight_past(collectors, index + 1) }
 
     caught.push(intercept(edit beams, ring, collectors[ring.index()]))
     daylight.push(daylight_in(beams))
@@ -175,6 +204,8 @@ pub fn Sunlight.captured(self) -> Power {
 pub fn Sunlight.daylight_behind(self, orbit: Orbit) -> Daylight {
   @daylight[Ring { orbit, tilt: :by_150 }.index()]
 }
+
+pub fn Sunlight.at_planet(self, body: Body) -> Daylight { @daylight_behind(body.behind) }
 
 pub fn Sunlight.at_home(self) -> Daylight { @daylight_behind(solar.home_is_behind) }
 

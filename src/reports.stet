@@ -69,7 +69,7 @@ fn planet_table(game: Game) -> Text? {
       units.mass(ore),
       units.mass(factories),
       units.mass(arriving),
-      daylight(sunlight.daylight_behind(body.behind)),
+      daylight(sunlight.at_planet(body)),
     ])
   }
 

@@ -50,11 +50,13 @@ claim every body: Body {
   }
 }
 
-// The last orbit between the sun and the home world, which is at 1 AU.
+pub const home_distance = 100
+
+// The last orbit between the sun and the home world.
 pub const home_is_behind = Orbit.au_0_8
 
 claim every orbit: Orbit {
-  (orbit.distance < 100) == (Int(orbit) <= Int(home_is_behind))
+  (orbit.distance < home_distance) == (Int(orbit) <= Int(home_is_behind))
 }
 
 pub data Ring { orbit: Orbit, tilt: Tilt }
@@ -77,6 +79,16 @@ pub proof fn rings_are_in_order(first: Ring, second: Ring) {
   claim (first.index() < second.index())
     == (first.orbit.distance < second.orbit.distance
       or (first.orbit == second.orbit and first.tilt.degrees < second.tilt.degrees))
+}
+
+// How many rings are closer to the sun than this.
+pub spec fn rings_inside(distance: Distance) -> Int {
+  Orbit.all.count(orbit => orbit.distance < distance) * Tilt.all.size
+}
+
+// Those are the rings that light meets first.
+pub proof fn inner_rings_come_first(ring: Ring, distance: Distance) {
+  claim (ring.index() < rings_inside(distance)) == (ring.orbit.distance < distance)
 }
 
 // The mass of collectors that fills the ring, which grows with the square of its radius.

@@ -36,6 +36,10 @@ pub fn surviving(ring: Ring, collectors: Int) -> Int {
 // Takes a decade's failed panels out of every ring, and returns their mass. Half of it is salvaged,
 // and the rest is lost as dust.
 pub fn wear_rings(edit matter: Matter, decade: Int) -> Int {
+  claim every body: Body {
+    matter.at(:factories(body)) == (old matter).at(:factories(body))
+  }
+
   var total = 0
   for ring in solar.rings {
     collectors = matter.at(:collectors(ring))

@@ -33,8 +33,15 @@ spec fn keeps_to(shift: Shift, split: Split) -> Bool {
 // The mass of factories that can work. Their furnaces need sunlight, so shade idles some of them,
 // and they all stop on a planet that has nothing left to work on.
 pub fn working_factories(matter: Matter, sunlight: Sunlight, body: Body) -> solar.Mass {
+  claim result
+    == if matter.at(:rock(body)) + matter.at(:ore(body)) == 0 {
+      0
+    } else {
+      matter.at(:factories(body)) * sunlight.at_planet(body) / full_daylight
+    }
+
   if matter.at(:rock(body)) == 0 and matter.at(:ore(body)) == 0 { return 0 }
-  portion(matter.at(:factories(body)), sunlight.daylight_behind(body.behind), full_daylight)
+  portion(matter.at(:factories(body)), sunlight.at_planet(body), full_daylight)
 }
 
 // The part of the supply that the factories on all the planets can take.
@@ -59,9 +66,20 @@ pub fn work(
   claim result.sum(shift => shift.power) <= supply
   claim every shift in result { keeps_to(shift, split) }
 
+  // No planet is given more than its factories can use in its own daylight.
+  claim every shift in result {
+    shift.power <= working_factories(old matter, sunlight, shift.body) * gigawatts_per_megaton
+  }
+
   working = Body.all.map(body => working_factories(matter, sunlight, body))
   var power_left = usable_power(matter, sunlight, supply), shifts = List<Shift>()
   for index, body in Body.all {
+    invariant 0 <= power_left <= working[index..].sum() * gigawatts_per_megaton
+    invariant shifts.sum(shift => shift.power) + power_left <= supply
+    invariant every shift in shifts {
+      keeps_to(shift, split) and shift.power <= working[Int(shift.body)] * gigawatts_per_megaton
+    }
+
     if working[index] == 0 { continue }
     power = portion(power_left, working[index], working[index..].sum())
     power_left -= power
@@ -81,7 +99,7 @@ fn work_shift(
   decade: Int,
 ) -> Shift {
   require power >= 0
-  claim result.power == power and keeps_to(result, split)
+  claim result.body == body and result.power == power and keeps_to(result, split)
 
   mined = jobs.mine(edit matter, body, portion(power, split.mining, 100))
   copied = jobs.copy_factories(edit matter, body, portion(power, split.copying, 100))

@@ -42,6 +42,15 @@ test "a ring slows the factories behind it, and not those in front" {
   expect powers(work_once(edit matter, 1_000_000)) == [(:mercury, 100_000), (:venus, 75_000)]
 }
 
+test "each planet is shaded by just the orbits that are closer to the sun" {
+  (body, ring) = (each(Body.all), Ring { orbit: each(solar.Orbit.all), tilt: :flat })
+  var matter = Matter.new()
+  add_factories(edit matter, body, 100)
+  add_collectors(edit matter, ring, ring.capacity() / 4)
+  power = if ring.orbit.distance < body.distance { 75_000 } else { 100_000 }
+  expect powers(work_once(edit matter, 1_000_000)) == [(body, power)]
+}
+
 test "a planet with no rock and no ore draws no power" {
   var matter = Matter.new()
   add_factories(edit matter, :mercury, Body.mercury.rock)
