@@ -1,6 +1,6 @@
 // The three jobs that a planet's factories do. Each takes a budget of energy, and does as much as
 // that and its materials allow. Costs are in gigawatt-decades per megaton.
-import ./matter { Matter, Shipment }
+import ./matter { Matter, Place, Shipment }
 import ./solar { Body, Mass, Orbit, Percent, Ring }
 import ./transport
 
@@ -35,14 +35,27 @@ fn orbital_speed(distance: solar.Distance) -> Int { (88_700 / distance).isqrt() 
 
 // A launch has to climb off the planet, and then match the orbit's speed.
 pub fn launch_cost(body: Body, orbit: Orbit) -> Cost {
+  claim result >= lift_cost(body)
+
   lift_cost(body) + (orbital_speed(body.distance) - orbital_speed(orbit.distance)).abs() / 3
+}
+
+// The energy that it took to launch a shipment. Salvage and factories travel free.
+pub spec fn launch_energy(shipment: Shipment) -> Int {
+  match (shipment.from, shipment.to) {
+    (:ore(body), :collectors(ring)) => shipment.mass * launch_cost(body, ring.orbit)
+    else => 0
+  }
 }
 
 pub fn mine(edit matter: Matter, body: Body, budget: Int) -> Output {
   require budget >= 0
   claim 0 <= result.energy <= budget
   claim result.energy == result.mass * mining_cost(body)
-  claim matter.at(:ore(body)) == (old matter).at(:ore(body)) + result.mass
+  claim matter.has_moved(old matter, :rock(body), :ore(body), result.mass)
+
+  // It stops only when the rock or the energy runs out.
+  claim matter.at(:rock(body)) == 0 or budget - result.energy < mining_cost(body)
 
   mass = min(matter.at(:rock(body)), budget / mining_cost(body))
   matter.move(:rock(body), :ore(body), mass)
@@ -53,11 +66,21 @@ pub fn copy_factories(edit matter: Matter, body: Body, budget: Int) -> Output {
   require budget >= 0
   claim 0 <= result.energy <= budget
   claim result.energy == result.mass * copy_cost
-  claim matter.at(:factories(body)) == (old matter).at(:factories(body)) + result.mass
+  claim matter.has_moved(old matter, :ore(body), :factories(body), result.mass)
+
+  // It stops only when the ore or the energy runs out.
+  claim matter.at(:ore(body)) == 0 or budget - result.energy < copy_cost
 
   mass = min(matter.at(:ore(body)), budget / copy_cost)
   matter.move(:ore(body), :factories(body), mass)
   Output { mass, energy: mass * copy_cost }
+}
+
+spec fn is_launch(shipment: Shipment, body: Body, plans: [Plan], decade: Int) -> Bool {
+  shipment.from == :ore(body)
+    and shipment.to is :collectors(ring)
+    and plans.any(plan => plan.ring == ring)
+    and shipment.due == decade + 1 + transport.travel_decades(body.distance, ring.orbit.distance)
 }
 
 // Serves the plans in order, so a later one gets only what the earlier ones have no room for. This
@@ -65,10 +88,26 @@ pub fn copy_factories(edit matter: Matter, body: Body, budget: Int) -> Output {
 pub fn launch(edit matter: Matter, body: Body, budget: Int, plans: [Plan], decade: Int) -> Output {
   require budget >= 0
   claim 0 <= result.energy <= budget
-  claim matter.at(:ore(body)) == (old matter).at(:ore(body)) - result.mass
+  claim every place: Place {
+    (old matter).at(place) - matter.at(place) == if place == :ore(body) { result.mass } else { 0 }
+  }
+
+  // It's charged for just what it puts in transit, and no ton flies free.
+  claim matter.shipments.sum(launch_energy)
+    == (old matter).shipments.sum(launch_energy) + result.energy
+  claim result.energy >= result.mass * lift_cost(body)
+
+  // It adds only collectors for the planned rings, which leave as the decade ends.
+  claim (old matter).shipments.is_prefix_of(matter.shipments)
+  claim every shipment in matter.shipments[(old matter).shipments.size..] {
+    is_launch(shipment, body, plans, decade)
+  }
 
   var output = Output {}
   for plan in plans {
+    invariant matter.shipments.sum(launch_energy)
+      == (old matter).shipments.sum(launch_energy) + output.energy
+
     cost = launch_cost(body, plan.ring.orbit)
     affordable = min(matter.at(:ore(body)), (budget - output.energy) / cost)
     due = decade + 1 + transport.travel_decades(body.distance, plan.ring.orbit.distance)

@@ -15,6 +15,20 @@ test launch_cost {
   :jupiter, :au_1_2 => 28
 }
 
+test "a launch is charged in full, from any planet to any orbit" {
+  (body, ring) = (each(Body.all), Ring { orbit: each(Orbit.all), tilt: :by_90 })
+  costs = [
+    [9, 5, 4, 7, 9],
+    [17, 13, 9, 7, 9],
+    [17, 13, 9, 6, 4],
+    [41, 37, 33, 30, 28],
+    [33, 29, 25, 22, 20],
+  ]
+  var matter = with_ore(body, 10)
+  expect launch(edit matter, body, plenty, [Plan { ring, percent: 100 }], 0)
+    == Output { mass: 10, energy: 10 * costs[Int(body)][Int(ring.orbit)] }
+}
+
 test "mining stops when the energy or the planet runs out" {
   var matter = Matter.new()
   expect mine(edit matter, :venus, 65) == Output { mass: 10, energy: 60 }

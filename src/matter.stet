@@ -102,15 +102,18 @@ pub fn Matter.collectors(self) -> [Mass; ring_count] {
   masses
 }
 
+// This mass has gone from one place to the other since `before`, and nothing else has changed.
+pub spec fn Matter.has_moved(self, before: Matter, from: Place, to: Place, mass: Int) -> Bool {
+  @shipments == before.shipments and every place: Place {
+    @at(place) - before.at(place)
+      == if place == to { mass } else if place == from { -mass } else { 0 }
+  }
+}
+
 pub fn Matter.move(edit self, from: Place, to: Place, mass: Mass) {
   proved require may_move(from, to)
   proved require mass <= @at(from)
-  claim every place: Place {
-    @at(place) - (old self).at(place)
-      == if place == to { mass } else if place == from { -mass } else { 0 }
-  }
-
-  claim @shipments == old @shipments
+  claim @has_moved(old self, from, to, mass)
 
   @held[from.index()] -= mass
   @held[to.index()] += mass
