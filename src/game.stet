@@ -80,6 +80,13 @@ pub fn Game.advance(edit self) -> Record {
       + reactor_power
   claim result.shifts.sum(shift => shift.power) <= result.supply
 
+  // What was really mined, copied and launched costs no more than each job's share of that.
+  claim works.account_for(result.shifts, old @matter, @matter, @decade)
+  claim jobs.mining_energy(old @matter, @matter) * 100 <= result.supply * (old @split).mining
+  claim jobs.copying_energy(old @matter, @matter) * 100 <= result.supply * (old @split).copying
+  claim jobs.launching_energy(old @matter, @matter, @decade) * 100
+    <= result.supply * (old @split).launching()
+
   // Each planet works, and home warms or cools, in the daylight at its own distance.
   claim every shift in result.shifts {
     shift.power * light.full_daylight
@@ -96,7 +103,9 @@ pub fn Game.advance(edit self) -> Record {
   sunlight = @sunlight()
   supply = power_supply(sunlight)
   worn = transport.wear_rings(edit @matter, @decade)
+  prove jobs.launching_energy(old @matter, @matter, @decade + 1) == 0
   shifts = works.work(edit @matter, sunlight, supply, @split, @plans, @decade)
+  proof works.totals_keep_to(shifts, @split, supply)
   @temperature = climate.after_decade(@temperature, sunlight.at_home())
   @coldest = min(@coldest, @temperature)
   @decade += 1

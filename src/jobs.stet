@@ -41,11 +41,29 @@ pub fn launch_cost(body: Body, orbit: Orbit) -> Cost {
 }
 
 // The energy that it took to launch a shipment. Salvage and factories travel free.
-pub spec fn launch_energy(shipment: Shipment) -> Int {
+spec fn launch_energy(shipment: Shipment) -> Int {
   match (shipment.from, shipment.to) {
     (:ore(body), :collectors(ring)) => shipment.mass * launch_cost(body, ring.orbit)
     else => 0
   }
+}
+
+// The energy that it took to get from one state of things to another, judged only by the matter.
+pub spec fn mining_energy(before: Matter, after: Matter) -> Int {
+  Body.all.sum(body => (before.at(:rock(body)) - after.at(:rock(body))) * mining_cost(body))
+}
+
+pub spec fn copying_energy(before: Matter, after: Matter) -> Int {
+  (after.factory_mass() - before.factory_mass()) * copy_cost
+}
+
+// This leaves out what was due by the decade `now`, which may have landed.
+pub spec fn launching_energy(before: Matter, after: Matter, now: Int) -> Int {
+  energy_in_flight(after.shipments, now) - energy_in_flight(before.shipments, now)
+}
+
+spec fn energy_in_flight(shipments: [Shipment], now: Int) -> Int {
+  shipments.sum(shipment => if shipment.due > now { launch_energy(shipment) } else { 0 })
 }
 
 pub fn mine(edit matter: Matter, body: Body, budget: Int) -> Output {
@@ -93,9 +111,9 @@ pub fn launch(edit matter: Matter, body: Body, budget: Int, plans: [Plan], decad
   }
 
   // It's charged for just what it puts in transit, and no ton flies free.
-  claim matter.shipments.sum(launch_energy)
-    == (old matter).shipments.sum(launch_energy) + result.energy
+  claim result.energy == launching_energy(old matter, matter, decade + 1)
   claim result.energy >= result.mass * lift_cost(body)
+  claim matter.factory_mass() == (old matter).factory_mass()
 
   // It adds only collectors for the planned rings, which leave as the decade ends.
   claim (old matter).shipments.is_prefix_of(matter.shipments)
@@ -105,8 +123,8 @@ pub fn launch(edit matter: Matter, body: Body, budget: Int, plans: [Plan], decad
 
   var output = Output {}
   for plan in plans {
-    invariant matter.shipments.sum(launch_energy)
-      == (old matter).shipments.sum(launch_energy) + output.energy
+    invariant output.energy == launching_energy(old matter, matter, decade + 1)
+    invariant matter.factory_mass() == (old matter).factory_mass()
 
     cost = launch_cost(body, plan.ring.orbit)
     affordable = min(matter.at(:ore(body)), (budget - output.energy) / cost)

@@ -93,6 +93,15 @@ pub fn Matter.new() -> Matter {
 
 pub fn Matter.at(self, place: Place) -> Mass { @held[place.index()] }
 
+// All the factories, counting those in transit.
+pub spec fn Matter.factory_mass(self) -> Int {
+  Body.all.sum(body => @at(:factories(body))) + factories_among(@shipments)
+}
+
+spec fn factories_among(shipments: [Shipment]) -> Int {
+  shipments.sum(shipment => if shipment.to is :factories(_) { shipment.mass } else { 0 })
+}
+
 // The mass in each ring, by the ring's index.
 pub fn Matter.collectors(self) -> [Mass; ring_count] {
   claim every ring: Ring { result[ring.index()] == @at(:collectors(ring)) }
@@ -141,6 +150,7 @@ spec fn arriving(shipments: [Shipment], index: Int, decade: Int) -> Int {
 pub fn Matter.deliver(edit self, decade: Int) {
   claim @shipments == (old @shipments).filter(shipment => shipment.due > decade)
   claim every body: Body { @at(:rock(body)) == (old self).at(:rock(body)) }
+  claim @factory_mass() == (old self).factory_mass()
 
   // Each place gains just what was shipped to it.
   claim every index in 0..place_count {
@@ -156,6 +166,9 @@ pub fn Matter.deliver(edit self, decade: Int) {
     invariant every index in 0..place_count {
       @held[index] == (old @held)[index] + arriving(@shipments[..done], index, decade)
     }
+
+    invariant Body.all.sum(body => @held[10 + Int(body)]) + factories_among(still_flying)
+      == Body.all.sum(body => (old @held)[10 + Int(body)]) + factories_among(@shipments[..done])
 
     if shipment.due > decade {
       still_flying.push(shipment)

@@ -40,8 +40,17 @@ pub fn wear_rings(edit matter: Matter, decade: Int) -> Int {
     matter.at(:factories(body)) == (old matter).at(:factories(body))
   }
 
+  claim every body: Body { matter.at(:rock(body)) == (old matter).at(:rock(body)) }
+  claim matter.factory_mass() == (old matter).factory_mass()
+  claim (old matter).shipments.is_prefix_of(matter.shipments)
+  claim every shipment in matter.shipments[(old matter).shipments.size..] {
+    shipment.from is :collectors(_)
+  }
+
   var total = 0
   for ring in solar.rings {
+    invariant matter.factory_mass() == (old matter).factory_mass()
+
     collectors = matter.at(:collectors(ring))
     worn = collectors - surviving(ring, collectors)
     if worn == 0 { continue }
