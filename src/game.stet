@@ -29,6 +29,8 @@ pub type Game {
   pub readonly plans: List<Plan> = [],
   pub readonly last_record: Record? = none,
 }
+  // Nothing is still in transit after it's due.
+  claim every shipment in @matter.shipments { shipment.due > @decade }
 
 pub fn Game.new() -> Game {
   var matter = Matter.new()
@@ -87,6 +89,11 @@ pub fn Game.advance(edit self) -> Record {
   claim jobs.launching_energy(old @matter, @matter, @decade) * 100
     <= result.supply * (old @split).launching()
 
+  // Nothing lands early.
+  claim every shipment in old @matter.shipments {
+    if shipment.due > @decade { @matter.shipments.has(shipment) }
+  }
+
   // Each planet works, and home warms or cools, in the daylight at its own distance.
   claim every shift in result.shifts {
     shift.power * light.full_daylight
@@ -134,9 +141,39 @@ pub table Refusal | message: Str {
   last_factories  | "Those are your last factories, and nothing else can make more."
 }
 
+// What an order does to the matter. None of them builds anything.
+spec fn is_carried_out(order: Order, before: Matter, after: Matter, decade: Int) -> Bool {
+  match order {
+    :split(_) | :build(_) | :stop(_) | :stop_all => after == before
+
+    // The whole ring leaves at once.
+    :scrap_ring(ring) => after.shipments.last() is some(shipment)
+      and after.has_shipped(before, shipment)
+      and shipment.from == :collectors(ring)
+      and shipment.mass == before.at(:collectors(ring))
+      and transport.is_salvage(shipment, decade)
+    :scrap_factories(body, percent) => {
+      after.has_moved(
+        before,
+        :factories(body),
+        :ore(body),
+        before.at(:factories(body)) * percent / 100,
+      )
+    }
+    :send(from, to, percent) => after.shipments.last() is some(shipment)
+      and after.has_shipped(before, shipment)
+      and shipment.from == :factories(from)
+      and shipment.to == :factories(to)
+      and shipment.mass == before.at(:factories(from)) * percent / 100
+      and shipment.due == decade + transport.travel_decades(from.distance, to.distance)
+  }
+}
+
 pub fn Game.obey(edit self, order: Order) {
   claim if fails { identical(self, old self) }
   claim @decade == old @decade and @temperature == old @temperature
+  claim if succeeds { is_carried_out(order, old @matter, @matter, @decade) }
+  claim if order is :stop_all { succeeds and identical(self, Game { ..old self, plans: [] }) }
 
   match order {
     :split(split) => @split = split

@@ -41,6 +41,22 @@ test "a scrapped ring stops shading at once, and all of it comes back as ore" {
   expect transport.inbound(game.matter, place) == expected
 }
 
+test "a scrapped ring's salvage lands after one trip, and no sooner" {
+  (yard, trip) = each((Body.mercury, 1), (:jupiter, 3), (:saturn, 5))
+  var game = played([build(polar)], 2)
+  game.obey(:stop_all)
+  game.obey(:split(Split { mining: 0, copying: 0 }))
+  if yard != :mercury { game.obey(:send(:mercury, yard, 100)) }
+  expected = game.matter.at(:ore(yard)) + game.matter.at(:collectors(polar))
+  game.obey(:scrap_ring(polar))
+  for _ in 0..trip {
+    expect game.matter.at(:ore(yard)) < expected
+    _ = game.advance()
+  }
+
+  expect game.matter.at(:ore(yard)) == expected
+}
+
 test "factories take three decades to reach Jupiter" {
   expect played([:send(:mercury, :jupiter, 10)], 2).matter.at(:factories(:jupiter)) == 0
   expect played([:send(:mercury, :jupiter, 10)], 3).matter.at(:factories(:jupiter)) == 100_000

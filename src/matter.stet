@@ -128,14 +128,17 @@ pub fn Matter.move(edit self, from: Place, to: Place, mass: Mass) {
   @held[to.index()] += mass
 }
 
+// This shipment has left since `before`, and nothing else has changed.
+pub spec fn Matter.has_shipped(self, before: Matter, shipment: Shipment) -> Bool {
+  @shipments == before.shipments + [shipment] and every place: Place {
+    before.at(place) - @at(place) == if place == shipment.from { shipment.mass } else { 0 }
+  }
+}
+
 pub fn Matter.ship(edit self, shipment: Shipment) {
   proved require may_ship(shipment.from, shipment.to)
   proved require shipment.mass <= @at(shipment.from)
-  claim every place: Place {
-    (old self).at(place) - @at(place) == if place == shipment.from { shipment.mass } else { 0 }
-  }
-
-  claim @shipments == if shipment.mass == 0 { old @shipments } else { old @shipments + [shipment] }
+  claim if shipment.mass == 0 { self == old self } else { @has_shipped(old self, shipment) }
 
   if shipment.mass == 0 { return }
   @held[shipment.from.index()] -= shipment.mass

@@ -3,7 +3,11 @@ import ./matter { Matter, Place, Shipment }
 import ./solar { Body, Distance, Mass, Ring, portion }
 
 // A trip takes a decade, and one more for every 2 AU.
-pub fn travel_decades(from: Distance, to: Distance) -> Int { 1 + (from - to).abs() / 200 }
+pub fn travel_decades(from: Distance, to: Distance) -> Int {
+  claim 200 * (result - 1) <= max(from, to) - min(from, to) < 200 * result
+
+  1 + (from - to).abs() / 200
+}
 
 // The mass that's on its way to a place.
 pub fn inbound(matter: Matter, place: Place) -> Int {
@@ -17,6 +21,13 @@ pub fn salvage_yard(matter: Matter) -> Body {
     factories = matter.at(:factories(body)) + inbound(matter, :factories(body))
     (factories > 0 and matter.at(:rock(body)) > 0, factories)
   }) else never
+}
+
+// The shipment takes collectors from their ring to a planet's ore, and is neither early nor late.
+pub spec fn is_salvage(shipment: Shipment, departs: Int) -> Bool {
+  shipment.from is :collectors(ring)
+    and shipment.to is :ore(yard)
+    and shipment.due == departs + travel_decades(ring.orbit.distance, yard.distance)
 }
 
 // Ships collectors from a ring to the salvage yard, leaving as the decade `departs` begins.
@@ -36,19 +47,35 @@ pub fn surviving(ring: Ring, collectors: Int) -> Int {
 // Takes a decade's failed panels out of every ring, and returns their mass. Half of it is salvaged,
 // and the rest is lost as dust.
 pub fn wear_rings(edit matter: Matter, decade: Int) -> Int {
-  claim every body: Body {
-    matter.at(:factories(body)) == (old matter).at(:factories(body))
+  // Each ring loses its orbit's percentage, rounded up, and the planets are left alone.
+  claim every ring: Ring {
+    matter.at(:collectors(ring))
+      == (old matter).at(:collectors(ring)) * (100 - ring.orbit.wear) / 100
   }
 
-  claim every body: Body { matter.at(:rock(body)) == (old matter).at(:rock(body)) }
+  claim every place: Place {
+    if place is :rock(_) | :ore(_) | :factories(_) { matter.at(place) == (old matter).at(place) }
+  }
+
   claim matter.factory_mass() == (old matter).factory_mass()
+
+  // The salvage leaves as the decade ends.
   claim (old matter).shipments.is_prefix_of(matter.shipments)
   claim every shipment in matter.shipments[(old matter).shipments.size..] {
-    shipment.from is :collectors(_)
+    is_salvage(shipment, decade + 1)
   }
 
   var total = 0
-  for ring in solar.rings {
+  for done, ring in solar.rings {
+    invariant every each: Ring {
+      matter.at(:collectors(each))
+        == if each.index() < done {
+          (old matter).at(:collectors(each)) * (100 - each.orbit.wear) / 100
+        } else {
+          (old matter).at(:collectors(each))
+        }
+    }
+
     invariant matter.factory_mass() == (old matter).factory_mass()
 
     collectors = matter.at(:collectors(ring))

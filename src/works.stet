@@ -83,6 +83,7 @@ pub fn work(
   claim result.sum(shift => shift.power) == min(supply, power_wanted(old matter, sunlight))
   claim every shift in result { keeps_to(shift, split) }
   claim account_for(result, old matter, matter, decade + 1)
+  claim (old matter).shipments.is_prefix_of(matter.shipments)
 
   // No planet is given more than its factories can use in its own daylight.
   claim every shift in result {
@@ -134,6 +135,7 @@ fn work_shift(
   claim result.mined.energy == jobs.mining_energy(old matter, matter)
   claim result.copied.energy == jobs.copying_energy(old matter, matter)
   claim result.launched.energy == jobs.launching_energy(old matter, matter, decade + 1)
+  claim (old matter).shipments.is_prefix_of(matter.shipments)
 
   mined = jobs.mine(edit matter, body, portion(power, split.mining, 100))
   copied = jobs.copy_factories(edit matter, body, portion(power, split.copying, 100))
