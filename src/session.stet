@@ -1,21 +1,51 @@
 // Stands between the player and the game, and holds back whatever would freeze the home world until
 // the player has been warned. The game can't be changed except through this module.
-import ./game { Decade, Game, Order, Record }
+import ./game { Decade, Game, Order, Record, last_decade }
 import ./solar { Ring }
+
+// The game after one more decade, unless it's over. Only claims use this.
+fn decade_later(game: Game) -> Game? {
+  claim if result is some(later) { later.decade == game.decade + 1 }
+
+  if game.ending() is not none { return none }
+  var later = copy game
+  _ = later.advance()
+  later
+}
+
+// How the game really ends, if decades pass with no new orders.
+spec fn fate(game: Game) -> Game {
+  decreases last_decade - game.decade
+
+  if decade_later(game) is some(later) { fate(later) } else { game }
+}
+
+// The decade in which home really freezes then.
+spec fn doom(game: Game) -> Decade? {
+  if fate(game).temperature < 0 { fate(game).decade } else { none }
+}
 
 // The game as it ends, if it's left to run. The forecast plays the real game, so it can't disagree
 // with what then happens.
 fn forecast(game: Game) -> Game {
-  claim if game.is_frozen() { identical(result, game) }
+  claim identical(result, fate(game))
 
   var future = copy game
-  while future.ending() is none { _ = future.advance() }
+  while future.ending() is none {
+    invariant identical(fate(future), fate(game))
+
+    _ = future.advance()
+  }
+
   future
 }
 
 // When home freezes, if the game is left to run.
 pub fn freeze_decade(game: Game) -> Decade? {
   claim if game.is_frozen() { result == game.decade }
+
+  // It sees every freeze that's coming, in the right decade, and none that isn't.
+  claim result == doom(game)
 
   future = forecast(game)
   if future.is_frozen() { future.decade } else { none }
@@ -72,7 +102,7 @@ pub fn Session.darkest_ring(self) -> Ring {
 
 // Takes the action, unless it draws a warning. Either way, it drops one that was held back earlier.
 pub fn Session.attempt(edit self, action: Action) -> Outcome {
-  proved require @game.decade < game.last_decade
+  proved require @game.decade < last_decade
   claim @has_overruled_warning == old @has_overruled_warning
   claim @awaits_answer() == (succeeds and result is :warned(_))
   claim if fails or result is :warned(_) { identical(@game, old @game) }
