@@ -58,7 +58,39 @@ pub type Warning =
   | hastens_freeze(from: Decade, to: Decade)
   | past_stopping(Decade)  // Home freezes then, even if nothing more is launched.
 
+// The game after an order, unless that's refused. Only claims use this.
+fn after_order(game: Game, order: Order) -> Game? {
+  var after = copy game
+  after.obey(order) catch _ { return none }
+  after
+}
+
+// The change brings on a freeze, or brings one nearer.
+spec fn is_worse(before: Game, after: Game) -> Bool {
+  doom(after) is some(freeze) and not (doom(before) is some(earlier) and earlier <= freeze)
+}
+
+// Home is going to freeze, and launching nothing more wouldn't save it.
+spec fn is_past_stopping(game: Game) -> Bool {
+  doom(game) is not none
+    and after_order(game, :stop_all) is some(halted)
+    and doom(halted) is not none
+}
+
+// The warning names the decades in which home really would freeze.
+spec fn is_true(warning: Warning, before: Game, after: Game) -> Bool {
+  match warning {
+    :brings_freeze(decade) => doom(before) is none and doom(after) == decade
+    :hastens_freeze(from, to) => doom(before) == from and doom(after) == to
+    :past_stopping(decade) =>
+      after_order(after, :stop_all) is some(halted) and doom(halted) == decade
+  }
+}
+
 fn order_warning(before: Game, after: Game) -> Warning? {
+  claim (result is not none) == is_worse(before, after)
+  claim if result is some(warning) { is_true(warning, before, after) }
+
   freeze = try freeze_decade(after)
   earlier_forecast = freeze_decade(before) else return :brings_freeze(freeze)
   if freeze < earlier_forecast { :hastens_freeze(earlier_forecast, freeze) } else { none }
@@ -67,6 +99,10 @@ fn order_warning(before: Game, after: Game) -> Warning? {
 // A player may accept a risky order, meaning to stop in time. This marks their last chance to.
 fn decade_warning(after: Game) -> Warning? {
   claim if after.is_frozen() { result is not none }
+  claim (result is not none) == is_past_stopping(after)
+  claim if result is some(warning) {
+    warning is :past_stopping(_) and is_true(warning, after, after)
+  }
 
   if freeze_decade(after) is none { return none }
   var halted = copy after
@@ -87,9 +123,17 @@ pub type Session {
   // Home never freezes unless the player has said yes to a warning.
   claim if @game.is_frozen() { @has_overruled_warning }
 
+  // Nothing but a yes brings on a freeze, or brings one nearer.
+  claim every method except [confirm] { not is_worse(old @game, @game) }
+
 pub fn Session.new() -> Session { Session { game: Game.new() } }
 
 pub fn Session.awaits_answer(self) -> Bool { @held_back is not none }
+
+// The game as it will be, if the player says yes to any warning that's waiting.
+spec fn Session.proposed(self) -> Game {
+  if @held_back is some(preview) { preview.game } else { @game }
+}
 
 // The ring that would take the most of home's light, if the action that's held back were taken.
 pub fn Session.darkest_ring(self) -> Ring {
@@ -102,7 +146,7 @@ pub fn Session.darkest_ring(self) -> Ring {
 
 // Takes the action, unless it draws a warning. Either way, it drops one that was held back earlier.
 pub fn Session.attempt(edit self, action: Action) -> Outcome {
-  proved require @game.decade < last_decade
+  proved require @game.decade < last_decade and @game.ending() is none
   claim @has_overruled_warning == old @has_overruled_warning
   claim @awaits_answer() == (succeeds and result is :warned(_))
   claim if fails or result is :warned(_) { identical(@game, old @game) }
@@ -110,10 +154,23 @@ pub fn Session.attempt(edit self, action: Action) -> Outcome {
   // However many warnings were overruled before, the step that freezes home needs its own yes.
   claim if @game.is_frozen() { (old @game).is_frozen() }
 
-  // An order that goes through without a warning neither brings a freeze nor brings one nearer.
-  claim if succeeds and action is :order(_) and freeze_decade(@game) is some(freeze) {
-    freeze_decade(old @game) is some(before) and before <= freeze
+  // What's taken or held back is the action that was asked for.
+  claim if succeeds {
+    match action {
+      :order(order) => after_order(old @game, order) == @proposed()
+      :next_decade => decade_later(old @game) == @proposed()
+    }
   }
+
+  // Every dangerous action draws a warning, and no other does.
+  claim if succeeds {
+    (result is :warned(_)) == match action {
+      :order(_) => is_worse(old @game, @proposed())
+      :next_decade => is_past_stopping(@proposed())
+    }
+  }
+
+  claim if succeeds and result is :warned(warning) { is_true(warning, old @game, @proposed()) }
 
   @held_back = none
   var after = copy @game
@@ -141,6 +198,7 @@ pub fn Session.attempt(edit self, action: Action) -> Outcome {
 pub fn Session.confirm(edit self) -> Outcome? {
   claim (result is not none) == (old self).awaits_answer()
   claim if result is none { identical(self, old self) }
+  claim identical(@game, (old self).proposed()) and not @awaits_answer()
 
   Preview { game, outcome } = try @held_back.take()
   @game = game
@@ -148,4 +206,8 @@ pub fn Session.confirm(edit self) -> Outcome? {
   outcome
 }
 
-pub fn Session.cancel(edit self) { @held_back = none }
+pub fn Session.cancel(edit self) {
+  claim identical(@game, old @game) and not @awaits_answer()
+
+  @held_back = none
+}

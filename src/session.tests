@@ -22,6 +22,9 @@ fn on_course_to_freeze() -> Session {
   session
 }
 
+// The claims show that only a yes can bring on a freeze. This shows that none is coming at first.
+expect freeze_decade(Game.new()) is none
+
 test "a ring that home can live with draws no warning" {
   var session = Session.new()
   action = each(build(:au_0_3, :by_90), build(:au_0_3, :flat, 15), build(:au_1_2, :flat))
