@@ -19,6 +19,19 @@ pub fn Dialog.answer(edit self, command: Command) -> Text {
     @session.has_overruled_warning == old @session.has_overruled_warning
   }
 
+  // An order or a wait that's held back is answered with a warning.
+  claim if command is :order(_) | :next(_)
+      and (old @session.game).ending() is none
+      and @session.awaits_answer() {
+    result.contains("WARNING: ")
+  }
+
+  // A report changes nothing, so a warning waits through it.
+  claim if command is :show(_) { identical(self, old self) }
+  claim if command is :no {
+    identical(@session.game, old @session.game) and not @session.awaits_answer()
+  }
+
   match command {
     :order(order) => @give(order)
     :next(decades) => @pass_time(decades)
@@ -41,6 +54,10 @@ const nothing_asked = "There's no warning to answer."
 const game_over = "The game is over. You can still read the reports, or `quit`."
 
 fn Dialog.give(edit self, order: Order) -> Text {
+  claim if (old @session.game).ending() is none and @session.awaits_answer() {
+    result.contains("WARNING: ")
+  }
+
   if @session.game.ending() is not none { return game_over }
   before = @session.game
   outcome = @session.attempt(:order(order)) catch refusal { return refusal.message }
@@ -49,6 +66,10 @@ fn Dialog.give(edit self, order: Order) -> Text {
 
 // Stops early at a warning, at the end of the game, or when a planet is running out.
 fn Dialog.pass_time(edit self, decades: Int) -> Text {
+  claim if (old @session.game).ending() is none and @session.awaits_answer() {
+    result.contains("WARNING: ")
+  }
+
   if @session.game.ending() is not none { return game_over }
   var lines = List<Text>()
   loop {
@@ -72,6 +93,8 @@ fn Dialog.pass_time(edit self, decades: Int) -> Text {
 }
 
 fn Dialog.describe(self, outcome: Outcome, before: Game) -> Text {
+  claim if outcome is :warned(_) { result.starts_with("WARNING: ") }
+
   match outcome {
     :warned(warning) => story.warning(warning, @session.darkest_ring())
     :obeyed(order) => story.acknowledgment(order, @session.game)

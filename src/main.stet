@@ -11,6 +11,15 @@ data Options {}
 Options is cli.Cli
 
 fn main() -> u8 {
+  // The game gets only the commands that were typed, and each answer is shown.
+  claim before Dialog.answer(_, command) {
+    last commands.parse returned parsed and parsed == command
+  }
+
+  claim after Dialog.answer returned answer {
+    any say(reply) returned _ { reply == answer }
+  }
+
   _ = cli.read<Options>("sunshell") catch e { return cli.report(e) }
   var dialog = Dialog.new(), input = io.stdin()
   say(dialog.greeting())

@@ -77,6 +77,8 @@ pub fn chronicle(record: Record, before: Game, after: Game) -> Text {
 }
 
 pub fn warning(danger: Warning, darkest: Ring) -> Text {
+  claim result.starts_with("WARNING: ")
+
   forecast = match danger {
     :brings_freeze(decade) => "Left to run, that order freezes home in {year_of(decade)}."
     :hastens_freeze(from, to) => {
