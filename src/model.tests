@@ -1,0 +1,289 @@
+// A slow, plain version of the game, written from NOTES.md and the atlas. It has its own numbers
+// and calls none of the game's rules, apart from the climate's, so that a slip in one shows up
+// here.
+import ./climate
+import ./game { Game, Order }
+import ./jobs { Plan }
+import ./matter { Place, Shipment }
+import ./solar { Body, Orbit, Ring, Tilt }
+import ./works { Split }
+
+const planet_distances = [39, 72, 152, 520, 950]
+const mining_costs = [3, 6, 3, 12, 9]
+const orbit_distances = [20, 30, 50, 80, 120]
+const wear_percents = [60, 20, 5, 2, 1]
+
+// By planet, and then by orbit.
+const launch_costs = [
+  [9, 5, 4, 7, 9],
+  [17, 13, 9, 7, 9],
+  [17, 13, 9, 6, 4],
+  [41, 37, 33, 30, 28],
+  [33, 29, 25, 22, 20],
+]
+
+const percent_of_sun = 3_828_000_000_000_000
+
+fn times(amount: Int, part: Int, whole: Int) -> Int { Int(i128(amount) * i128(part) / i128(whole)) }
+fn trip(from: Int, to: Int) -> Int { 1 + (max(from, to) - min(from, to)) / 200 }
+fn distance(body: Body) -> Int { planet_distances[Int(body)] }
+fn radius(ring: Ring) -> Int { orbit_distances[Int(ring.orbit)] }
+fn full_mass(ring: Ring) -> Int { 620_000_000_000 * radius(ring) * radius(ring) }
+
+fn after_wear(ring: Ring, mass: Int) -> Int {
+  times(mass, 100 - wear_percents[Int(ring.orbit)], 100)
+}
+
+const all_rings: List<Ring> =
+  Orbit.all.flat_map(orbit => Tilt.all.map(tilt => Ring { orbit, tilt }))
+
+// A part of the sky, by its angle in degrees. The hub has none, since every band crosses it.
+data Patch { angle: Int?, percent: Int }
+
+const sky: List<Patch> = [Patch { angle: none, percent: 4 }] + List.filled_by(12, step => Patch {
+  angle: step * 15,
+  percent: if step % 2 == 0 { 14 } else { 2 },
+})
+
+fn Patch.is_in_band(self, tilt: Tilt) -> Bool {
+  angle = @angle else return true
+  (angle - 30 * Int(tilt)).abs() is 0 | 15 | 165
+}
+
+type World {
+  decade: Int = 0,
+  temperature: Int = 1500,
+  held: Map<Place, Int>,
+  shipments: List<Shipment> = [],
+  split: Split = Split { mining: 35, copying: 25 },
+  plans: List<Plan> = [],
+}
+
+fn World.new() -> World {
+  petatons = [330_000, 4_870_000, 642_000, 60_000_000, 50_000_000]
+  var world = World {
+    held: Map.of(Body.all, body => (Place.rock(body), petatons[Int(body)] * 1_000_000_000)),
+  }
+
+  world.move(:rock(:mercury), :factories(:mercury), 1_000_000)
+  world
+}
+
+fn World.at(self, place: Place) -> Int { @held.get(place) else 0 }
+
+fn World.move(edit self, from: Place, to: Place, mass: Int) {
+  @held.get_or_insert(from, 0) -= mass
+  @held.get_or_insert(to, 0) += mass
+}
+
+fn World.ship(edit self, from: Place, to: Place, mass: Int, due: Int) {
+  @held.get_or_insert(from, 0) -= mass
+  if mass > 0 { @shipments.push(Shipment { from, to, mass, due }) }
+}
+
+// The light that's left in a patch at this distance from the sun.
+fn World.beam(self, patch: Patch, reach: Int) -> Int {
+  var light = patch.percent * percent_of_sun
+  for ring in all_rings {
+    if radius(ring) < reach and patch.is_in_band(ring.tilt) {
+      light -= times(light, @at(:collectors(ring)), full_mass(ring))
+    }
+  }
+
+  light
+}
+
+fn World.captured(self) -> Int { 100 * percent_of_sun - sky.sum(patch => @beam(patch, 1000)) }
+
+fn World.daylight(self, reach: Int) -> Int {
+  light = sky.filter(patch => patch.is_in_band(:flat)).sum(patch => @beam(patch, reach))
+  times(light, 1_000_000, 22 * percent_of_sun)
+}
+
+fn World.factories_bound_for(self, body: Body) -> Int {
+  place = Place.factories(body)
+  @at(place) + @shipments.filter(each => each.to == place).sum(each => each.mass)
+}
+
+fn World.salvage(edit self, ring: Ring, mass: Int, departs: Int) {
+  staffed = Body.all.filter(body => @factories_bound_for(body) > 0)
+  with_rock = staffed.filter(body => @at(:rock(body)) > 0)
+  choices = if with_rock.is_empty() { staffed } else { with_rock }
+  yard = choices.sorted_by(body => -@factories_bound_for(body))[0]
+  @ship(:collectors(ring), :ore(yard), mass, departs + trip(radius(ring), distance(yard)))
+}
+
+// Returns false if the order is refused.
+fn World.obey(edit self, order: Order) -> Bool {
+  match order {
+    :split(split) => @split = split
+    :build(plan) => {
+      if not @plans.any(each => each.ring == plan.ring) { @plans.push(plan) }
+      @plans = @plans.map(each => if each.ring == plan.ring { plan } else { each })
+    }
+    :stop(ring) => {
+      if not @plans.any(plan => plan.ring == ring) { return false }
+      @plans = @plans.filter(plan => plan.ring != ring)
+    }
+    :stop_all => @plans = []
+    :scrap_ring(ring) => {
+      if @at(:collectors(ring)) == 0 { return false }
+      @salvage(ring, @at(:collectors(ring)), @decade)
+      @plans = @plans.filter(plan => plan.ring != ring)
+    }
+    :scrap_factories(body, percent) => {
+      mass = times(@at(:factories(body)), percent, 100)
+      if mass == 0 or mass == Body.all.sum(each => @factories_bound_for(each)) { return false }
+      @move(:factories(body), :ore(body), mass)
+    }
+    :send(from, to, percent) => {
+      mass = times(@at(:factories(from)), percent, 100)
+      if mass == 0 or from == to { return false }
+      @ship(:factories(from), :factories(to), mass, @decade + trip(distance(from), distance(to)))
+    }
+  }
+
+  true
+}
+
+fn World.advance(edit self) {
+  supply = @captured() + 1_000_000_000
+  daylights = Body.all.map(body => @daylight(distance(body)))
+  @temperature = climate.after_decade(@temperature, @daylight(100))
+
+  for ring in all_rings {
+    worn = @at(:collectors(ring)) - after_wear(ring, @at(:collectors(ring)))
+    if worn == 0 { continue }
+    @salvage(ring, worn / 2, @decade + 1)
+    @move(:collectors(ring), :dust, worn - worn / 2)
+  }
+
+  working = Body.all.map(body => {
+    has_work = @at(:rock(body)) > 0 or @at(:ore(body)) > 0
+    if has_work {
+      times(@at(:factories(body)), daylights[Int(body)], 1_000_000)
+    } else {
+      0
+    }
+  })
+
+  var power_left = Int(min(i128(supply), i128(working.sum()) * 1000))
+  for index, body in Body.all {
+    if working[index] == 0 { continue }
+    power = times(power_left, working[index], working[index..].sum())
+    power_left -= power
+    @work(body, power)
+  }
+
+  @decade += 1
+  for shipment in @shipments {
+    if shipment.due == @decade { @held.get_or_insert(shipment.to, 0) += shipment.mass }
+  }
+
+  @shipments = @shipments.filter(shipment => shipment.due != @decade)
+}
+
+fn World.work(edit self, body: Body, power: Int) {
+  mined = times(power, @split.mining, 100) / mining_costs[Int(body)]
+  @move(:rock(body), :ore(body), min(mined, @at(:rock(body))))
+  copied = times(power, @split.copying, 100) / 120
+  @move(:ore(body), :factories(body), min(copied, @at(:ore(body))))
+
+  var energy = times(power, 100 - @split.mining - @split.copying, 100)
+  for plan in copy @plans {
+    cost = launch_costs[Int(body)][Int(plan.ring.orbit)]
+    due = @decade + 1 + trip(distance(body), radius(plan.ring))
+    wanted = max(times(full_mass(plan.ring), plan.percent, 100) - @expected(plan.ring, due), 0)
+    mass = min(wanted, min(@at(:ore(body)), energy / cost))
+    @ship(:ore(body), :collectors(plan.ring), mass, due)
+    energy -= mass * cost
+    if mass < wanted { return }
+  }
+}
+
+// What will be left of a ring by then, counting in full whatever is due then or later.
+fn World.expected(self, ring: Ring, due: Int) -> Int {
+  inbound = @shipments.filter(each => each.to == :collectors(ring))
+  var mass = @at(:collectors(ring))
+  for decade in @decade + 1..due {
+    mass =
+      after_wear(ring, mass + inbound.filter(each => each.due == decade).sum(each => each.mass))
+  }
+
+  mass + inbound.filter(each => each.due >= due).sum(each => each.mass)
+}
+
+const places: List<Place> = Body.all.flat_map(body => [
+  Place.rock(body),
+  :ore(body),
+  :factories(body),
+])
+  + all_rings.map(ring => Place.collectors(ring))
+  + [Place.dust]
+
+// The real game and the plain one, played side by side.
+type Pair { game: Game = Game.new(), world: World = World.new() }
+
+fn Pair.check(self) {
+  for place in places {
+    expect (place, Int(@game.matter.at(place))) == (place, @world.at(place))
+  }
+
+  expect @game.matter.shipments == @world.shipments
+  expect @game.plans == @world.plans and @game.split == @world.split
+  expect @game.decade == @world.decade and @game.temperature == @world.temperature
+}
+
+fn Pair.obey(edit self, order: Order) {
+  var was_obeyed = true
+  @game.obey(order) catch _ { was_obeyed = false }
+  expect was_obeyed == @world.obey(order)
+  @check()
+}
+
+// It plays on past a win or a freeze, which only adds to the states that are tried.
+fn Pair.wait(edit self, decades: Int) {
+  for _ in 0..min(decades, game.last_decade - @game.decade) {
+    _ = @game.advance()
+    @world.advance()
+    @check()
+  }
+}
+
+fn build(orbit: Orbit, tilt: Tilt, percent: solar.Percent) -> Order {
+  :build(Plan { ring: Ring { orbit, tilt }, percent })
+}
+
+// Factories on every planet, and a ring in every orbit, so that random orders have work to do.
+fn busy_pair(decades: Int) -> Pair {
+  var pair = Pair {}
+  pair.obey(:split(Split { mining: 28, copying: 28 }))
+  pair.obey(build(:au_0_3, :by_90, 20))
+  for body in Body.all[1..] { pair.obey(:send(:mercury, body, 15)) }
+  for orbit in Orbit.all { pair.obey(build(orbit, :by_30, 5)) }
+  pair.wait(decades)
+  pair
+}
+
+type Turns = List<(Order, u8)> where it.size <= 10
+
+test "the game agrees with a plain version, whatever the orders" (start: u8, turns: Turns) {
+  var pair = busy_pair(Int(start % 5) * 7)
+  for (order, wait) in turns {
+    pair.obey(order)
+    pair.wait(Int(wait % 3))
+  }
+
+  pair.wait(7)
+}
+
+test "the game agrees with a plain version, when any ring is scrapped and built again" {
+  orbit = each(Orbit.all)
+  var pair = busy_pair(28)
+  ring = Ring { orbit, tilt: :by_30 }
+  expect pair.world.at(:collectors(ring)) > 0
+  pair.obey(:scrap_ring(ring))
+  pair.obey(build(orbit, :by_30, 100))
+  pair.obey(:scrap_factories(Body.all[Int(orbit)], 40))
+  pair.wait(22)
+}
