@@ -88,3 +88,46 @@ test "the game can be won quickly at home's expense, or slowly and kindly" with 
     expect kind.contains("It took 48 decades, and at its coldest\nhome was 11.6 °C.")
   })
 }
+
+test "each order is answered with what it did" with scenarios {
+  with_tool(() => {
+    output = play([
+      "split 26 32 42",
+      "build 0.3 90",
+      "build 0.5 60 10",
+      "next 2",
+      "stop 0.3 90",
+      "send mercury saturn 25",
+      "scrap 0.3 90",
+      "scrap mercury 10",
+      "stop all",
+    ])
+
+    expect output.starts_with("""
+      Energy now goes 26% to mining, 32% to copying and 42% to launching.
+
+      Building 0.3 AU, 90° to 100% full, which takes 558 Et. It's number 1 in line.
+
+      Building 0.5 AU, 60° to 10% full, which takes 155 Et. It's number 2 in line.
+
+      2100s: mined 86.6 Tt, copied 2.66 Tt, launched 84 Tt.
+      2110s: mined 86.6 Tt, copied 2.66 Tt, launched 84 Tt.
+        * First light: your collectors have begun to send power.
+
+      === 2120, with 48 decades left ===
+      """)
+    expect output.ends_with("""
+      No more launches to 0.3 AU, 90°. What's in transit will still arrive.
+
+      25% of the factories on Mercury have left for Saturn, to land in 2170.
+
+      The ring at 0.3 AU, 90° is down, and on its way to Mercury as salvage.
+
+      10% of the factories on Mercury are now ore.
+
+      No more launches. What's in transit will still arrive.
+
+
+      """)
+  })
+}

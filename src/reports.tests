@@ -95,6 +95,74 @@ test "the mass report's two totals agree" {
   expect totals.size == 2 and totals[0] == totals[1]
 }
 
+// One ring stopped, another begun, and salvage, collectors and factories all in transit.
+fn unsettled_game() -> Game {
+  polar = Ring { orbit: :au_0_3, tilt: :by_90 }
+  var game = Game.new()
+  game.obey(:split(works.Split { mining: 26, copying: 32 }))
+  game.obey(:build(Plan { ring: polar, percent: 100 }))
+  game.obey(:build(Plan { ring: Ring { orbit: :au_0_5, tilt: :by_60 }, percent: 10 }))
+  game.wait(4)
+  game.obey(:stop(polar))
+  game.obey(:send(:mercury, :saturn, 25))
+  game.wait(1)
+  game
+}
+
+test "the status report shows what's on its way, and a ring that was stopped" {
+  expect status(unsettled_game()) == """
+    === 2150, with 45 decades left ===
+    Sun     [....................] 0.0000975% caught, of a goal of 90%
+    Energy  374 EW: 26% to mining, 32% to copying and 42% to launching
+    Home    14.9 °C and mild, in 99.9% of its daylight
+
+    Planet   Rock left      Ore  Factories  Arriving  Daylight
+    Mercury      99.9%  15.1 Tt     234 Tt         0     99.9%
+    Saturn        100%        0          0   21.2 Tt     99.9%
+
+    Ring            Plan       Full  Catches  Arriving
+    0.5 AU, 60°      10%         0%        0   5.37 Pt
+    0.3 AU, 90°  stopped  0.000443%   373 EW         0
+
+    Hint: 35.8% of your energy went unused for want of factories. Copy more.
+    """
+}
+
+test "the status report gives each planet its own daylight" {
+  var game = settled_game()
+  game.obey(:send(:venus, :mars, 10))
+  rows = status(game).lines().map(line => copy line)
+  (planet, daylight) = each(("Venus", " 90.9%"), ("Mars", " 90%"))
+  expect rows.any(row => row.starts_with(planet) and row.ends_with(daylight))
+}
+
+test "the mass report puts each ton in its own row" {
+  expect mass_ledger(unsettled_game()) == """
+    Mined from Mercury   8,270,424,104 Mt  8.27 Pt
+    Total mined          8,270,424,104 Mt  8.27 Pt
+
+    Ore                     15,120,000 Mt  15.1 Tt
+    Factories              234,156,818 Mt   234 Tt
+    Collectors           2,473,030,056 Mt  2.47 Pt
+    In transit           5,459,301,300 Mt  5.45 Pt
+    Worn to dust            88,815,930 Mt  88.8 Tt
+    Total accounted for  8,270,424,104 Mt  8.27 Pt
+    """
+}
+
+test "the atlas gives the costs that the game charges" {
+  expect atlas().contains("""
+    Planet     AU     Rock  Mining  Launch to  0.2  0.3  0.5  0.8  1.2
+    Mercury  0.39   330 Et       3               9    5    4    7    9
+    Venus    0.72  4.87 Zt       6              17   13    9    7    9
+    Mars     1.52   642 Et       3              17   13    9    6    4
+    Jupiter  5.20    60 Zt      12              41   37   33   30   28
+    Saturn   9.50    50 Zt       9              33   29   25   22   20
+    Costs are the GW that handle 1 Mt in a decade. Copying costs 120, and 1 Mt of
+    factories can use 1000 GW in full daylight.
+    """)
+}
+
 test "the atlas shows that close orbits yield more and wear faster" {
   expect atlas().starts_with("""
     Orbit   GW per Mt  Wear per decade  A full ring
