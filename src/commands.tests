@@ -14,12 +14,18 @@ test parse {
   "next"                   => :next(1)
   "next 12"                => :next(12)
   "y"                      => :yes
+  " YES "                  => :yes
   "n"                      => :no
+  "no"                     => :no
+  "exit"                   => :quit
   "status"                 => :show(:status)
 }
 
 expect parse("dance") fails :unknown_command
 expect parse("yes please") fails :unknown_command
+expect parse("not yes") fails :unknown_command
+expect parse("yet") fails :unknown_command
+expect parse("split 50 50") fails :split_usage
 expect parse("split 50 50 50") fails :split_usage
 expect parse("split 110 -10 0") fails :split_usage
 expect parse("build 0.3") fails :build_usage

@@ -74,6 +74,66 @@ test "a long wait stops for news and for warnings, and home freezes only after y
   })
 }
 
+test "a warning waits through reports and typing mistakes" with scenarios {
+  with_tool(() => {
+    between = each("help", "light", "fly", "build 0.3 45", "next 0", "yes please", "")
+    expect play(["build 0.3 0", between, "yes"]).ends_with("""
+      Building 0.3 AU, 0° to 100% full, which takes 558 Et. It's number 1 in line.
+      DANGER: On your present orders, home freezes in 2270.
+
+
+      """)
+  })
+}
+
+test "another order drops a warning, even if it's refused, and so does next" with scenarios {
+  with_tool(() => {
+    between = each("split 20 30 50", "stop 0.3 90", "next")
+    output = play(["build 0.3 0", between, "yes"])
+    expect output.ends_with("There's no warning to answer.\n\n") and not output.contains("Building")
+  })
+}
+
+test "yes to a long wait plays one decade, and the warning's year comes true" with scenarios {
+  with_tool(() => {
+    opening: List<Str> = ["build 0.3 0", "yes", "next 50", "next 50"]
+    expect play(opening).ends_with("""
+      WARNING: After this decade, home freezes in 2270 even if you launch no more.
+      The worst shade comes from the ring at 0.3 AU, 0°.
+      To save home, `stop` or `scrap` what shades it. Type `yes` to go on anyway.
+
+
+      """)
+
+    confirmed = play(opening + ["yes"])
+    expect confirmed.contains("=== 2250, ") and not confirmed.contains("2250s: ")
+
+    lost = play(opening + ["yes", "next", "yes", "next", "yes"])
+    expect lost.contains("YOU LOSE. In 2270 ")
+  })
+}
+
+test "a warning in the middle of a wait comes last, after how things stand" with scenarios {
+  with_tool(() => {
+    output = play(["build 0.3 0", "yes", "split 26 32 42", "yes", "next 50"])
+    expect output.contains("launched 62.8 Et.\n\n=== 2220, ")
+    expect output.contains("home freezes in 2250.\n\nWARNING: After this decade, ")
+    expect output.ends_with("Type `yes` to go on anyway.\n\n")
+  })
+}
+
+test "after the game ends, reports work and orders don't" with scenarios {
+  with_tool(() => {
+    expect play(["next 50", "build 0.3 90", "transit"]).ends_with("""
+      The game is over. You can still read the reports, or `quit`.
+
+      Nothing is in transit.
+
+
+      """)
+  })
+}
+
 const quick_game: [u8] = embed "../test/games/quick.txt"
 const kind_game: [u8] = embed "../test/games/kind.txt"
 

@@ -79,6 +79,13 @@ pub fn chronicle(record: Record, before: Game, after: Game) -> Text {
 pub fn warning(danger: Warning, darkest: Ring) -> Text {
   claim result.starts_with("WARNING: ")
 
+  // It names the year of the freeze.
+  claim match danger {
+    :brings_freeze(decade) | :hastens_freeze(_, decade) | :past_stopping(decade) => {
+      result.contains("{2100 + 10 * decade}")
+    }
+  }
+
   forecast = match danger {
     :brings_freeze(decade) => "Left to run, that order freezes home in {year_of(decade)}."
     :hastens_freeze(from, to) => {
