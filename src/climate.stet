@@ -21,6 +21,7 @@ pub fn settles_at(daylight: Daylight) -> Temperature {
 pub fn after_decade(now: Temperature, daylight: Daylight) -> Temperature {
   // The temperature heads for where the light will settle it, and never overshoots.
   claim min(now, settles_at(daylight)) <= result <= max(now, settles_at(daylight))
+  claim (2 * result - now - settles_at(daylight)).abs() <= 1
 
   settled = settles_at(daylight)
   settled + (now - settled) / 2
@@ -55,6 +56,12 @@ test settles_at {
   800_000   => -64
   62_500    => -12908
   0         => -27315
+}
+
+test "where it settles agrees with the fourth-power law in floats" (light: Daylight) {
+  kelvins = 288.15 * (F64(light) / 1.0e6).sqrt().sqrt()
+  shortfall = (kelvins - 273.15) * 100.0 - F64(settles_at(light))
+  expect -0.001 < shortfall < 1.01  // It's rounded down to a hundredth.
 }
 
 test "the temperature gets all the way to where it settles" (start: Temperature, light: Daylight) {

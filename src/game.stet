@@ -55,6 +55,13 @@ pub type Ending = won | frozen | out_of_time
 pub fn Game.ending(self) -> Ending? {
   claim (result == :frozen) == @is_frozen()
   claim if @decade == last_decade { result is not none }
+  claim if result == :out_of_time { @decade == 50 }
+
+  // It's won just when no more than a tenth of the light escapes, and home is and stays unfrozen.
+  claim (result == :won)
+    == (light.light_past(@matter.collectors(), solar.ring_count) <= solar.sun_output / 10
+      and @temperature >= 0
+      and climate.settles_at(light.daylight_at(@matter.collectors(), solar.home_distance)) >= 0)
 
   if @is_frozen() { return :frozen }
   if meets_goal(@sunlight()) { return :won }

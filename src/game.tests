@@ -94,6 +94,20 @@ test "whatever the orders, no ring overfills and all that's built was mined" (tu
   }
 }
 
+type Lifts = List<(solar.Orbit, Body, u8)> where it.size <= 5
+
+test "launches from near and far planets never take a ring past its plan" (lifts: Lifts) {
+  var game = played([build(polar, 5), :send(:mercury, :venus, 50)], 15)
+  for (orbit, body, wait) in lifts {
+    game.obey(build(Ring { orbit, tilt: :by_90 }, 5))
+    game.obey(:send(:venus, body, 30)) catch _ {}
+    for _ in 0..Int(wait % 7) + 1 {
+      _ = game.advance()
+      expect solar.rings.all(ring => game.matter.at(:collectors(ring)) <= ring.capacity() / 20)
+    }
+  }
+}
+
 fn sunlight_with_shell(orbit: solar.Orbit, tilts: [solar.Tilt]) -> Sunlight {
   var collectors: [solar.Mass; solar.ring_count] = [0; solar.ring_count]
   for tilt in tilts {

@@ -23,6 +23,12 @@ test "close rings wear faster, and half of what fails comes back as salvage" {
   expect matter.at(:ore(:venus)) == 305
 }
 
+test "of two planets with as many factories, salvage goes to the one nearer the sun" {
+  var matter = Matter.new()
+  for body in [Body.saturn, :venus] { add_factories(edit matter, body, 10) }
+  expect salvage_yard(matter) == :venus
+}
+
 test "salvage follows the factories, and avoids a planet that's mined out" {
   var matter = Matter.new()
   add_factories(edit matter, :mercury, 100)
