@@ -170,8 +170,10 @@ pub fn Matter.deliver(edit self, decade: Int) {
       @held[index] == (old @held)[index] + arriving(@shipments[..done], index, decade)
     }
 
-    invariant Body.all.sum(body => @held[10 + Int(body)]) + factories_among(still_flying)
-      == Body.all.sum(body => (old @held)[10 + Int(body)]) + factories_among(@shipments[..done])
+    invariant Body.all.sum(body => @held[Place.factories(body).index()])
+        + factories_among(still_flying)
+      == Body.all.sum(body => (old @held)[Place.factories(body).index()])
+        + factories_among(@shipments[..done])
 
     if shipment.due > decade {
       still_flying.push(shipment)
