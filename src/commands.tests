@@ -3,6 +3,7 @@ const polar = Ring { orbit: :au_0_3, tilt: :by_90 }
 test parse {
   "split 20 30% 50"        => :order(:split(Split { mining: 20, copying: 30 }))
   "split 0 0 100"          => :order(:split(Split { mining: 0, copying: 0 }))
+  "split 60 40 0"          => :order(:split(Split { mining: 60, copying: 40 }))
   "build .3 90"            => :order(:build(Plan { ring: polar, percent: 100 }))
   "BUILD 0.3 AU, 90° 40%"  => :order(:build(Plan { ring: polar, percent: 40 }))
   "stop 0.3 90"            => :order(:stop(polar))
@@ -12,6 +13,7 @@ test parse {
   "send Mercury Venus"     => :order(:send(:mercury, :venus, 100))
   "send mercury saturn 10" => :order(:send(:mercury, :saturn, 10))
   "next"                   => :next(1)
+  "next 1"                 => :next(1)
   "next 12"                => :next(12)
   "y"                      => :yes
   " YES "                  => :yes

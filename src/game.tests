@@ -74,6 +74,19 @@ test "orders that can't be carried out are refused" {
   expect played([:scrap_factories(:mercury, 100)], 0) fails :last_factories
 }
 
+test "factories in transit count, when the last ones on a planet are scrapped" {
+  game = played([:send(:mercury, :mars, 50), :scrap_factories(:mercury, 100)], 0)
+  expect game.all_factories() == 500_000
+}
+
+test "the coldest that home has been is remembered after it warms again" {
+  var game = played([build(polar)], 18)
+  chill = game.coldest
+  game.obey(:scrap_ring(polar))
+  for _ in 0..3 { _ = game.advance() }
+  expect game.coldest == chill and chill < game.temperature
+}
+
 type Turns = List<(Order, u8)> where it.size <= 12
 
 test "whatever the orders, no ring overfills and all that's built was mined" (turns: Turns) {

@@ -40,6 +40,51 @@ test "idle factories don't hide a bottleneck elsewhere" {
   expect lines[1].ends_with("Copy more.")
 }
 
+test "a new game gets no advice, but one that goes on without a ring does" {
+  var game = Game.new()
+  expect advice(game).is_empty()
+  _ = game.advance()
+  expect only_advice(game).starts_with("You aren't building any ring.")
+}
+
+test "advice on a bottleneck ends once the split or the plans are gone" {
+  var game = played(Split { mining: 40, copying: 5 }, 100, 8)
+  if each(true, false) { game.obey(:split(balanced)) } else { game.obey(:stop_all) }
+  expect not advice(game).any(line => line.contains("went unused"))
+}
+
+test "only a planet that still has factories is said to have nothing left to mine" {
+  var game = played(balanced, 100, 16)
+  game.obey(:send(:mercury, :venus, 100))
+  expect not advice(game).any(line => line.contains("nothing left to mine"))
+}
+
+test "a wait pauses as any planet becomes half gone, and then all gone" {
+  // The ring is kept small, so that the planet doesn't pass both marks in one decade.
+  (body, percent) = each((Body.venus, 10), (:mars, 2))
+  var game = played(balanced, percent, 10), pauses = List<Text>()
+  game.obey(:send(:mercury, body, 100))
+  for _ in 0..30 {
+    before = game
+    _ = game.advance()
+    if calls_for_pause(before, game) {
+      pauses.append(headlines(before, game).filter(line => line.ends_with("is gone.")))
+    }
+  }
+
+  expect pauses == ["More than half of {body.title} is gone.", "{body.title} is gone."]
+}
+
+test "a planet that goes from over half to nothing in one decade is just said to be gone" {
+  var game = played(balanced, 100, 10)
+  game.obey(:send(:mercury, :venus, 100))
+  for _ in 0..7 { _ = game.advance() }
+  before = game
+  _ = game.advance()
+  expect before.matter.at(:rock(:venus)) > Body.venus.rock / 2
+  expect headlines(before, game).filter(line => line.contains("Venus")) == ["Venus is gone."]
+}
+
 test "a milestone that's lost and regained isn't news" {
   var game = played(balanced, 100, 3)
   game.obey(:scrap_ring(game.plans[0].ring))

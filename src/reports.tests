@@ -87,6 +87,27 @@ test "the energy report shows a share that went unspent" {
     """
 }
 
+test "the energy report's total counts all three jobs" {
+  var game = Game.new()
+  game.obey(:build(Plan { ring: Ring { orbit: :au_0_3, tilt: :by_90 }, percent: 50 }))
+  game.wait(1)
+  expect energy(game).contains("Factories could take 100%, and spent 99.9%.")
+}
+
+test "a new game's reports leave out their empty tables" {
+  game = Game.new()
+  expect not status(game).contains("Catches") and not light_path(game).contains("Catches")
+  expect not home(game).contains("Shaded by")
+}
+
+test "a ring that was stopped is listed while its first collectors are on their way" {
+  var game = Game.new()
+  game.obey(:build(Plan { ring: Ring { orbit: :au_0_3, tilt: :by_90 }, percent: 50 }))
+  game.wait(1)
+  game.obey(:stop_all)
+  expect status(game).contains("0.3 AU, 90°  stopped    0%        0     80 Tt")
+}
+
 test "the mass report's two totals agree" {
   totals = mass_ledger(settled_game())
     .lines()
