@@ -22,10 +22,10 @@ SPEC.md is a short brief, so these were decided here.
 - Launches fill the planned rings in the order that they were asked for, and replace worn panels up to each plan's target, never past it. `build` on a planned ring changes its target and keeps its place. A lower target removes nothing.
 - In one orbit, light meets the lower tilts first.
 - Half of the mass of worn panels is salvaged, and the rest is lost as dust. Whatever is scrapped is salvaged whole.
-- Salvage goes to the planet with the most factories, counting those on their way, and preferring one that still has rock.
+- Salvage goes to the planet with the most factories, counting those on their way, and preferring one that still has rock. In a tie it goes to the one nearer the sun.
 - Scrapping a ring ends its shade and its plan at once. Collectors that are already in transit still arrive.
 - Moving and scrapping cost no energy. The last factories can't be scrapped.
 - A warning waits through reports and typing mistakes. `no`, another order or `next` drops it. `yes` to a `next` plays one decade.
-- `next N` stops early at a warning, at the end of the game, and when a planet becomes half gone or all gone.
+- `next N` stops early at a warning, at the end of the game, and when a planet becomes half gone or all gone. One that does both in a decade is only said to be gone.
 - After the game ends, the reports still work and orders don't.
 - Amounts are rounded down for display, apart from the "Spent" and "Lost to shade" columns, which go to the nearest percent.

@@ -26,13 +26,30 @@ There's no luck in it and nothing is saved, so a file of commands replays a game
 
 ## What's proved
 
-- **No sunlight is collected twice.** A ring takes the fraction that it covers from the light that's left in its band, and what it takes is gone for every later ring. The shape of the bands, and the order in which light meets the rings, are only tested.
-- **Captured plus escaping light equals the sun's output,** to the gigawatt.
-- **Every ton built comes from a mined body or salvage.** Factories and collectors are made only from ore, and ore only from rock or salvage. No place gives more than it holds, and the total never changes, counting what's in transit and what's worn to dust.
-- **Home freezes only by a step that was held back for a warning, and that you then said `yes` to.** A step that's held back leaves the game as it was. An order that goes through unwarned never puts a freeze in the forecast, or moves one earlier. That the forecast comes true, that the warning is printed, and that safe orders aren't held back are only tested.
-- **The planets are never given more energy than you have,** and no job is charged more than its share of a planet's energy. What a launch is charged, and that the jobs do all that they can, are only tested.
+`stet prove` checks these for every game that can be played. Each says where its proof stops.
 
-The climate, wear, travel times, endings, commands and the text of the reports are only tested. Overflow and the ranges of numbers are checked at run time, where they aren't proved.
+- **No sunlight is collected twice.** Light meets the nearer orbits first. A ring takes the fraction that it covers from the light that's left in its band, and what it takes is gone for every later ring. A decade's power is the light that the rings stop as it begins, counted once, plus the reactors' 1 EW. The shape of the bands and the size of a full ring are only tested.
+- **Captured plus escaping light equals the sun's output,** to the gigawatt.
+- **Each world is shaded by the rings nearer the sun than it is, and by no others.** No planet gets more power than its factories can use in its own daylight, and each decade home's temperature goes half way to where its daylight would settle it. The formula for where it settles is only tested.
+- **Every ton built comes from a mined body or salvage.** Factories and collectors are made only from ore, and ore only from rock or salvage. No place gives more than it holds, no planet grows back, and the total never changes, counting what's in transit and what's worn to dust. Ore is made into factories on its own planet, and only factories go from one planet to another.
+- **Nothing crosses space at once, and nothing is early or late.** Collectors, salvage and factories are due after the trip that their distance calls for, and land in that decade, where they were sent. Which planet the salvage is sent to is only tested.
+- **An order that's carried out moves just the matter that it names,** and one that's refused changes nothing. Which orders are refused, and what an order does to your split and your plans, are only tested, apart from `stop all`.
+- **No job spends more than its share of the energy that you have.** This is judged by the tons that a decade really mined, copied and launched, at their full cost, so no work can be left off the books. The planets are given all the power that there is, or else all that they can use. Mining and copying stop only when their energy or their material runs out, and launches go only to planned rings. These are only tested: the costs themselves, how the power is shared among the planets, that each job is handed the whole of its share, and how much is launched to each ring, which includes never passing a plan.
+- **Wear takes its orbit's percentage from a ring.** The percentages, that every decade applies them once, and that half of the worn mass is salvaged are only tested.
+- **The forecast is right.** It gives the decade in which home would freeze if you gave no more orders, and gives none if the game would end with home unfrozen.
+- **Every dangerous step is held back for a warning, and no other is.** An order is dangerous if it brings on a freeze or brings one nearer. A decade is dangerous if, after it, home freezes even with no more launches. A step that's held back leaves the game as it was, and a reply that says WARNING is printed. Nothing but `yes` takes that step, so nothing else freezes home, brings on a freeze or brings one nearer. Reports leave a warning waiting, and `no` drops it. These are only tested: that a new game has no freeze coming, which typed lines count as `yes`, which ring a warning blames, and that the year which is printed is the one which was forecast.
+- **The game ends by its rules.** It's lost just when home is below 0 °C. It's won just when 90% of the light is caught, and home is unfrozen and would stay so in that light. Otherwise time is up after 50 decades.
+
+The proofs speak of calls that return, and the prover assumes that playing a decade, carrying out an order and judging the ending all do. So they don't rule out a crash: overflow, indexes and the ranges of numbers are checked at run time, where they aren't proved.
+
+## What's only tested
+
+Besides what's named above, that's the reading of commands, the hints and the news, when `next` pauses, and the text of the reports and replies.
+
+src/model.tests has a second, plain version of the game with its own numbers. It's played beside the real one under random orders, and the two have to agree on every ton and every shipment, after each order and each decade. It shares the climate's formula with the game, so that is tested apart, against the fourth-power law in floats. test/run.sh plays the built program on bad input and on the busiest game.
+
+    stet prove --thorough
+    stet test --thorough --scripts
 
 ## The code
 
