@@ -40,7 +40,7 @@ There's no luck in it and nothing is saved, so a file of commands replays a game
 - **Every dangerous step is held back for a warning, and no other is.** An order is dangerous if it brings on a freeze or brings one nearer. A decade is dangerous if, after it, home freezes even with no more launches. A step that's held back leaves the game as it was, and a reply that says WARNING is printed. Nothing but `yes` takes that step, so nothing else freezes home, brings on a freeze or brings one nearer. Reports leave a warning waiting, and `no` drops it. These are only tested: that a new game has no freeze coming, which typed lines count as `yes`, which ring a warning blames, and that the year which is printed is the one which was forecast.
 - **The game ends by its rules.** It's lost just when home is below 0 °C. It's won just when 90% of the light is caught, and home is unfrozen and would stay so in that light. Otherwise time is up after 50 decades.
 
-The proofs speak of calls that return, and the prover assumes that playing a decade, carrying out an order and judging the ending all do. So they don't rule out a crash: overflow, indexes and the ranges of numbers are checked at run time, where they aren't proved.
+The proofs speak of calls that return, and the prover assumes that following the light, playing a decade, carrying out an order and judging the ending all do. So they don't rule out a crash: overflow, indexes and the ranges of numbers are checked at run time, where they aren't proved.
 
 ## What's only tested
 

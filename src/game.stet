@@ -87,7 +87,10 @@ pub fn Game.advance(edit self) -> Record {
     == solar.sun_output
       - light.light_past((old @matter).collectors(), solar.ring_count)
       + reactor_power
-  claim result.shifts.sum(shift => shift.power) <= result.supply
+
+  // The planets get all of that, or else all that their factories can use.
+  claim result.shifts.sum(shift => shift.power)
+    == min(result.supply, works.power_wanted(old @matter, (old self).sunlight()))
 
   // What was really mined, copied and launched costs no more than each job's share of that.
   claim works.account_for(result.shifts, old @matter, @matter, @decade)
@@ -99,6 +102,13 @@ pub fn Game.advance(edit self) -> Record {
   // Nothing lands early.
   claim every shipment in old @matter.shipments {
     if shipment.due > @decade { @matter.shipments.has(shipment) }
+  }
+
+  // All that sets out is salvage and planned launches, due one trip after the decade ends.
+  claim every shipment in @matter.shipments {
+    (old @matter).shipments.has(shipment)
+      or transport.is_salvage(shipment, @decade)
+      or jobs.is_launch(shipment, old @plans, old @decade)
   }
 
   // Each planet works, and home warms or cools, in the daylight at its own distance.

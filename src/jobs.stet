@@ -94,8 +94,9 @@ pub fn copy_factories(edit matter: Matter, body: Body, budget: Int) -> Output {
   Output { mass, energy: mass * copy_cost }
 }
 
-spec fn is_launch(shipment: Shipment, body: Body, plans: [Plan], decade: Int) -> Bool {
-  shipment.from == :ore(body)
+// The shipment takes a planet's ore to a planned ring, leaving as this decade ends.
+pub spec fn is_launch(shipment: Shipment, plans: [Plan], decade: Int) -> Bool {
+  shipment.from is :ore(body)
     and shipment.to is :collectors(ring)
     and plans.any(plan => plan.ring == ring)
     and shipment.due == decade + 1 + transport.travel_decades(body.distance, ring.orbit.distance)
@@ -118,7 +119,7 @@ pub fn launch(edit matter: Matter, body: Body, budget: Int, plans: [Plan], decad
   // It adds only collectors for the planned rings, which leave as the decade ends.
   claim (old matter).shipments.is_prefix_of(matter.shipments)
   claim every shipment in matter.shipments[(old matter).shipments.size..] {
-    is_launch(shipment, body, plans, decade)
+    shipment.from == :ore(body) and is_launch(shipment, plans, decade)
   }
 
   var output = Output {}

@@ -41,6 +41,14 @@ pub spec fn account_for(shifts: [Shift], before: Matter, after: Matter, now: Int
     and shifts.sum(shift => shift.launched.energy) == jobs.launching_energy(before, after, now)
 }
 
+// What was in transit still is, and all that's been added to it is this decade's launches.
+spec fn only_launches(before: Matter, after: Matter, plans: [Plan], decade: Int) -> Bool {
+  before.shipments.is_prefix_of(after.shipments)
+    and every shipment in after.shipments[before.shipments.size..] {
+      jobs.is_launch(shipment, plans, decade)
+    }
+}
+
 // The mass of factories that can work. Their furnaces need sunlight, so shade idles some of them,
 // and they all stop on a planet that has nothing left to work on.
 pub fn working_factories(matter: Matter, sunlight: Sunlight, body: Body) -> solar.Mass {
@@ -55,7 +63,7 @@ pub fn working_factories(matter: Matter, sunlight: Sunlight, body: Body) -> sola
   portion(matter.at(:factories(body)), sunlight.at_planet(body), full_daylight)
 }
 
-spec fn power_wanted(matter: Matter, sunlight: Sunlight) -> Int {
+pub spec fn power_wanted(matter: Matter, sunlight: Sunlight) -> Int {
   Body.all.sum(body => working_factories(matter, sunlight, body)) * gigawatts_per_megaton
 }
 
@@ -83,7 +91,7 @@ pub fn work(
   claim result.sum(shift => shift.power) == min(supply, power_wanted(old matter, sunlight))
   claim every shift in result { keeps_to(shift, split) }
   claim account_for(result, old matter, matter, decade + 1)
-  claim (old matter).shipments.is_prefix_of(matter.shipments)
+  claim only_launches(old matter, matter, plans, decade)
 
   // No planet is given more than its factories can use in its own daylight.
   claim every shift in result {
@@ -97,6 +105,7 @@ pub fn work(
     invariant shifts.sum(shift => shift.power) + power_left
       == min(supply, working.sum() * gigawatts_per_megaton)
     invariant account_for(shifts, old matter, matter, decade + 1)
+    invariant only_launches(old matter, matter, plans, decade)
     invariant every shift in shifts {
       keeps_to(shift, split) and shift.power <= working[Int(shift.body)] * gigawatts_per_megaton
     }
@@ -135,7 +144,7 @@ fn work_shift(
   claim result.mined.energy == jobs.mining_energy(old matter, matter)
   claim result.copied.energy == jobs.copying_energy(old matter, matter)
   claim result.launched.energy == jobs.launching_energy(old matter, matter, decade + 1)
-  claim (old matter).shipments.is_prefix_of(matter.shipments)
+  claim only_launches(old matter, matter, plans, decade)
 
   mined = jobs.mine(edit matter, body, portion(power, split.mining, 100))
   copied = jobs.copy_factories(edit matter, body, portion(power, split.copying, 100))
