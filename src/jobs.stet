@@ -50,7 +50,11 @@ spec fn launch_energy(shipment: Shipment) -> Int {
 
 // The energy that it took to get from one state of things to another, judged only by the matter.
 pub spec fn mining_energy(before: Matter, after: Matter) -> Int {
-  Body.all.sum(body => (before.at(:rock(body)) - after.at(:rock(body))) * mining_cost(body))
+  energy_to_mine_all(before) - energy_to_mine_all(after)
+}
+
+spec fn energy_to_mine_all(matter: Matter) -> Int {
+  Body.all.sum(body => matter.at(:rock(body)) * mining_cost(body))
 }
 
 pub spec fn copying_energy(before: Matter, after: Matter) -> Int {
