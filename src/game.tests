@@ -136,3 +136,19 @@ test "the goal takes 90% of the light, and a home that can stay warm" {
   expect not meets_goal(sunlight_with_shell(:au_1_2, solar.Tilt.all[1..]))
   expect not meets_goal(sunlight_with_shell(:au_0_8, solar.Tilt.all))
 }
+
+test "launches from Saturn don't stop the near planets from replacing worn panels" {
+  plan = Plan { ring: Ring { orbit: :au_0_2, tilt: :by_90 }, percent: 2 }
+  var game = played([:split(Split { mining: 26, copying: 32 }), :build(plan)], 10)
+  game.obey(:send(:mercury, :venus, 60))
+  for _ in 0..2 { _ = game.advance() }
+  game.obey(:split(Split { mining: 26, copying: 5 }))
+  for _ in 0..3 { _ = game.advance() }
+  game.obey(:send(:venus, :saturn, 30))
+  for _ in 0..14 {
+    _ = game.advance()
+    expect game.matter.at(:collectors(plan.ring)) == plan.target()
+  }
+
+  expect game.matter.shipments.any(shipment => shipment.from == :ore(:saturn))
+}
