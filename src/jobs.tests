@@ -72,3 +72,43 @@ test "a ring is held at its plan, however fast it wears and however long the tri
     expect matter.at(:collectors(plan.ring)) == if has_arrived { plan.target() } else { 0 }
   }
 }
+
+// The most that the ring ever holds from the decade `from` on, if nothing more is launched. The
+// first decade's wear has been taken already.
+fn peak(take matter: Matter, ring: Ring, from: Int) -> Int {
+  var most = 0
+  for decade in 1..=7 {
+    matter.deliver(decade)
+    if decade >= from { most = max(most, matter.at(:collectors(ring))) }
+    _ = transport.wear_rings(edit matter, decade)
+  }
+
+  most
+}
+
+type Due = Int where 0 <= it <= 6
+type Cargoes = List<(Due, Percent)> where it.size <= 6
+
+test "a launch sends all that fits in the plan, whatever else is on its way" (
+  body: Body,
+  plan: Plan,
+  cargoes: Cargoes,
+) {
+  var matter = with_ore(body, min(body.rock, plan.ring.capacity()))
+  matter.move(:rock(:jupiter), :ore(:jupiter), 3 * plan.ring.capacity())
+  spare = Shipment { from: :ore(:jupiter), to: :collectors(plan.ring), mass: 1, due: 0 }
+  for (due, percent) in cargoes {
+    matter.ship(Shipment { ..spare, mass: plan.target() / 300 * percent, due })
+  }
+
+  matter.deliver(0)
+  launched = launch(edit matter, body, plenty, [plan], 0)
+  due = 1 + transport.travel_decades(body.distance, plan.ring.orbit.distance)
+  if launched.mass > 0 { expect peak(matter, plan.ring, due) <= plan.target() }
+
+  // Unless the ore ran out, one more megaton would have taken the ring past its plan.
+  if matter.at(:ore(body)) > 0 {
+    matter.ship(Shipment { ..spare, due })
+    expect peak(matter, plan.ring, due) > plan.target()
+  }
+}
