@@ -20,6 +20,7 @@ SPEC.md is a short brief, so these were decided here.
 - Planets share the power in proportion to their working factories, and all use the same split. Factories work in proportion to their planet's daylight, whatever its distance from the sun, and stop when it has no rock and no ore.
 - Ore stays on the planet where it is. Copying gets it before launching does.
 - Launches fill the planned rings in the order that they were asked for, and replace worn panels up to each plan's target, never past it. `build` on a planned ring changes its target and keeps its place. A lower target removes nothing.
+- A launch sends all that can land without taking the ring past its target, then or later. Collectors in transit keep their room, and count as meeting the plan.
 - In one orbit, light meets the lower tilts first.
 - Half of the mass of worn panels is salvaged, and the rest is lost as dust. Whatever is scrapped is salvaged whole.
 - Salvage goes to the planet with the most factories, counting those on their way, and preferring one that still has rock. In a tie it goes to the one nearer the sun.

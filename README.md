@@ -20,7 +20,7 @@ That starts a ring at 0.3 AU, tilted 90° so that it barely shades home. It give
 
 `help` lists the orders, and `atlas` has all the costs. The other reports are `status`, `light`, `home`, `transit`, `energy` and `mass`.
 
-There's no luck in it and nothing is saved, so a file of commands replays a game. Two wins are in test/games/, if you want them spoiled. One takes 32 decades and leaves home at 0.9 °C, and the other takes 48 and keeps it above 11 °C.
+There's no luck in it and nothing is saved, so a file of commands replays a game. Two wins are in test/games/, if you want them spoiled. One takes 32 decades and leaves home at 0.9 °C, and the other takes 47 and keeps it above 11 °C.
 
     out/sunshell < test/games/quick.txt
 

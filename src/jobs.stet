@@ -145,18 +145,29 @@ pub fn launch(edit matter: Matter, body: Body, budget: Int, plans: [Plan], decad
   output
 }
 
-// How much a launch in this decade can add without ever taking the ring past its plan. It allows
-// for the panels that will fail before the launch is due, and for all that's already on its way.
+// The most that a launch in this decade can add without ever taking the ring past its plan. It
+// allows for all that's already on its way, and for the panels that will fail in the meantime.
 fn room_on_arrival(matter: Matter, plan: Plan, decade: Int, due: Int) -> Int {
   claim result >= 0
 
   inbound = matter.shipments.filter(shipment => shipment.to == :collectors(plan.ring))
   var expected: Int = matter.at(:collectors(plan.ring))
   for arrival in decade + 1..due {
-    expected += inbound.sum(shipment => if shipment.due == arrival { shipment.mass } else { 0 })
-    expected = transport.surviving(plan.ring, expected)
+    expected = transport.surviving(plan.ring, expected + landing(inbound, arrival))
   }
 
-  expected += inbound.sum(shipment => if shipment.due >= due { shipment.mass } else { 0 })
-  max(plan.target() - expected, 0)
+  // Works back from the last landing, to the most that the ring may hold once this one has landed.
+  last_due = inbound.map(shipment => shipment.due).max() else due
+  var ceiling: Int = plan.target()
+  for arrival in reverse due + 1..last_due + 1 {
+    left = ceiling - landing(inbound, arrival)
+    if left < 0 { return 0 }
+    ceiling = min(plan.target(), transport.most_that_wears_to(plan.ring, left))
+  }
+
+  max(ceiling - expected - landing(inbound, due), 0)
+}
+
+fn landing(shipments: [Shipment], decade: Int) -> Int {
+  shipments.sum(shipment => if shipment.due == decade { shipment.mass } else { 0 })
 }

@@ -145,7 +145,7 @@ test "the game can be won quickly at home's expense, or slowly and kindly" with 
 
     kind = play([kind_game.utf8_lossy()])
     expect kind.contains("YOU WIN") and not kind.contains("WARNING")
-    expect kind.contains("It took 48 decades, and at its coldest\nhome was 11.6 °C.")
+    expect kind.contains("It took 47 decades, and at its coldest\nhome was 11.6 °C.")
   })
 }
 

@@ -193,7 +193,7 @@ fn World.work(edit self, body: Body, power: Int) {
   for plan in copy @plans {
     cost = launch_costs[Int(body)][Int(plan.ring.orbit)]
     due = @decade + 1 + trip(distance(body), radius(plan.ring))
-    wanted = max(times(full_mass(plan.ring), plan.percent, 100) - @expected(plan.ring, due), 0)
+    wanted = @room(plan, due)
     mass = min(wanted, min(@at(:ore(body)), energy / cost))
     @ship(:ore(body), :collectors(plan.ring), mass, due)
     energy -= mass * cost
@@ -201,16 +201,26 @@ fn World.work(edit self, body: Body, power: Int) {
   }
 }
 
-// What will be left of a ring by then, counting in full whatever is due then or later.
-fn World.expected(self, ring: Ring, due: Int) -> Int {
-  inbound = @shipments.filter(each => each.to == :collectors(ring))
-  var mass = @at(:collectors(ring))
-  for decade in @decade + 1..due {
-    mass =
-      after_wear(ring, mass + inbound.filter(each => each.due == decade).sum(each => each.mass))
+// Searches for the largest launch that never takes the ring past its plan, once it has landed.
+fn World.room(self, plan: Plan, due: Int) -> Int {
+  target = times(full_mass(plan.ring), plan.percent, 100)
+  inbound = @shipments.filter(each => each.to == :collectors(plan.ring))
+  last_due = max(due, inbound.map(each => each.due).max() else due)
+  var fits = 0, too_much = target + 1
+  while too_much - fits > 1 {
+    tried = (fits + too_much) / 2
+    var mass = @at(:collectors(plan.ring)), peak = 0
+    for decade in @decade + 1..=last_due {
+      mass += inbound.sum(each => if each.due == decade { each.mass } else { 0 })
+      if decade == due { mass += tried }
+      if decade >= due { peak = max(peak, mass) }
+      mass = after_wear(plan.ring, mass)
+    }
+
+    if peak <= target { fits = tried } else { too_much = tried }
   }
 
-  mass + inbound.filter(each => each.due >= due).sum(each => each.mass)
+  fits
 }
 
 const places: List<Place> = Body.all.flat_map(body => [

@@ -44,6 +44,14 @@ pub fn surviving(ring: Ring, collectors: Int) -> Int {
   portion(collectors, 100 - ring.orbit.wear, 100)
 }
 
+// The most collectors of which no more than `left` still work after a decade.
+pub fn most_that_wears_to(ring: Ring, left: Int) -> Int {
+  require left >= 0
+  claim surviving(ring, result) <= left < surviving(ring, result + 1)
+
+  (100 * left + 99) / (100 - ring.orbit.wear)
+}
+
 // Takes a decade's failed panels out of every ring, and returns their mass. Half of it is salvaged,
 // and the rest is lost as dust.
 pub fn wear_rings(edit matter: Matter, decade: Int) -> Int {
