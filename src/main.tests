@@ -191,3 +191,29 @@ test "each order is answered with what it did" with scenarios {
       """)
   })
 }
+
+test "a last warning blames the ring that freezes home, not one that's barely begun"
+    with scenarios {
+  with_tool(() => {
+    output = play([
+      "split 26 32 42",
+      "send mercury venus 50",
+      "build 0.3 90 10",
+      "build 0.5 0 20",
+      "yes",
+      "build 0.8 0",
+      "yes",
+      "next 50",
+      "next 50",
+      "next",
+    ])
+
+    expect output.ends_with("""
+      WARNING: After this decade, home freezes in 2280 even if you launch no more.
+      The worst shade comes from the ring at 0.5 AU, 0°.
+      To save home, `stop` or `scrap` what shades it. Type `yes` to go on anyway.
+
+
+      """)
+  })
+}
