@@ -1,4 +1,5 @@
 import ./jobs { Plan }
+import ./light
 import ./solar { Orbit, Percent, Tilt }
 import ./works { Split }
 
@@ -87,4 +88,44 @@ test "a player who never says yes can leave the game to run, and home stays warm
 
   expect session.run() is none
   expect session.game.coldest >= 0
+}
+
+// Says yes, and then does what the warning supposes. Returns the light that home freezes under.
+fn fatal_light(take session: Session, warning: Warning) -> light.Sunlight {
+  var sunlight = session.game.sunlight()
+  _ = session.confirm()
+  if warning is :past_stopping(_) and session.game.ending() is none {
+    _ = session.attempt(:order(:stop_all))
+    _ = session.confirm()
+  }
+
+  while session.game.ending() is none {
+    sunlight = session.game.sunlight()
+    _ = session.attempt(:next_decade)
+    _ = session.confirm()
+  }
+
+  expect session.game.is_frozen()
+  sunlight
+}
+
+// Says yes to a warning, if the action draws one, after checking which ring it blames.
+fn Session.overrule(edit self, action: Action) {
+  :warned(warning) = @attempt(action) else return
+  (sunlight, blamed) = (fatal_light(self, warning), @darkest_ring())
+  expect solar.rings.all(ring => sunlight.shade_on_home(ring) <= sunlight.shade_on_home(blamed))
+  _ = @confirm()
+}
+
+// The first ring is about dark enough to freeze home alone, and the second fills behind it in line.
+test "every warning blames the darkest ring of the decade that freezes home" {
+  inside_home = Orbit.all[..4]
+  (tilt, percent) = each((Tilt.flat, 10), (:flat, 20), (:flat, 25), (:by_30, 50), (:by_30, 75))
+  var session = Session.new()
+  session.overrule(:order(:split(Split { mining: 26, copying: 32 })))
+  session.overrule(:order(:send(:mercury, :venus, 50)))
+  session.overrule(build(:au_0_3, :by_90, 10))
+  session.overrule(build(each(inside_home), tilt, percent))
+  session.overrule(build(each(inside_home), :flat))
+  while session.game.ending() is none { session.overrule(:next_decade) }
 }
