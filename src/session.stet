@@ -105,9 +105,12 @@ fn decade_warning(after: Game) -> Warning? {
   }
 
   if freeze_decade(after) is none { return none }
-  var halted = copy after
-  halted.obey(:stop_all) catch _ { panic("stopping is never refused") }
-  :past_stopping(try freeze_decade(halted))
+  :past_stopping(try freeze_decade(with_no_more_launches(after)))
+}
+
+fn with_no_more_launches(take game: Game) -> Game {
+  game.obey(:stop_all) catch _ { panic("stopping is never refused") }
+  game
 }
 
 pub type Outcome = warned(Warning) | obeyed(Order) | advanced(Record)
@@ -135,12 +138,21 @@ spec fn Session.proposed(self) -> Game {
   if @held_back is some(preview) { preview.game } else { @game }
 }
 
-// The ring that would take the most of home's light, if the action that's held back were taken.
+// The ring that takes the most of home's light in the decade whose freeze is being warned of.
 pub fn Session.darkest_ring(self) -> Ring {
   require @awaits_answer()
 
   preview = @held_back else never
-  sunlight = forecast(preview.game).sunlight()
+  var future = preview.game
+  if preview.outcome is :advanced(_) { future = with_no_more_launches(future) }
+
+  // A decade runs under the light that it begins with. The one that's held back may be the last.
+  var sunlight = @game.sunlight()
+  while future.ending() is none {
+    sunlight = future.sunlight()
+    _ = future.advance()
+  }
+
   solar.rings.max_by(ring => sunlight.shade_on_home(ring)) else panic("there are rings")
 }
 
