@@ -109,3 +109,10 @@ test "each piece of news is told once" {
   expect Set.of(told).size == told.size
   expect pauses == told.count(line => line.ends_with("is gone."))
 }
+
+test "a ring that's only just been planned isn't said to be met" {
+  var game = Game.new()
+  _ = game.advance()
+  game.obey(:build(Plan { ring: Ring { orbit: :au_0_3, tilt: :by_90 }, percent: 100 }))
+  expect advice(game).is_empty()
+}
