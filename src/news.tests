@@ -116,3 +116,16 @@ test "a ring that's only just been planned isn't said to be met" {
   game.obey(:build(Plan { ring: Ring { orbit: :au_0_3, tilt: :by_90 }, percent: 100 }))
   expect advice(game).is_empty()
 }
+
+test "after any order, the plans are said to be met only if they're the ones that were" (
+  order: game.Order,
+) {
+  before = played(balanced, 1, 15)
+  expect only_advice(before).contains("every plan is met")
+
+  var after = copy before
+  after.obey(order) catch _ {}
+  if advice(after).any(line => line.contains("every plan is met")) {
+    expect before.plans == after.plans
+  }
+}
