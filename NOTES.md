@@ -29,5 +29,6 @@ SPEC.md is a short brief, so these were decided here.
 - A warning blames the ring that takes the most of home's daylight in the decade that freezes it. For `next`, that supposes no more launches, as its year does.
 - A warning waits through reports and typing mistakes. `no`, another order or `next` drops it. `yes` to a `next` plays one decade.
 - `next N` stops early at a warning, at the end of the game, and when a planet becomes half gone or all gone. One that does both in a decade is only said to be gone.
+- A hint on unused energy is about the last decade, and is dropped once the split or the plans change.
 - After the game ends, the reports still work and orders don't.
 - Amounts are rounded down for display, apart from the "Spent" and "Lost to shade" columns, which go to the nearest percent.

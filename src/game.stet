@@ -75,7 +75,7 @@ fn meets_goal(sunlight: Sunlight) -> Bool {
 }
 
 // What happened in a decade.
-pub data Record { supply: Int, split: Split, shifts: List<Shift>, worn: Int }
+pub data Record { supply: Int, split: Split, plans: List<Plan>, shifts: List<Shift>, worn: Int }
 
 // Plays one decade, under the sunlight that it begins with.
 pub fn Game.advance(edit self) -> Record {
@@ -135,7 +135,7 @@ pub fn Game.advance(edit self) -> Record {
   @decade += 1
   @matter.deliver(@decade)
   @most_captured = max(@most_captured, @sunlight().captured())
-  record = Record { supply, split: @split, shifts, worn }
+  record = Record { supply, split: @split, plans: @plans, shifts, worn }
   @last_record = record
   record
 }

@@ -64,9 +64,10 @@ pub fn advice(game: Game) -> List<Text> {
     }
   }
 
-  // The last decade is only a guide if there was work to do, and the split hasn't changed since.
+  // The last decade is only a guide if there was work to do, under the same orders as now.
   record = game.last_record else return lines
-  if not game.plans.is_empty() and not record.shifts.is_empty() and record.split == game.split {
+  has_same_orders = record.split == game.split and record.plans == game.plans
+  if has_same_orders and not game.plans.is_empty() and not record.shifts.is_empty() {
     if bottleneck_advice(record, game.matter) is some(line) { lines.push(line) }
   }
 
