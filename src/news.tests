@@ -129,3 +129,8 @@ test "after any order, the plans are said to be met only if they're the ones tha
     expect before.plans == after.plans
   }
 }
+
+test "the energy that copying can't spend counts as unused for want of ore" {
+  expect only_advice(played(Split { mining: 0, copying: each(50, 100) }, 100, 1))
+    == "100% of your energy went unused for want of ore. Mine more."
+}
