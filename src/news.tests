@@ -134,3 +134,18 @@ test "the energy that copying can't spend counts as unused for want of ore" {
   expect only_advice(played(Split { mining: 0, copying: each(50, 100) }, 100, 1))
     == "100% of your energy went unused for want of ore. Mine more."
 }
+
+test "while there's rock, the bottlenecks account for all the energy that wasn't spent" (
+  split: Split,
+  percent: Percent,
+  wait: u8,
+) {
+  game = played(split, percent, Int(wait % 10) + 1)
+  record = game.last_record else panic("a decade has passed")
+  expect game.matter.at(:rock(:mercury)) > 0
+
+  // Each job is left with small change, which is too little for one more megaton.
+  unspent = record.supply - record.shifts.sum(shift => shift.spent())
+  explained = Bottleneck.all.sum(bottleneck => wasted(record, game.matter, bottleneck))
+  expect 0 <= unspent - explained < 3 + 120 + 5
+}
