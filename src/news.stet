@@ -4,7 +4,7 @@ import ./game { Game, Record }
 import ./matter { Matter }
 import ./solar { Body, sun_output }
 import ./units
-import ./works { Shift }
+import ./works { Shift, Split }
 
 table Milestone | captured: Int          | headline: Str {
   first_light   | 1                      | "First light: your collectors have begun to send power."
@@ -89,11 +89,12 @@ fn wasted(record: Record, matter: Matter, bottleneck: Bottleneck) -> Int {
     :room => record.shifts.filter(shift => not shift.ran_out_of_ore)
   }
 
-  shifts.sum(shift => unlaunched(shift, record))
+  shifts.sum(shift => unspent_on_building(shift, record.split))
 }
 
-fn unlaunched(shift: Shift, record: Record) -> Int {
-  solar.portion(shift.power, record.split.launching(), 100) - shift.launched.energy
+// What copying and launching left of their shares. Those are the jobs that need ore.
+fn unspent_on_building(shift: Shift, split: Split) -> Int {
+  solar.portion(shift.power, 100 - split.mining, 100) - shift.copied.energy - shift.launched.energy
 }
 
 // Names the worst bottleneck, if it wasted more than a fifth of the energy.
