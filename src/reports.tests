@@ -194,3 +194,17 @@ test "the atlas shows that close orbits yield more and wear faster" {
     1.2 AU          9               1%      8.92 Zt
     """)
 }
+
+test "the home report forecasts just what happens by the end, however late a ring is begun" {
+  var game = Game.new()
+  game.wait(each(0..last_decade))
+  game.obey(:build(Plan { ring: Ring { orbit: :au_0_3, tilt: :flat }, percent: each(15, 100) }))
+  report = home(game)
+  while game.ending() is none { game.wait(1) }
+
+  if game.is_frozen() {
+    expect report.ends_with("home freezes in {2100 + 10 * game.decade}.")
+  } else {
+    expect report.ends_with("the game ends with home unfrozen.")
+  }
+}
