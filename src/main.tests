@@ -220,8 +220,8 @@ test "a last warning blames the ring that freezes home, not one that's barely be
 
 test "home isn't said never to freeze, when it's only the game that ends first" with scenarios {
   with_tool(() => {
-    output = play(["next 35", "build 0.3 0", "next 14", "home"])
-    expect output.contains("In this light it settles at -2.2 °C")
+    output = play(["next 35", "build 0.3 0", "next 13", "next", "home"])
+    expect output.contains("In this light it settles at -2.1 °C")
     expect not output.contains("never freezes")
   })
 }
