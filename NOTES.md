@@ -4,6 +4,7 @@
 SPEC.md is a short brief, so these were decided here.
 - **How does a game end?** It's won when the rings catch 90% of the sunlight with a home that can stay above freezing. It's lost when home freezes, or after 50 decades.
 - **Which order "would freeze" home?** With runaway growth the harm comes many turns after its cause, so there are two warnings. A change of orders draws one if, left to run, it brings on a freeze or brings one nearer. `next` draws one before a decade after which it's too late to avoid the freeze by launching nothing more.
+- **Does a freeze after the game ends count?** No. The forecast stops at a win or in 2600, so a late order can leave home in light that would freeze it afterward, and draw no warning. The alternative is to forecast past the end, which would also warn of orders that can't lose the game.
 - **Is light that falls on a planet "captured"?** No. Only collectors capture light, and all the rest counts as escaping.
 
 ## Rules that must always hold

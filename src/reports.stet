@@ -184,7 +184,9 @@ pub fn home(game: Game) -> Text {
 
   if rows.size > 1 { sections.push(grid(rows)) }
   if game.ending() is none {
-    sections.push(freeze_notice(game) else "On your present orders, home never freezes.")
+    sections.push(
+      freeze_notice(game) else "On your present orders, the game ends with home unfrozen."
+    )
   }
 
   sections.join("\n\n")

@@ -52,7 +52,7 @@ test "the home report says which rings take its light" {
     0.3 AU, 90°           9.09%
     0.8 AU, 90°          0.909%
 
-    On your present orders, home never freezes.
+    On your present orders, the game ends with home unfrozen.
     """
 }
 
