@@ -225,3 +225,19 @@ test "home isn't said never to freeze, when it's only the game that ends first" 
     expect not output.contains("never freezes")
   })
 }
+
+test "once it's too late to stop, a warning doesn't say that stopping saves home" with scenarios {
+  with_tool(() => {
+    output = play(["build 0.3 0", "yes", "next 50", "next 50", "yes", "stop all", "next"])
+    expect output.ends_with("""
+      No more launches. What's in transit will still arrive.
+      DANGER: On your present orders, home freezes in 2270.
+
+      WARNING: After this decade, home freezes in 2270 even if you launch no more.
+      The worst shade comes from the ring at 0.3 AU, 0°.
+      To save home, `scrap` what shades it. Type `yes` to go on anyway.
+
+
+      """)
+  })
+}
