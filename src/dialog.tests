@@ -60,3 +60,38 @@ test "in any game, a freeze follows a warning, and reports change nothing" (
   for report in Report.all { expect not dialog.answer(:show(report)).is_empty() }
   expect dialog.session == before
 }
+
+// Gives the order, whether or not it's warned of or refused.
+fn Dialog.insist(edit self, order: Order) {
+  _ = @answer(:order(order))
+  _ = @answer(:yes)
+}
+
+// Launches no more and plays to the end, scrapping these rings whenever they have collectors.
+fn is_saved(take dialog: Dialog, scrapped: [Ring]) -> Bool {
+  dialog.insist(:stop_all)
+  while dialog.session.game.ending() is none {
+    for ring in scrapped { dialog.insist(:scrap_ring(ring)) }
+    _ = dialog.answer(:next(1))
+    _ = dialog.answer(:yes)
+  }
+
+  not dialog.session.game.is_frozen()
+}
+
+test "a warning advises stopping just when that saves home, and scrapping always does" {
+  ring = Ring { orbit: each(solar.Orbit.all[..4]), tilt: each(solar.Tilt.flat, :by_30) }
+  var dialog = midgame(), warnings = 0
+  dialog.insist(:send(:venus, each(solar.Body.mars, :saturn), 50))
+  dialog.insist(:build(Plan { ring, percent: 100 }))
+  while dialog.session.game.ending() is none {
+    reply = dialog.answer(:next(1))
+    if not dialog.session.awaits_answer() { continue }
+    expect reply.contains("`stop`") == is_saved(dialog, [])
+    expect reply.contains("`scrap`") and is_saved(dialog, [ring])
+    warnings += 1
+    _ = dialog.answer(:yes)
+  }
+
+  expect warnings > 1
+}
