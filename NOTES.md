@@ -28,6 +28,7 @@ SPEC.md is a short brief, so these were decided here.
 - Scrapping a ring ends its shade and its plan at once. Collectors that are already in transit still arrive.
 - Moving and scrapping cost no energy. The last factories can't be scrapped.
 - A warning blames the ring that takes the most of home's daylight in the decade that freezes it. For `next`, that supposes no more launches, as its year does.
+- A warning on `next` suggests `stop` only while `stop all` would still save home. After that it suggests just `scrap`.
 - A warning waits through reports and typing mistakes. `no`, another order or `next` drops it. `yes` to a `next` plays one decade.
 - `next N` stops early at a warning, at the end of the game, and when a planet becomes half gone or all gone. One that does both in a decade is only said to be gone.
 - A hint on unused energy is about the last decade, and is dropped once the split or the plans change.

@@ -56,7 +56,8 @@ pub type Action = order(Order) | next_decade
 pub type Warning =
   | brings_freeze(Decade)
   | hastens_freeze(from: Decade, to: Decade)
-  | past_stopping(Decade)  // Home freezes then, even if nothing more is launched.
+  // After this decade, home freezes even if nothing more is launched.
+  | past_stopping(freeze: Decade, can_stop_now: Bool)
 
 // The game after an order, unless that's refused. Only claims use this.
 fn after_order(game: Game, order: Order) -> Game? {
@@ -70,20 +71,24 @@ spec fn is_worse(before: Game, after: Game) -> Bool {
   doom(after) is some(freeze) and not (doom(before) is some(earlier) and earlier <= freeze)
 }
 
-// Home is going to freeze, and launching nothing more wouldn't save it.
-spec fn is_past_stopping(game: Game) -> Bool {
-  doom(game) is not none
-    and after_order(game, :stop_all) is some(halted)
-    and doom(halted) is not none
+// The decade in which home really freezes, if nothing more is launched.
+spec fn doom_if_stopped(game: Game) -> Decade? {
+  if after_order(game, :stop_all) is some(halted) { doom(halted) } else { none }
 }
 
-// The warning names the decades in which home really would freeze.
+// Home is going to freeze, and launching nothing more wouldn't save it.
+spec fn is_past_stopping(game: Game) -> Bool {
+  doom(game) is not none and doom_if_stopped(game) is not none
+}
+
+// The warning names the decades in which home really would freeze, and says truly whether stopping
+// now would save it.
 spec fn is_true(warning: Warning, before: Game, after: Game) -> Bool {
   match warning {
     :brings_freeze(decade) => doom(before) is none and doom(after) == decade
     :hastens_freeze(from, to) => doom(before) == from and doom(after) == to
-    :past_stopping(decade) =>
-      after_order(after, :stop_all) is some(halted) and doom(halted) == decade
+    :past_stopping(decade, can_stop_now) =>
+      doom_if_stopped(after) == decade and can_stop_now == (doom_if_stopped(before) is none)
   }
 }
 
@@ -97,15 +102,16 @@ fn order_warning(before: Game, after: Game) -> Warning? {
 }
 
 // A player may accept a risky order, meaning to stop in time. This marks their last chance to.
-fn decade_warning(after: Game) -> Warning? {
+fn decade_warning(before: Game, after: Game) -> Warning? {
   claim if after.is_frozen() { result is not none }
   claim (result is not none) == is_past_stopping(after)
   claim if result is some(warning) {
-    warning is :past_stopping(_) and is_true(warning, after, after)
+    warning is :past_stopping(_, _) and is_true(warning, before, after)
   }
 
   if freeze_decade(after) is none { return none }
-  :past_stopping(try freeze_decade(with_no_more_launches(after)))
+  freeze = try freeze_decade(with_no_more_launches(after))
+  :past_stopping(freeze, can_stop_now: freeze_decade(with_no_more_launches(before)) is none)
 }
 
 fn with_no_more_launches(take game: Game) -> Game {
@@ -193,7 +199,7 @@ pub fn Session.attempt(edit self, action: Action) -> Outcome {
     }
     :next_decade => {
       record = after.advance()
-      (Outcome.advanced(record), decade_warning(after))
+      (Outcome.advanced(record), decade_warning(@game, after))
     }
   }
 

@@ -58,7 +58,7 @@ test "on course to freeze, only an order that hastens it draws another warning" 
 
 test "stopping at the last warning saves home" {
   var session = on_course_to_freeze()
-  expect session.run() is some(:past_stopping(_))
+  expect session.run() is some(:past_stopping(_, true))
   expect session.attempt(:order(:stop_all)) is :obeyed(_)
   expect session.run() is none
   expect session.game.ending() == :out_of_time
@@ -94,7 +94,7 @@ test "a player who never says yes can leave the game to run, and home stays warm
 fn fatal_light(take session: Session, warning: Warning) -> light.Sunlight {
   var sunlight = session.game.sunlight()
   _ = session.confirm()
-  if warning is :past_stopping(_) and session.game.ending() is none {
+  if warning is :past_stopping(_, _) and session.game.ending() is none {
     _ = session.attempt(:order(:stop_all))
     _ = session.confirm()
   }

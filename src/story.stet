@@ -81,7 +81,7 @@ pub fn warning(danger: Warning, darkest: Ring) -> Text {
 
   // It names the year of the freeze.
   claim match danger {
-    :brings_freeze(decade) | :hastens_freeze(_, decade) | :past_stopping(decade) => {
+    :brings_freeze(decade) | :hastens_freeze(_, decade) | :past_stopping(decade, _) => {
       result.contains("{2100 + 10 * decade}")
     }
   }
@@ -91,13 +91,14 @@ pub fn warning(danger: Warning, darkest: Ring) -> Text {
     :hastens_freeze(from, to) => {
       "Left to run, that order freezes home in {year_of(to)} instead of {year_of(from)}."
     }
-    :past_stopping(decade) => {
+    :past_stopping(decade, _) => {
       "After this decade, home freezes in {year_of(decade)} even if you launch no more."
     }
   }
 
-  choice = if danger is :past_stopping(_) {
-    "To save home, `stop` or `scrap` what shades it. Type `yes` to go on anyway."
+  choice = if danger is :past_stopping(_, can_stop_now) {
+    remedy = if can_stop_now { "`stop` or `scrap`" } else { "`scrap`" }
+    "To save home, {remedy} what shades it. Type `yes` to go on anyway."
   } else {
     "Type `yes` to give the order anyway, or `no` to drop it."
   }
