@@ -241,3 +241,16 @@ test "once it's too late to stop, a warning doesn't say that stopping saves home
       """)
   })
 }
+
+test "rings that catch over 90% aren't said to be short of the goal" with scenarios {
+  with_tool(() => {
+    // The quick win, begun late and with one more ring in front of home.
+    orders = quick_game.utf8_lossy().replace("build 1.2 0", "build 0.3 30\nbuild 1.2 0")
+    expect play(["next 18", orders, "next"]).ends_with("""
+      TIME IS UP. In 2600 the rings catch 97.5% of the sun's light, but that's no win,
+      since home would freeze in their shade.
+
+
+      """)
+  })
+}
