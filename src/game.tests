@@ -1,3 +1,7 @@
+import ./fixtures
+import ./reports
+import ./story
+
 const polar = Ring { orbit: :au_0_3, tilt: :by_90 }
 const flat = Ring { orbit: :au_0_3, tilt: :flat }
 
@@ -151,4 +155,29 @@ test "launches from Saturn don't stop the near planets from replacing worn panel
   }
 
   expect game.matter.shipments.any(shipment => shipment.from == :ore(:saturn))
+}
+
+// Five full rings outside home's orbit catch 86% of the light, and one inside it closes the gap.
+fn nearly_a_shell(inner: Plan, decade: Decade) -> Game {
+  var matter = Game.new().matter
+  for tilt in solar.Tilt.all {
+    ring = Ring { orbit: :au_1_2, tilt }
+    if tilt != inner.ring.tilt { fixtures.add_collectors(edit matter, ring, ring.capacity()) }
+  }
+
+  fixtures.add_collectors(edit matter, inner.ring, inner.target())
+  Game { matter, decade }
+}
+
+test "a game that isn't won says so for the right reason, while it runs and when time is up" {
+  ring = Ring { orbit: :au_0_5, tilt: each(solar.Tilt.all) }
+  inner = Plan { ring, percent: each(0, 20, 28, 29, 70, 75, 100) }
+  (running, over) = (nearly_a_shell(inner, last_decade - 1), nearly_a_shell(inner, last_decade))
+  ending = over.ending() else panic("it's the last decade")
+  is_short = 8600 + 14 * inner.percent < 9000
+  is_too_dark = not is_short and ending != :won
+
+  expect story.epilogue(ending, over).contains("short of the goal") == is_short
+  expect story.epilogue(ending, over).contains("home would freeze") == is_too_dark
+  expect reports.status(running).contains("home would freeze") == is_too_dark
 }
