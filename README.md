@@ -1,6 +1,6 @@
 # A Shell for the Sun
 
-A game of runaway growth, played a line at a time in a terminal. You take the planets apart to build rings of solar collectors, and have 50 decades to catch 90% of the sun's light. Close rings give the most power, but they wear fast, and they shade your factories and your home. If home freezes, you lose.
+A game of runaway growth, played a line at a time in a terminal. You take the planets apart to build rings of solar collectors, and have 50 decades to catch 90% of the sun's light while leaving home enough to stay above freezing. Close rings give the most power, but they wear fast, and they shade your factories and your home. If home freezes, you lose.
 
 ## Playing
 

@@ -68,10 +68,13 @@ pub fn Game.ending(self) -> Ending? {
   if @decade == last_decade { :out_of_time } else { none }
 }
 
+pub fn catches_enough(sunlight: Sunlight) -> Bool {
+  sunlight.captured() >= solar.sun_output / 100 * goal_percent
+}
+
 // It doesn't count if home is only still warm because its oceans are slow to cool.
 fn meets_goal(sunlight: Sunlight) -> Bool {
-  sunlight.captured() >= solar.sun_output / 100 * goal_percent
-    and not climate.is_frozen(climate.settles_at(sunlight.at_home()))
+  catches_enough(sunlight) and not climate.is_frozen(climate.settles_at(sunlight.at_home()))
 }
 
 // What happened in a decade.

@@ -1,5 +1,5 @@
 // What the game says of its own accord: its opening, its replies and its endings.
-import ./game { Ending, Game, Order, Record, year_of }
+import ./game { Ending, Game, Order, Record, catches_enough, year_of }
 import ./news
 import ./session { Warning }
 import ./solar { Ring }
@@ -118,6 +118,10 @@ pub fn epilogue(ending: Ending, game: Game) -> Text {
     :frozen => """
       YOU LOSE. In {year} the last open water on Earth freezes over. The rings go on
       catching {captured} of the sun's light, with nobody left to use it.
+      """
+    :out_of_time if catches_enough(game.sunlight()) => """
+      TIME IS UP. In {year} the rings catch {captured} of the sun's light, but that's no win,
+      since home would freeze in their shade.
       """
     :out_of_time => """
       TIME IS UP. In {year} the rings catch {captured} of the sun's light, short of the goal.
