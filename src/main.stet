@@ -38,4 +38,8 @@ fn main() -> u8 {
 }
 
 // The blank line sets a reply apart from what the player types next.
-fn say(reply: Str) { Console.print("{reply}\n") }
+fn say(reply: Str) {
+  claim any Console.print(text) returned _ { text.starts_with(reply) }
+
+  Console.print("{reply}\n")
+}
