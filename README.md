@@ -30,7 +30,7 @@ There's no luck in it and nothing is saved, so a file of commands replays a game
 
 - **No sunlight is collected twice.** Light meets the nearer orbits first. A ring takes the fraction that it covers from the light that's left in its band, and what it takes is gone for every later ring. A decade's power is the light that the rings stop as it begins, counted once, plus the reactors' 1 EW. The shape of the bands and the size of a full ring are only tested.
 - **Captured plus escaping light equals the sun's output,** to the gigawatt.
-- **Each world is shaded by the rings nearer the sun than it is, and by no others.** No planet gets more power than its factories can use in its own daylight, and each decade home's temperature goes half way to where its daylight would settle it. The formula for where it settles is only tested.
+- **Each world is shaded by the rings nearer the sun than it is, and by no others.** No planet gets more power than its factories can use in its own daylight, or has more mined and copied on it than that power would pay for. Each decade home's temperature goes half way to where its daylight would settle it. The formula for where it settles is only tested.
 - **Every ton built comes from a mined body or salvage.** Factories and collectors are made only from ore, and ore only from rock or salvage. No place gives more than it holds, no planet grows back, and the total never changes, counting what's in transit and what's worn to dust. Ore is made into factories on its own planet, and only factories go from one planet to another.
 - **Nothing crosses space at once, and nothing is early or late.** Collectors, salvage and factories are due after the trip that their distance calls for, and land in that decade, where they were sent. Which planet the salvage is sent to is only tested.
 - **An order that's carried out moves just the matter that it names,** and one that's refused changes nothing. Which orders are refused, and what an order does to your split and your plans, are only tested, apart from `stop all`.

@@ -70,6 +70,15 @@ spec fn energy_in_flight(shipments: [Shipment], now: Int) -> Int {
   shipments.sum(shipment => if shipment.due > now { launch_energy(shipment) } else { 0 })
 }
 
+// The least that one planet's work can have cost, judged only by what's on it. Whatever has left it
+// was at least lifted off it.
+pub spec fn least_energy_on(body: Body, before: Matter, after: Matter) -> Int {
+  mined = before.at(:rock(body)) - after.at(:rock(body))
+  copied = after.at(:factories(body)) - before.at(:factories(body))
+  launched = mined - copied + before.at(:ore(body)) - after.at(:ore(body))
+  mined * mining_cost(body) + copied * copy_cost + launched * lift_cost(body)
+}
+
 pub fn mine(edit matter: Matter, body: Body, budget: Int) -> Output {
   require budget >= 0
   claim 0 <= result.energy <= budget

@@ -98,6 +98,12 @@ pub fn work(
     shift.power <= working_factories(old matter, sunlight, shift.body) * gigawatts_per_megaton
   }
 
+  // Nor is any planet worked by another's factories.
+  claim every body: Body {
+    jobs.least_energy_on(body, old matter, matter)
+      <= working_factories(old matter, sunlight, body) * gigawatts_per_megaton
+  }
+
   working = Body.all.map(body => working_factories(matter, sunlight, body))
   var power_left = usable_power(matter, sunlight, supply), shifts = List<Shift>()
   for index, body in Body.all {
@@ -108,6 +114,11 @@ pub fn work(
     invariant only_launches(old matter, matter, plans, decade)
     invariant every shift in shifts {
       keeps_to(shift, split) and shift.power <= working[Int(shift.body)] * gigawatts_per_megaton
+    }
+
+    invariant every each: Body {
+      jobs.least_energy_on(each, old matter, matter)
+        <= if Int(each) < index { working[Int(each)] * gigawatts_per_megaton } else { 0 }
     }
 
     if working[index] == 0 { continue }
@@ -145,6 +156,9 @@ fn work_shift(
   claim result.copied.energy == jobs.copying_energy(old matter, matter)
   claim result.launched.energy == jobs.launching_energy(old matter, matter, decade + 1)
   claim only_launches(old matter, matter, plans, decade)
+  claim every each: Body {
+    jobs.least_energy_on(each, old matter, matter) <= if each == body { power } else { 0 }
+  }
 
   mined = jobs.mine(edit matter, body, portion(power, split.mining, 100))
   copied = jobs.copy_factories(edit matter, body, portion(power, split.copying, 100))
