@@ -37,7 +37,7 @@ There's no luck in it and nothing is saved, so a file of commands replays a game
 - **No job spends more than its share of the energy that you have.** This is judged by the tons that a decade really mined, copied and launched, at their full cost, so no work can be left off the books. The planets are given all the power that there is, or else all that they can use. Mining and copying stop only when their energy or their material runs out, and launches go only to planned rings. These are only tested: the costs themselves, how the power is shared among the planets, that each job is handed the whole of its share, and how much is launched to each ring, which includes never passing a plan.
 - **Wear takes its orbit's percentage from a ring.** The percentages, that every decade applies them once, and that half of the worn mass is salvaged are only tested.
 - **The forecast is right.** It gives the decade in which home would freeze if you gave no more orders, and gives none if the game would end with home unfrozen.
-- **Every dangerous step is held back for a warning, and no other is.** An order is dangerous if it brings on a freeze or brings one nearer. A decade is dangerous if, after it, home freezes even with no more launches. A step that's held back leaves the game as it was, and a reply that says WARNING is printed. Nothing but `yes` takes that step, so nothing else freezes home, brings on a freeze or brings one nearer. Reports leave a warning waiting, and `no` drops it. These are only tested: that a new game has no freeze coming, which typed lines count as `yes`, which ring a warning blames, and that the year which is printed is the one which was forecast.
+- **Every dangerous step is held back for a warning, and no other is.** An order is dangerous if it brings on a freeze or brings one nearer. A decade is dangerous if, after it, home freezes even with no more launches. A step that's held back leaves the game as it was, and a reply that says WARNING is printed. Nothing but `yes` takes that step, so nothing else freezes home, brings on a freeze or brings one nearer. Reports leave a warning waiting, and `no` drops it. A warning on `next` is right about whether `stop all` would still save home. These are only tested: that a new game has no freeze coming, which typed lines count as `yes`, which ring a warning blames, that scrapping saves home, and that the year and the advice which are printed are the ones which were worked out.
 - **The game ends by its rules.** It's lost just when home is below 0 °C. It's won just when 90% of the light is caught, and home is unfrozen and would stay so in that light. Otherwise time is up after 50 decades.
 
 The proofs speak of calls that return, and the prover assumes that following the light, playing a decade, carrying out an order and judging the ending all do. So they don't rule out a crash: overflow, indexes and the ranges of numbers are checked at run time, where they aren't proved.
