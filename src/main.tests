@@ -254,3 +254,55 @@ test "rings that catch over 90% aren't said to be short of the goal" with scenar
       """)
   })
 }
+
+// The quick game as far as 2400, two decades before it's won.
+fn nearly_won() -> List<Str> {
+  quick_game.utf8().map(text => text.lines()[..20] + ["next 3"]) else panic("it's text")
+}
+
+test "an order whose collectors would land after the win, and freeze home, is warned of"
+    with scenarios {
+  with_tool(() => {
+    output = play(nearly_won() + ["build 0.5 0", "no", "next 5"])
+    expect output.contains("""
+      WARNING: Left to run, that order freezes home in 2450.
+      The worst shade comes from the ring at 0.5 AU, 0°.
+      Type `yes` to give the order anyway, or `no` to drop it.
+
+      Dropped. Nothing has changed.
+      """)
+    expect output.contains("YOU WIN. In 2420 the shell catches 94.8% ")
+  })
+}
+
+test "a win waits until the collectors that would freeze home are scrapped" with scenarios {
+  with_tool(() => {
+    launched = nearly_won() + ["build 0.5 0", "yes", "next", "yes", "stop 0.5 0", "next", "yes"]
+    expect play(launched).ends_with("""
+      0.5 AU, 0°    stopped     0%        0    1.7 Zt
+
+      Hint: You catch enough, but collectors in transit would freeze home.
+      Hint: Factories on Venus have nothing left to mine. `send` them on.
+      Hint: 60.4% of your energy went unused as every plan is met. `build` another.
+      DANGER: On your present orders, home freezes in 2450.
+
+
+      """)
+
+    two_decades: List<Str> = ["next", "yes", "next", "yes"]
+    expect play(launched + two_decades + ["scrap 0.5 0"] + two_decades + ["scrap 0.5 0"])
+      .ends_with("""
+        Hint: You catch enough, but it's no win while home would freeze in this light.
+        Hint: Factories on Venus have nothing left to mine. `send` them on.
+        DANGER: On your present orders, home freezes in 2470.
+
+        The ring at 0.5 AU, 0° is down, and on its way to Jupiter as salvage.
+
+        YOU WIN. In 2460 the shell catches 100% of the sun's light, and seen from the
+        nearest stars, the sun goes out. It took 36 decades, and at its coldest
+        home was 0.9 °C. A better game is quicker, or kinder.
+
+
+        """)
+  })
+}
