@@ -297,3 +297,66 @@ test "the game agrees with a plain version, when any ring is scrapped and built 
   pair.obey(:scrap_factories(Body.all[Int(orbit)], 40))
   pair.wait(22)
 }
+
+// The plain version, taking over from wherever the real game has got to.
+fn World.of(game: Game) -> World {
+  World {
+    decade: game.decade,
+    temperature: game.temperature,
+    held: Map.of(places, place => (place, Int(game.matter.at(place)))),
+    shipments: game.matter.shipments,
+    split: game.split,
+    plans: game.plans,
+  }
+}
+
+// When home freezes, if play simply goes on with no more launches. It looks further ahead than the
+// game does, to show that twenty decades are enough.
+fn World.freeze_in_aftermath(take self) -> Int? {
+  @plans = []
+  for _ in 0..25 {
+    @advance()
+    if @temperature < 0 { return @decade }
+  }
+
+  none
+}
+
+fn World.is_won(self) -> Bool {
+  @captured() >= 90 * percent_of_sun
+    and @temperature >= 0
+    and climate.settles_at(@daylight(100)) >= 0
+    and @freeze_in_aftermath() is none
+}
+
+fn Game.play(edit self, orders: [Order], decades: Int) {
+  for order in orders { @obey(order) }
+  for _ in 0..decades { _ = @advance() }
+}
+
+// The quick game, two decades before it's won. Its launches take from three to five to land.
+fn nearly_won() -> Game {
+  var game = Game.new()
+  game.play([:split(Split { mining: 26, copying: 32 }), build(:au_0_3, :by_90, 100)], 10)
+  game.play([:send(:mercury, :venus, 30)], 2)
+  game.play([:send(:mercury, :venus, 100)], 0)
+  game.play([build(:au_0_3, :by_60, 100), build(:au_0_3, :by_120, 100)], 3)
+  game.play([:send(:venus, :jupiter, 30), :send(:venus, :saturn, 30)], 2)
+  game.play([:split(Split { mining: 26, copying: 9 })], 2)
+  game.play([Tilt.by_30, :by_150, :flat].map(tilt => build(:au_1_2, tilt, 100)), 11)
+  game
+}
+
+test "a game is won just when the goal is met and what's been launched won't freeze home" (
+  late_plan: Plan,
+  order: Order,
+) {
+  var game = nearly_won()
+  game.obey(:build(late_plan))
+  game.play([], 1)
+  game.obey(order) catch _ {}
+  for _ in 0..5 {
+    game.play([], 1)
+    expect (game.ending() == :won) == World.of(game).is_won()
+  }
+}
