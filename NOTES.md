@@ -1,11 +1,7 @@
 # Notes
 
 ## Open questions about the spec
-SPEC.md is a short brief, so these were decided here.
-- **How does a game end?** It's won when the rings catch 90% of the sunlight with a home that can stay above freezing. It's lost when home freezes, or after 50 decades.
-- **Which order "would freeze" home?** With runaway growth the harm comes many turns after its cause, so there are two warnings. A change of orders draws one if, left to run, it brings on a freeze or brings one nearer. `next` draws one before a decade after which it's too late to avoid the freeze by launching nothing more.
-- **Does a freeze after the game ends count?** No. The forecast stops at a win or in 2600, so a late order can leave home in light that would freeze it afterward, and draw no warning. The alternative is to forecast past the end, which would also warn of orders that can't lose the game.
-- **Is light that falls on a planet "captured"?** No. Only collectors capture light, and all the rest counts as escaping.
+None.
 
 ## Rules that must always hold
 1. No share of sunlight is collected twice: a ring only gets what the rings inside it let through.
@@ -13,8 +9,13 @@ SPEC.md is a short brief, so these were decided here.
 3. Every ton that I build comes from a mined body or from salvage, and no ton goes missing.
 4. An order that would freeze my home draws a warning first, and does nothing until I say yes.
 5. My factories never spend more energy than I have, or more on a job than the share that I gave it.
+6. I'm never told that I've won when what I've already launched will freeze home.
 
 ## Other rules
+- The *aftermath* is the twenty decades in which nothing more is launched or scrapped, while collectors in transit land, panels wear and home's temperature follows, all as in play.
+- A game is won when the rings catch 90% of the sunlight, home can stay above freezing in that light, and it doesn't freeze in the aftermath. If only the aftermath stands in the way, play goes on, and the first hint says so. It's lost when home freezes, and time is up in 2600.
+- There are two warnings. A change of orders draws one if, left to run, it brings on a freeze or brings one nearer. `next` draws one before a decade after which it's too late to avoid the freeze by launching nothing more.
+- Only collectors capture light. All the rest counts as escaping, even what falls on a planet.
 - The first factories are mined from Mercury. Their reactors give a steady 1 EW that isn't sunlight, so losing every ring isn't the end.
 - A decade runs under the light that it begins with. Panels wear first, then the factories work, and then shipments arrive.
 - Energy can't be stored. What a job doesn't spend is lost, and isn't passed to another job.

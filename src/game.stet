@@ -1,4 +1,5 @@
 // The state of a game, the orders that change it, and the passing of a decade.
+import ./aftermath { Aftermath }
 import ./climate { Temperature }
 import ./jobs { Plan }
 import ./light { Sunlight }
@@ -50,6 +51,10 @@ pub fn power_supply(sunlight: Sunlight) -> Int {
 
 pub fn Game.is_frozen(self) -> Bool { climate.is_frozen(@temperature) }
 
+pub fn Game.aftermath(self) -> Aftermath {
+  Aftermath { matter: @matter, temperature: @temperature, decade: @decade }
+}
+
 pub type Ending = won | frozen | out_of_time
 
 pub fn Game.ending(self) -> Ending? {
@@ -57,14 +62,16 @@ pub fn Game.ending(self) -> Ending? {
   claim if @decade == last_decade { result is not none }
   claim if result == :out_of_time { @decade == 50 }
 
-  // It's won just when no more than a tenth of the light escapes, and home is and stays unfrozen.
+  // It's won just when no more than a tenth of the light escapes, and home is and stays unfrozen,
+  // both in this light and in the aftermath.
   claim (result == :won)
     == (light.light_past(@matter.collectors(), solar.ring_count) <= solar.sun_output / 10
       and @temperature >= 0
-      and climate.settles_at(light.daylight_at(@matter.collectors(), solar.home_distance)) >= 0)
+      and climate.settles_at(light.daylight_at(@matter.collectors(), solar.home_distance)) >= 0
+      and @aftermath().freeze() is none)
 
   if @is_frozen() { return :frozen }
-  if meets_goal(@sunlight()) { return :won }
+  if meets_goal(@sunlight()) and @aftermath().freeze() is none { return :won }
   if @decade == last_decade { :out_of_time } else { none }
 }
 
@@ -73,7 +80,7 @@ pub fn catches_enough(sunlight: Sunlight) -> Bool {
 }
 
 // It doesn't count if home is only still warm because its oceans are slow to cool.
-fn meets_goal(sunlight: Sunlight) -> Bool {
+pub fn meets_goal(sunlight: Sunlight) -> Bool {
   catches_enough(sunlight) and not climate.is_frozen(climate.settles_at(sunlight.at_home()))
 }
 

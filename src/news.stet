@@ -1,6 +1,6 @@
 // Notices what a decade changed, and what's holding growth back.
 import ./climate { climate_at }
-import ./game { Game, Record, catches_enough }
+import ./game { Game, Record, catches_enough, meets_goal }
 import ./matter { Matter }
 import ./solar { Body, sun_output }
 import ./units
@@ -53,7 +53,13 @@ pub fn calls_for_pause(before: Game, after: Game) -> Bool {
 pub fn advice(game: Game) -> List<Text> {
   var lines = List<Text>()
   if catches_enough(game.sunlight()) and game.ending() is none {
-    lines.push("You catch enough, but it's no win while home would freeze in this light.")
+    lines.push(
+      if meets_goal(game.sunlight()) {
+        "You catch enough, but collectors in transit would freeze home."
+      } else {
+        "You catch enough, but it's no win while home would freeze in this light."
+      }
+    )
   }
 
   if game.plans.is_empty() and game.decade > 0 {
