@@ -306,3 +306,65 @@ test "a win waits until the collectors that would freeze home are scrapped" with
         """)
   })
 }
+
+// A game in 2580, whose factories can fill a close ring in one decade.
+const nearly_over: List<Str> = [
+  "build 0.3 90 10", "next 10", "send mercury venus", "next 2", "split 5 5 90", "next 36",
+]
+
+test "an order that would freeze home after 2600 is warned of, and can still be stopped"
+    with scenarios {
+  with_tool(() => {
+    output = play(nearly_over + ["build 0.3 0", "yes", "home", "next", "stop 0.3 0", "next 2"])
+    expect output.contains("""
+      WARNING: Left to run, that order freezes home in 2610.
+      The worst shade comes from the ring at 0.3 AU, 0°.
+      Type `yes` to give the order anyway, or `no` to drop it.
+
+      Building 0.3 AU, 0° to 100% full, which takes 558 Et. It's number 2 in line.
+      DANGER: On your present orders, home freezes in 2610.
+      """)
+    expect output.contains("""
+      0.3 AU, 90°           1.81%
+
+      DANGER: On your present orders, home freezes in 2610.
+
+      WARNING: After this decade, home freezes in 2610 even if you launch no more.
+      The worst shade comes from the ring at 0.3 AU, 0°.
+      To save home, `stop` or `scrap` what shades it. Type `yes` to go on anyway.
+
+      No more launches to 0.3 AU, 0°. What's in transit will still arrive.
+
+      2580s:
+      """)
+    expect output.ends_with("""
+      TIME IS UP. In 2600 the rings catch 2.2% of the sun's light, short of the goal.
+      Home is still alive, and somebody else will finish the shell.
+
+
+      """)
+  })
+}
+
+test "when time is up, a home that's left to freeze isn't said to be alive" with scenarios {
+  with_tool(() => {
+    expect play(nearly_over + ["build 0.3 0", "yes", "next", "yes", "next", "yes"]).ends_with("""
+      TIME IS UP. In 2600 the rings catch 23.8% of the sun's light.
+      Home freezes in 2610, in the shade that you left behind.
+
+
+      """)
+  })
+}
+
+test "shade that wears away before home freezes draws no warning" with scenarios {
+  with_tool(() => {
+    expect play(nearly_over + ["build 0.2 0 25"])
+      .contains("WARNING: Left to run, that order freezes home in 2620.")
+
+    output = play(nearly_over + ["build 0.2 0 22", "home", "next 2", "home"])
+    expect not output.contains("WARNING") and not output.contains("DANGER")
+    expect output.contains("On your present orders, the game ends with home unfrozen.")
+    expect output.contains("Home is still alive") and output.contains("it settles at -3.6 °C")
+  })
+}
