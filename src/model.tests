@@ -4,8 +4,11 @@
 import ./climate
 import ./game { Game, Order }
 import ./jobs { Plan }
+import ./light { Sunlight }
 import ./matter { Place, Shipment }
+import ./session { Action, Session }
 import ./solar { Body, Orbit, Ring, Tilt }
+import ./story
 import ./works { Split }
 
 const planet_distances = [39, 72, 152, 520, 950]
@@ -310,13 +313,23 @@ fn World.of(game: Game) -> World {
   }
 }
 
-// When home freezes, if play simply goes on with no more launches. It looks further ahead than the
-// game does, to show that twenty decades are enough.
-fn World.freeze_in_aftermath(take self) -> Int? {
+// The decade in which home is first frozen, and the rings whose shade did it.
+data Freeze { decade: Int, collectors: [solar.Mass; solar.ring_count] }
+
+// Plays a decade, and says whether it froze home.
+fn World.freeze_in_a_decade(edit self) -> Freeze? {
+  var collectors: [solar.Mass; solar.ring_count] = [0; solar.ring_count]
+  for index, ring in all_rings { collectors[index] = @at(:collectors(ring)) }
+  @advance()
+  if @temperature < 0 { Freeze { decade: @decade, collectors } } else { none }
+}
+
+// Play simply goes on with no more launches. This looks further ahead than the game does, to show
+// that twenty decades are enough.
+fn World.freeze_in_aftermath(take self) -> Freeze? {
   @plans = []
   for _ in 0..25 {
-    @advance()
-    if @temperature < 0 { return @decade }
+    if @freeze_in_a_decade() is some(freeze) { return freeze }
   }
 
   none
@@ -359,4 +372,85 @@ test "a game is won just when the goal is met and what's been launched won't fre
     game.play([], 1)
     expect (game.ending() == :won) == World.of(game).is_won()
   }
+}
+
+fn World.freeze_if_left_to_run(take self) -> Freeze? {
+  while @decade < 50 and not @is_won() {
+    if @freeze_in_a_decade() is some(freeze) { return freeze }
+  }
+
+  @freeze_in_aftermath()
+}
+
+// The freeze that an action has to be warned of.
+fn World.freeze_to_warn_of(self, action: Action) -> Freeze? {
+  var after = copy self
+  :order(order) = action else return after.freeze_in_a_decade() else after.freeze_in_aftermath()
+  _ = after.obey(order)
+  freeze = try after.freeze_if_left_to_run()
+  is_no_nearer = @freeze_if_left_to_run() is some(earlier) and earlier.decade <= freeze.decade
+  if is_no_nearer { none } else { freeze }
+}
+
+// Takes the action, after checking any warning against the plain version.
+fn Session.insist(edit self, action: Action) {
+  expected = World.of(@game).freeze_to_warn_of(action)
+  outcome = @attempt(action) catch _ { return }
+  expect @awaits_answer() == (expected is not none)
+  if outcome is :warned(warning) and expected is some(freeze) {
+    (sunlight, blamed) = (Sunlight.through(freeze.collectors), @darkest_ring())
+    expect story.warning(warning, blamed).contains(" in {2100 + 10 * freeze.decade}")
+    expect all_rings.all(ring => sunlight.shade_on_home(ring) <= sunlight.shade_on_home(blamed))
+    _ = @confirm()
+  }
+}
+
+// A game with a few decades left, and enough factories on one planet to fill a close ring in each.
+fn nearly_over(body: Body, decades_left: Int) -> Session {
+  var session = Session.new()
+  for decade in 0..50 - decades_left {
+    orders: List<Order> = match decade {
+      0 => [build(:au_0_3, :by_90, 10)]
+      10 => [:send(:mercury, body, 100)]
+      17 => [:split(Split { mining: 15, copying: 5 })]
+      else => []
+    }
+
+    for order in orders { _ = session.attempt(:order(order)) }
+    _ = session.attempt(:next_decade)
+  }
+
+  session
+}
+
+// Overrules every warning, and checks what the ending says of home.
+fn Session.play_out(edit self) {
+  while @game.ending() is none { @insist(:next_decade) }
+  ending = @game.ending() else never
+  if ending == :frozen { return }
+  text = story.epilogue(ending, @game)
+  match World.of(@game).freeze_in_aftermath() {
+    some(freeze) => expect text.contains("\nHome freezes in {2100 + 10 * freeze.decade}, ")
+    none => expect text.contains("Home is still alive")
+  }
+}
+
+test "late in a game, each warning and the ending agree with what becomes of home" {
+  (body, decades_left) = each((Body.venus, 1), (:venus, 2), (:venus, 3), (:saturn, 1), (:saturn, 6))
+  var session = nearly_over(body, decades_left)
+  session.insist(:order(build(each(Orbit.all[..3]), :flat, each(20, 25, 100))))
+  session.play_out()
+}
+
+type LateOrders = List<Order> where it.size <= 2
+
+test "so they do when other orders follow a dangerous one" (orbit: Orbit, orders: LateOrders) {
+  var session = nearly_over(:venus, 2)
+  session.insist(:order(build(orbit, :flat, 100)))
+  for order in orders {
+    session.insist(:order(order))
+    session.insist(:next_decade)
+  }
+
+  session.play_out()
 }
