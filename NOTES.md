@@ -7,13 +7,14 @@ None.
 1. No share of sunlight is collected twice: a ring only gets what the rings inside it let through.
 2. Captured light plus escaping light equals the sun's output.
 3. Every ton that I build comes from a mined body or from salvage, and no ton goes missing.
-4. An order that would freeze my home draws a warning first, and does nothing until I say yes.
+4. An order that would freeze my home, during the game or in its aftermath, draws a warning first, and does nothing until I say yes.
 5. My factories never spend more energy than I have, or more on a job than the share that I gave it.
-6. I'm never told that I've won when what I've already launched will freeze home.
+6. I'm never told that I've won, or that home is still alive, when what I've already launched will freeze it.
 
 ## Other rules
 - The *aftermath* is the twenty decades in which nothing more is launched or scrapped, while collectors in transit land, panels wear and home's temperature follows, all as in play.
 - A game is won when the rings catch 90% of the sunlight, home can stay above freezing in that light, and it doesn't freeze in the aftermath. If only the aftermath stands in the way, play goes on, and the first hint says so. It's lost when home freezes, and time is up in 2600.
+- A forecast that reaches 2600 goes on through the aftermath, which includes the launches of the 2590s. A freeze there counts like any other, with its real year. If time is up with one to come, the ending gives its year, however much light is caught.
 - There are two warnings. A change of orders draws one if, left to run, it brings on a freeze or brings one nearer. `next` draws one before a decade after which it's too late to avoid the freeze by launching nothing more.
 - Only collectors capture light. All the rest counts as escaping, even what falls on a planet.
 - The first factories are mined from Mercury. Their reactors give a steady 1 EW that isn't sunlight, so losing every ring isn't the end.
@@ -33,5 +34,5 @@ None.
 - A warning waits through reports and typing mistakes. `no`, another order or `next` drops it. `yes` to a `next` plays one decade.
 - `next N` stops early at a warning, at the end of the game, and when a planet becomes half gone or all gone. One that does both in a decade is only said to be gone.
 - A hint on unused energy is about the last decade, and is dropped once the split or the plans change.
-- After the game ends, the reports still work and orders don't.
+- After the game ends, the reports still work, with no hints or forecast, and orders don't.
 - Amounts are rounded down for display, apart from the "Spent" and "Lost to shade" columns, which go to the nearest percent.

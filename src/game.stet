@@ -55,12 +55,21 @@ pub fn Game.aftermath(self) -> Aftermath {
   Aftermath { matter: @matter, temperature: @temperature, decade: @decade }
 }
 
-pub type Ending = won | frozen | out_of_time
+pub type Ending =
+  | won
+  | frozen
+  | out_of_time
+  // Time is up, and home freezes in this decade of the aftermath.
+  | doomed(Int)
 
 pub fn Game.ending(self) -> Ending? {
   claim (result == :frozen) == @is_frozen()
   claim if @decade == last_decade { result is not none }
-  claim if result == :out_of_time { @decade == 50 }
+  claim if result is some(:out_of_time | :doomed(_)) { @decade == 50 }
+
+  // No ending leaves out a freeze that's still to come, or makes one up.
+  claim if result is some(:won | :out_of_time) { @aftermath().freeze() is none }
+  claim if result is some(:doomed(decade)) { @aftermath().freeze()?.decade == decade }
 
   // It's won just when no more than a tenth of the light escapes, and home is and stays unfrozen,
   // both in this light and in the aftermath.
@@ -72,7 +81,8 @@ pub fn Game.ending(self) -> Ending? {
 
   if @is_frozen() { return :frozen }
   if meets_goal(@sunlight()) and @aftermath().freeze() is none { return :won }
-  if @decade == last_decade { :out_of_time } else { none }
+  if @decade < last_decade { return none }
+  if @aftermath().freeze() is some(freeze) { :doomed(freeze.decade) } else { :out_of_time }
 }
 
 pub fn catches_enough(sunlight: Sunlight) -> Bool {

@@ -170,14 +170,29 @@ fn nearly_a_shell(inner: Plan, decade: Decade) -> Game {
 }
 
 test "a game that isn't won says so for the right reason, while it runs and when time is up" {
-  ring = Ring { orbit: :au_0_5, tilt: each(solar.Tilt.all) }
+  ring = Ring { orbit: each(solar.Orbit.au_0_2, :au_0_5), tilt: each(solar.Tilt.all) }
   inner = Plan { ring, percent: each(0, 20, 28, 29, 70, 75, 100) }
   (running, over) = (nearly_a_shell(inner, last_decade - 1), nearly_a_shell(inner, last_decade))
   ending = over.ending() else panic("it's the last decade")
   is_short = 8600 + 14 * inner.percent < 9000
   is_too_dark = not is_short and ending != :won
+  is_doomed = over.aftermath().freeze() is not none
 
-  expect story.epilogue(ending, over).contains("short of the goal") == is_short
-  expect story.epilogue(ending, over).contains("home would freeze") == is_too_dark
+  expect story.epilogue(ending, over).contains("Home freezes in") == is_doomed
+  expect story.epilogue(ending, over).contains("short of the goal") == (is_short and not is_doomed)
+  expect story.epilogue(ending, over).contains("home would freeze")
+    == (is_too_dark and not is_doomed)
   expect reports.status(running).contains("home would freeze") == is_too_dark
+}
+
+test "shade that's too dark for a win dooms home only if it lasts" {
+  over = nearly_a_shell(Plan { ring: Ring { orbit: :au_0_2, tilt: :flat }, percent: 29 }, 50)
+  expect over.ending() == :out_of_time
+  expect story.epilogue(:out_of_time, over) == """
+    TIME IS UP. In 2600 the rings catch 90% of the sun's light, but that's no win,
+    since home would freeze in their shade.
+    """
+
+  lasting = Plan { ring: Ring { orbit: :au_0_5, tilt: :flat }, percent: 29 }
+  expect nearly_a_shell(lasting, 50).ending() == :doomed(52)
 }

@@ -220,9 +220,10 @@ test "a last warning blames the ring that freezes home, not one that's barely be
 
 test "home isn't said never to freeze, when it's only the game that ends first" with scenarios {
   with_tool(() => {
-    output = play(["next 35", "build 0.3 0", "next 13", "next", "home"])
+    output = play(["next 35", "build 0.3 0", "yes", "next 13", "next", "yes", "home"])
     expect output.contains("In this light it settles at -2.1 °C")
     expect not output.contains("never freezes")
+    expect output.ends_with("DANGER: On your present orders, home freezes in 2610.\n\n")
   })
 }
 
@@ -245,10 +246,10 @@ test "once it's too late to stop, a warning doesn't say that stopping saves home
 test "rings that catch over 90% aren't said to be short of the goal" with scenarios {
   with_tool(() => {
     // The quick win, begun late and with one more ring in front of home.
-    orders = quick_game.utf8_lossy().replace("build 1.2 0", "build 0.3 30\nbuild 1.2 0")
-    expect play(["next 18", orders, "next"]).ends_with("""
-      TIME IS UP. In 2600 the rings catch 97.5% of the sun's light, but that's no win,
-      since home would freeze in their shade.
+    orders = quick_game.utf8_lossy().replace("build 1.2 0", "build 0.3 30\nyes\nbuild 1.2 0")
+    expect play(["next 18", orders, "next\nyes\n".repeat(6)]).ends_with("""
+      TIME IS UP. In 2600 the rings catch 97.5% of the sun's light.
+      Home freezes in 2610, in the shade that you left behind.
 
 
       """)

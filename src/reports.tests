@@ -195,7 +195,7 @@ test "the atlas shows that close orbits yield more and wear faster" {
     """)
 }
 
-test "the home report forecasts just what happens by the end, however late a ring is begun" {
+test "the home report forecasts just what happens to home, however late a ring is begun" {
   var game = Game.new()
   game.wait(each(0..last_decade))
   game.obey(:build(Plan { ring: Ring { orbit: :au_0_3, tilt: :flat }, percent: each(15, 100) }))
@@ -204,6 +204,8 @@ test "the home report forecasts just what happens by the end, however late a rin
 
   if game.is_frozen() {
     expect report.ends_with("home freezes in {2100 + 10 * game.decade}.")
+  } else if game.ending() is some(:doomed(decade)) {
+    expect report.ends_with("home freezes in {2100 + 10 * decade}.")
   } else {
     expect report.ends_with("the game ends with home unfrozen.")
   }

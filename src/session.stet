@@ -1,6 +1,6 @@
 // Stands between the player and the game, and holds back whatever would freeze the home world until
 // the player has been warned. The game can't be changed except through this module.
-import ./game { Decade, Game, Order, Record, last_decade }
+import ./game { Game, Order, Record, last_decade }
 import ./solar { Ring }
 
 // The game after one more decade, unless it's over. Only claims use this.
@@ -20,9 +20,13 @@ spec fn fate(game: Game) -> Game {
   if decade_later(game) is some(later) { fate(later) } else { game }
 }
 
-// The decade in which home really freezes then.
-spec fn doom(game: Game) -> Decade? {
-  if fate(game).temperature < 0 { fate(game).decade } else { none }
+// The decade in which home really freezes then, during the game or in its aftermath.
+spec fn doom(game: Game) -> Int? {
+  if fate(game).temperature < 0 {
+    fate(game).decade
+  } else {
+    fate(game).aftermath().freeze()?.decade
+  }
 }
 
 // The game as it ends, if it's left to run. The forecast plays the real game, so it can't disagree
@@ -40,24 +44,24 @@ fn forecast(game: Game) -> Game {
   future
 }
 
-// When home freezes, if the game is left to run.
-pub fn freeze_decade(game: Game) -> Decade? {
+// When home freezes, if the game is left to run. That may be after it has ended.
+pub fn freeze_decade(game: Game) -> Int? {
   claim if game.is_frozen() { result == game.decade }
 
   // It sees every freeze that's coming, in the right decade, and none that isn't.
   claim result == doom(game)
 
   future = forecast(game)
-  if future.is_frozen() { future.decade } else { none }
+  if future.is_frozen() { future.decade } else { future.aftermath().freeze()?.decade }
 }
 
 pub type Action = order(Order) | next_decade
 
 pub type Warning =
-  | brings_freeze(Decade)
-  | hastens_freeze(from: Decade, to: Decade)
+  | brings_freeze(Int)
+  | hastens_freeze(from: Int, to: Int)
   // After this decade, home freezes even if nothing more is launched.
-  | past_stopping(freeze: Decade, can_stop_now: Bool)
+  | past_stopping(freeze: Int, can_stop_now: Bool)
 
 // The game after an order, unless that's refused. Only claims use this.
 fn after_order(game: Game, order: Order) -> Game? {
@@ -72,7 +76,7 @@ spec fn is_worse(before: Game, after: Game) -> Bool {
 }
 
 // The decade in which home really freezes, if nothing more is launched.
-spec fn doom_if_stopped(game: Game) -> Decade? {
+spec fn doom_if_stopped(game: Game) -> Int? {
   if after_order(game, :stop_all) is some(halted) { doom(halted) } else { none }
 }
 
@@ -157,6 +161,10 @@ pub fn Session.darkest_ring(self) -> Ring {
   while future.ending() is none {
     sunlight = future.sunlight()
     _ = future.advance()
+  }
+
+  if not future.is_frozen() {
+    sunlight = (future.aftermath().freeze() else panic("a freeze was warned of")).sunlight
   }
 
   solar.rings.max_by(ring => sunlight.shade_on_home(ring)) else panic("there are rings")

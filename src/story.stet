@@ -119,6 +119,10 @@ pub fn epilogue(ending: Ending, game: Game) -> Text {
       YOU LOSE. In {year} the last open water on Earth freezes over. The rings go on
       catching {captured} of the sun's light, with nobody left to use it.
       """
+    :doomed(freeze) => """
+      TIME IS UP. In {year} the rings catch {captured} of the sun's light.
+      Home freezes in {year_of(freeze)}, in the shade that you left behind.
+      """
     :out_of_time if catches_enough(game.sunlight()) => """
       TIME IS UP. In {year} the rings catch {captured} of the sun's light, but that's no win,
       since home would freeze in their shade.
