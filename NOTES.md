@@ -10,6 +10,7 @@ None.
 4. An order that would freeze my home, during the game or in its aftermath, draws a warning first, and does nothing until I say yes.
 5. My factories never spend more energy than I have, or more on a job than the share that I gave it.
 6. I'm never told that I've won, or that home is still alive, when what I've already launched will freeze it.
+7. A warning on `next` tells me how to save home just when home can still be saved.
 
 ## Other rules
 - The *aftermath* is the twenty decades in which nothing more is launched or scrapped, while collectors in transit land, panels wear and home's temperature follows, all as in play.
@@ -30,7 +31,7 @@ None.
 - Scrapping a ring ends its shade and its plan at once. Collectors that are already in transit still arrive.
 - Moving and scrapping cost no energy. The last factories can't be scrapped.
 - A warning blames the ring that takes the most of home's daylight in the decade that freezes it. For `next`, that supposes no more launches, as its year does.
-- A warning on `next` suggests `stop` only while `stop all` would still save home. After that it suggests just `scrap`.
+- A warning on `next` suggests `stop` only while `stop all` would still save home. After that it suggests just `scrap`. It says that it's too late if home would freeze even with all launches stopped and every ring scrapped at this turn and each one left. The last turn is in 2590.
 - A warning waits through reports and typing mistakes. `no`, another order or `next` drops it. `yes` to a `next` plays one decade.
 - `next N` stops early at a warning, at the end of the game, and when a planet becomes half gone or all gone. One that does both in a decade is only said to be gone.
 - A hint on unused energy is about the last decade, and is dropped once the split or the plans change.

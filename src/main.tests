@@ -369,3 +369,16 @@ test "shade that wears away before home freezes draws no warning" with scenarios
     expect output.contains("Home is still alive") and output.contains("it settles at -3.6 °C")
   })
 }
+
+test "it's too late to save home once the shade would land when nothing can be scrapped"
+    with scenarios {
+  with_tool(() => {
+    expect play(nearly_over + ["build 0.3 0", "yes", "next", "yes", "next"]).ends_with("""
+      WARNING: After this decade, home freezes in 2610 even if you launch no more.
+      The worst shade comes from the ring at 0.3 AU, 0°.
+      It's too late to save home. Type `yes` to go on anyway.
+
+
+      """)
+  })
+}

@@ -392,6 +392,24 @@ fn World.freeze_to_warn_of(self, action: Action) -> Freeze? {
   if is_no_nearer { none } else { freeze }
 }
 
+// Stops all launches, and scraps every ring at this turn and at each one that's left.
+fn World.is_saved_by_scrapping(take self) -> Bool {
+  @plans = []
+  while @decade < 50 {
+    for ring in all_rings { _ = @obey(:scrap_ring(ring)) }
+    if @freeze_in_a_decade() is not none { return false }
+  }
+
+  @freeze_in_aftermath() is none
+}
+
+fn World.check_advice(self, warning: Str) {
+  can_be_saved = @is_saved_by_scrapping()
+  expect warning.contains("\nTo save home, ") == can_be_saved
+  expect warning.contains("\nIt's too late to save home.") == not can_be_saved
+  expect warning.contains("`stop`") == (@freeze_in_aftermath() is none)
+}
+
 // Takes the action, after checking any warning against the plain version.
 fn Session.insist(edit self, action: Action) {
   expected = World.of(@game).freeze_to_warn_of(action)
@@ -399,8 +417,10 @@ fn Session.insist(edit self, action: Action) {
   expect @awaits_answer() == (expected is not none)
   if outcome is :warned(warning) and expected is some(freeze) {
     (sunlight, blamed) = (Sunlight.through(freeze.collectors), @darkest_ring())
-    expect story.warning(warning, blamed).contains(" in {2100 + 10 * freeze.decade}")
+    text = story.warning(warning, blamed)
+    expect text.contains(" in {2100 + 10 * freeze.decade}")
     expect all_rings.all(ring => sunlight.shade_on_home(ring) <= sunlight.shade_on_home(blamed))
+    if action == :next_decade { World.of(@game).check_advice(text) }
     _ = @confirm()
   }
 }

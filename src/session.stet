@@ -57,11 +57,14 @@ pub fn freeze_decade(game: Game) -> Int? {
 
 pub type Action = order(Order) | next_decade
 
+// What would still save home. Stopping is enough at first, and later it takes scrapping.
+pub type Remedy = stop | scrap | too_late
+
 pub type Warning =
   | brings_freeze(Int)
   | hastens_freeze(from: Int, to: Int)
   // After this decade, home freezes even if nothing more is launched.
-  | past_stopping(freeze: Int, can_stop_now: Bool)
+  | past_stopping(freeze: Int, remedy: Remedy)
 
 // The game after an order, unless that's refused. Only claims use this.
 fn after_order(game: Game, order: Order) -> Game? {
@@ -80,19 +83,36 @@ spec fn doom_if_stopped(game: Game) -> Int? {
   if after_order(game, :stop_all) is some(halted) { doom(halted) } else { none }
 }
 
+// The game at its end, if every ring is scrapped at this turn and at each one that's left.
+spec fn fate_if_scrapped(game: Game) -> Game {
+  decreases last_decade - game.decade
+
+  if game.ending() is not none { return game }
+  fate_if_scrapped(after_scrapping(game))
+}
+
+// The remedy is the mildest one that really saves home.
+spec fn is_remedy(remedy: Remedy, game: Game) -> Bool {
+  is_lost_anyway = doom(fate_if_scrapped(with_no_more_launches(game))) is not none
+  match remedy {
+    :stop => doom_if_stopped(game) is none
+    :scrap => doom_if_stopped(game) is not none and not is_lost_anyway
+    :too_late => doom_if_stopped(game) is not none and is_lost_anyway
+  }
+}
+
 // Home is going to freeze, and launching nothing more wouldn't save it.
 spec fn is_past_stopping(game: Game) -> Bool {
   doom(game) is not none and doom_if_stopped(game) is not none
 }
 
-// The warning names the decades in which home really would freeze, and says truly whether stopping
-// now would save it.
+// The warning names the decades in which home really would freeze, and says truly what would save
+// it.
 spec fn is_true(warning: Warning, before: Game, after: Game) -> Bool {
   match warning {
     :brings_freeze(decade) => doom(before) is none and doom(after) == decade
     :hastens_freeze(from, to) => doom(before) == from and doom(after) == to
-    :past_stopping(decade, can_stop_now) =>
-      doom_if_stopped(after) == decade and can_stop_now == (doom_if_stopped(before) is none)
+    :past_stopping(decade, remedy) => doom_if_stopped(after) == decade and is_remedy(remedy, before)
   }
 }
 
@@ -115,7 +135,34 @@ fn decade_warning(before: Game, after: Game) -> Warning? {
 
   if freeze_decade(after) is none { return none }
   freeze = try freeze_decade(with_no_more_launches(after))
-  :past_stopping(freeze, can_stop_now: freeze_decade(with_no_more_launches(before)) is none)
+  :past_stopping(freeze, remedy_for(before))
+}
+
+fn remedy_for(game: Game) -> Remedy {
+  claim is_remedy(result, game)
+
+  var future = with_no_more_launches(game)
+  if freeze_decade(future) is none { return :stop }
+  while future.ending() is none {
+    invariant identical(fate_if_scrapped(future), fate_if_scrapped(with_no_more_launches(game)))
+
+    future = after_scrapping(future)
+  }
+
+  if freeze_decade(future) is none { :scrap } else { :too_late }
+}
+
+// Scraps every ring, and plays a decade.
+fn after_scrapping(take game: Game) -> Game {
+  proved require game.decade < last_decade
+  claim result.decade == (old game).decade + 1
+
+  for ring in solar.rings {
+    game.obey(:scrap_ring(ring)) catch _ {}  // It's refused only if the ring is empty.
+  }
+
+  _ = game.advance()
+  game
 }
 
 fn with_no_more_launches(take game: Game) -> Game {

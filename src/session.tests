@@ -58,7 +58,7 @@ test "on course to freeze, only an order that hastens it draws another warning" 
 
 test "stopping at the last warning saves home" {
   var session = on_course_to_freeze()
-  expect session.run() is some(:past_stopping(_, true))
+  expect session.run() is some(:past_stopping(_, :stop))
   expect session.attempt(:order(:stop_all)) is :obeyed(_)
   expect session.run() is none
   expect session.game.ending() == :out_of_time

@@ -1,7 +1,7 @@
 // What the game says of its own accord: its opening, its replies and its endings.
 import ./game { Ending, Game, Order, Record, catches_enough, year_of }
 import ./news
-import ./session { Warning }
+import ./session { Remedy, Warning }
 import ./solar { Ring }
 import ./transport
 import ./units
@@ -76,6 +76,12 @@ pub fn chronicle(record: Record, before: Game, after: Game) -> Text {
   text
 }
 
+table advice(remedy: Remedy) -> Str {
+  :stop     => "To save home, `stop` or `scrap` what shades it."
+  :scrap    => "To save home, `scrap` what shades it."
+  :too_late => "It's too late to save home."
+}
+
 pub fn warning(danger: Warning, darkest: Ring) -> Text {
   claim result.starts_with("WARNING: ")
 
@@ -96,9 +102,8 @@ pub fn warning(danger: Warning, darkest: Ring) -> Text {
     }
   }
 
-  choice = if danger is :past_stopping(_, can_stop_now) {
-    remedy = if can_stop_now { "`stop` or `scrap`" } else { "`scrap`" }
-    "To save home, {remedy} what shades it. Type `yes` to go on anyway."
+  choice = if danger is :past_stopping(_, remedy) {
+    "{advice(remedy)} Type `yes` to go on anyway."
   } else {
     "Type `yes` to give the order anyway, or `no` to drop it."
   }
