@@ -382,3 +382,12 @@ test "it's too late to save home once the shade would land when nothing can be s
       """)
   })
 }
+
+test "copying more isn't advised when the factories are stranded, or it's at 100%" with scenarios {
+  with_tool(() => {
+    expect play(["build 0.3 90", "next 50", "next 50"])
+      .ends_with("Hint: 42.6% of your energy went unused for want of factories.\n\n")
+    expect play(["build 0.3 90", "next 5", "split 0 100 0", "next"])
+      .ends_with("Hint: 41.1% of your energy went unused for want of factories.\n\n")
+  })
+}
