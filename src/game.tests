@@ -1,4 +1,5 @@
 import ./fixtures
+import ./news
 import ./reports
 import ./story
 
@@ -195,4 +196,34 @@ test "shade that's too dark for a win dooms home only if it lasts" {
 
   lasting = Plan { ring: Ring { orbit: :au_0_5, tilt: :flat }, percent: 29 }
   expect nearly_a_shell(lasting, 50).ending() == :doomed(52)
+}
+
+type Site = empty | arriving | working | mined_out
+
+// Mercury is mined out, with factories stranded on it, and the last decade was short of factories.
+fn short_of_factories(body: Body, site: Site, dark_ring: Ring?, split: Split) -> Game {
+  var matter = Game.new().matter
+  matter.move(:rock(:mercury), :ore(:mercury), matter.at(:rock(:mercury)))
+  if dark_ring is some(ring) { fixtures.add_collectors(edit matter, ring, ring.capacity()) }
+  if site is :working | :mined_out { fixtures.add_factories(edit matter, body, 1000) }
+  if site == :mined_out { matter.move(:rock(body), :ore(body), matter.at(:rock(body))) }
+  if site == :arriving {
+    transport.send_factories(edit matter, :mercury, body, 1000, 0)
+  }
+
+  var game = Game { ..played([build(polar), :split(split)], 1), matter, decade: 0 }
+  game.last_record = game.last_record.map(record => Record { ..record, supply: solar.sun_output })
+  game
+}
+
+test "copying more is advised just when it can be done, on a planet with rock and daylight" {
+  (body, site, copying) = (each(Body.all[1..]), each(Site.all), each(0, 99, 100))
+  shade = each(solar.Orbit.all)
+  dark_ring: Ring? = if each(true, false) { Ring { orbit: shade, tilt: :flat } } else { none }
+  game = short_of_factories(body, site, dark_ring, Split { mining: 0, copying })
+
+  is_dark = dark_ring is not none and shade.distance < body.distance
+  advice = if copying < 100 and site == :working and not is_dark { " Copy more." } else { "" }
+  expect news.advice(game).last()
+    == "99.9% of your energy went unused for want of factories.{advice}"
 }
