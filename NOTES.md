@@ -35,5 +35,6 @@ None.
 - A warning waits through reports and typing mistakes. `no`, another order or `next` drops it. `yes` to a `next` plays one decade.
 - `next N` stops early at a warning, at the end of the game, and when a planet becomes half gone or all gone. One that does both in a decade is only said to be gone.
 - A hint on unused energy is about the last decade, and is dropped once the split or the plans change.
+- That hint says "Copy more." only when copying's share is under 100% and, as things now stand, some planet that still has rock has working factories. Those in transit or in total darkness aren't working, and nor are so few that their daylight runs less than a megaton of them. Otherwise it stops at the reason.
 - After the game ends, the reports still work, with no hints or forecast, and orders don't.
 - Amounts are rounded down for display, apart from the "Spent" and "Lost to shade" columns, which go to the nearest percent.

@@ -78,16 +78,16 @@ pub fn advice(game: Game) -> List<Text> {
   record = game.last_record else return lines
   has_same_orders = record.split == game.split and record.plans == game.plans
   if has_same_orders and not game.plans.is_empty() and not record.shifts.is_empty() {
-    if bottleneck_advice(record, game.matter) is some(line) { lines.push(line) }
+    if bottleneck_advice(record, game) is some(line) { lines.push(line) }
   }
 
   lines
 }
 
-table Bottleneck | advice: Str {
-  factories      | "for want of factories. Copy more."
-  ore            | "for want of ore. Mine more."
-  room           | "as every plan is met. `build` another."
+table Bottleneck | reason: Str              | advice: Str {
+  factories      | "for want of factories." | "Copy more."
+  ore            | "for want of ore."       | "Mine more."
+  room           | "as every plan is met."  | "`build` another."
 }
 
 // The energy that went unused in a decade for this reason. A planet that's mined out is left out
@@ -108,9 +108,17 @@ fn unspent_on_building(shift: Shift, split: Split) -> Int {
 }
 
 // Names the worst bottleneck, if it wasted more than a fifth of the energy.
-fn bottleneck_advice(record: Record, matter: Matter) -> Text? {
-  worst = Bottleneck.all.max_by(bottleneck => wasted(record, matter, bottleneck)) else never
-  waste = wasted(record, matter, worst)
+fn bottleneck_advice(record: Record, game: Game) -> Text? {
+  worst = Bottleneck.all.max_by(bottleneck => wasted(record, game.matter, bottleneck)) else never
+  waste = wasted(record, game.matter, worst)
   if waste <= record.supply / 5 { return none }
-  "{units.percent(waste, record.supply)} of your energy went unused {worst.advice}"
+  hint = "{units.percent(waste, record.supply)} of your energy went unused {worst.reason}"
+  if worst == :factories and not can_copy_more(game) { hint } else { "{hint} {worst.advice}" }
+}
+
+fn can_copy_more(game: Game) -> Bool {
+  sunlight = game.sunlight()
+  game.split.copying < 100 and Body.all.any(body => {
+    game.matter.at(:rock(body)) > 0 and works.working_factories(game.matter, sunlight, body) > 0
+  })
 }
