@@ -3,6 +3,7 @@
 import ./climate { Temperature }
 import ./light { Sunlight }
 import ./matter { Matter }
+import ./solar
 import ./transport
 
 // By then everything has landed, and home has been as cold as it will get.
@@ -15,6 +16,12 @@ pub data Freeze { decade: Int, sunlight: Sunlight }
 
 // Lets a decade pass, and returns the sunlight that it ran under.
 fn Aftermath.advance(edit self) -> Sunlight {
+  claim @decade == old @decade + 1
+  claim @temperature == climate.after_decade(
+    old @temperature,
+    light.daylight_at((old @matter).collectors(), solar.home_distance),
+  )
+
   sunlight = Sunlight.through(@matter.collectors())
   _ = transport.wear_rings(edit @matter, @decade)
   @temperature = climate.after_decade(@temperature, sunlight.at_home())
@@ -23,9 +30,34 @@ fn Aftermath.advance(edit self) -> Sunlight {
   sunlight
 }
 
+// Only claims use this.
+fn Aftermath.decade_later(take self) -> Aftermath {
+  _ = @advance()
+  self
+}
+
+spec fn Aftermath.after(self, passed: Int) -> Aftermath {
+  if passed <= 0 { self } else { @after(passed - 1).decade_later() }
+}
+
+spec fn Aftermath.is_unfrozen_for(self, passed: Int) -> Bool {
+  every each in 1..passed + 1 { @after(each).temperature >= 0 }
+}
+
 pub fn Aftermath.freeze(self) -> Freeze? {
+  // It's the first decade in which home is below 0 °C, and it's none only if all twenty are warm.
+  claim match result {
+    some(freeze) => freeze.decade > @decade
+      and @after(freeze.decade - @decade).temperature < 0
+      and @is_unfrozen_for(freeze.decade - @decade - 1)
+    none => @is_unfrozen_for(20)
+  }
+
   var future = copy self
-  for _ in 0..decades {
+  for passed in 0..decades {
+    invariant identical(future, @after(passed)) and future.decade == @decade + passed
+    invariant @is_unfrozen_for(passed)
+
     sunlight = future.advance()
     if climate.is_frozen(future.temperature) { return Freeze { decade: future.decade, sunlight } }
   }

@@ -83,12 +83,21 @@ spec fn doom_if_stopped(game: Game) -> Int? {
   if after_order(game, :stop_all) is some(halted) { doom(halted) } else { none }
 }
 
+// The same as `decade_later`, with every ring scrapped first. Only claims use this.
+fn decade_later_if_scrapped(game: Game) -> Game? {
+  claim if result is some(later) { later.decade == game.decade + 1 }
+
+  if game.ending() is not none { return none }
+  var later = with_every_ring_scrapped(game)
+  _ = later.advance()
+  later
+}
+
 // The game at its end, if every ring is scrapped at this turn and at each one that's left.
 spec fn fate_if_scrapped(game: Game) -> Game {
   decreases last_decade - game.decade
 
-  if game.ending() is not none { return game }
-  fate_if_scrapped(after_scrapping(game))
+  if decade_later_if_scrapped(game) is some(later) { fate_if_scrapped(later) } else { game }
 }
 
 // The remedy is the mildest one that really saves home.
@@ -146,22 +155,26 @@ fn remedy_for(game: Game) -> Remedy {
   while future.ending() is none {
     invariant identical(fate_if_scrapped(future), fate_if_scrapped(with_no_more_launches(game)))
 
-    future = after_scrapping(future)
+    future = with_every_ring_scrapped(future)
+    _ = future.advance()
   }
 
   if freeze_decade(future) is none { :scrap } else { :too_late }
 }
 
-// Scraps every ring, and plays a decade.
-fn after_scrapping(take game: Game) -> Game {
-  proved require game.decade < last_decade
-  claim result.decade == (old game).decade + 1
+fn with_every_ring_scrapped(take game: Game) -> Game {
+  claim result.decade == (old game).decade and result.temperature == (old game).temperature
+  claim every ring: Ring { result.matter.at(:collectors(ring)) == 0 }
 
-  for ring in solar.rings {
-    game.obey(:scrap_ring(ring)) catch _ {}  // It's refused only if the ring is empty.
+  for done, ring in solar.rings {
+    invariant every each: Ring {
+      if each.index() < done { game.matter.at(:collectors(each)) == 0 }
+    }
+
+    if game.matter.at(:collectors(ring)) == 0 { continue }
+    game.obey(:scrap_ring(ring)) catch _ { panic("only an empty ring can't be scrapped") }
   }
 
-  _ = game.advance()
   game
 }
 
@@ -218,14 +231,19 @@ pub fn Session.darkest_ring(self) -> Ring {
 }
 
 // Takes the action, unless it draws a warning. Either way, it drops one that was held back earlier.
+// allow(slow-guard): the forecast judges the ending of every decade anyway.
 pub fn Session.attempt(edit self, action: Action) -> Outcome {
   proved require @game.decade < last_decade and @game.ending() is none
+  require @game.ending() is none  // This one runs, which tells the prover that `ending` returns.
   claim @has_overruled_warning == old @has_overruled_warning
   claim @awaits_answer() == (succeeds and result is :warned(_))
   claim if fails or result is :warned(_) { identical(@game, old @game) }
 
   // However many warnings were overruled before, the step that freezes home needs its own yes.
   claim if @game.is_frozen() { (old @game).is_frozen() }
+
+  // So does the one that ends the game with home doomed.
+  claim @game.ending() is not some(:doomed(_))
 
   // What's taken or held back is the action that was asked for.
   claim if succeeds {
