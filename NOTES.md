@@ -1,7 +1,7 @@
 # Notes
 
 ## Open questions about the spec
-None.
+- **Should a warning ever advise `stop` and `scrap` together?** Whether home can be saved supposes both, but once stopping alone isn't enough, the advice names only `scrap`, as it always has. An empty ring can't be scrapped, so its launches go on unless it's stopped. In the last decades they can land too late to scrap: after `build 0.2 0` in 2570, a player who only scraps can lose a home that stopping as well would have saved. The wording was left, since the owner said that the warnings stand.
 
 ## Rules that must always hold
 1. No share of sunlight is collected twice: a ring only gets what the rings inside it let through.

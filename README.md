@@ -1,6 +1,6 @@
 # A Shell for the Sun
 
-A game of runaway growth, played a line at a time in a terminal. You take the planets apart to build rings of solar collectors, and have 50 decades to catch 90% of the sun's light while leaving home enough to stay above freezing. Close rings give the most power, but they wear fast, and they shade your factories and your home. If home freezes, you lose.
+A game of runaway growth, played a line at a time in a terminal. You take the planets apart to build rings of solar collectors, and have 50 decades to catch 90% of the sun's light while leaving home enough to stay above freezing. Close rings give the most power, but they wear fast, and they shade your factories and your home. If home freezes, you lose. What you leave behind counts too: there's no win while collectors in transit would freeze home, and you're warned of a freeze that would come after 2600.
 
 ## Playing
 
@@ -36,17 +36,17 @@ There's no luck in it and nothing is saved, so a file of commands replays a game
 - **An order that's carried out moves just the matter that it names,** and one that's refused changes nothing. Which orders are refused, and what an order does to your split and your plans, are only tested, apart from `stop all`.
 - **No job spends more than its share of the energy that you have.** This is judged by the tons that a decade really mined, copied and launched, at their full cost, so no work can be left off the books. The planets are given all the power that there is, or else all that they can use. Mining and copying stop only when their energy or their material runs out, and launches go only to planned rings. These are only tested: the costs themselves, how the power is shared among the planets, that each job is handed the whole of its share, and how much is launched to each ring, which includes never passing a plan.
 - **Wear takes its orbit's percentage from a ring.** The percentages, that every decade applies them once, and that half of the worn mass is salvaged are only tested.
-- **The forecast is right.** It gives the decade in which home would freeze if you gave no more orders, and gives none if the game would end with home unfrozen.
-- **Every dangerous step is held back for a warning, and no other is.** An order is dangerous if it brings on a freeze or brings one nearer. A decade is dangerous if, after it, home freezes even with no more launches. A step that's held back leaves the game as it was, and a reply that says WARNING is printed. Nothing but `yes` takes that step, so nothing else freezes home, brings on a freeze or brings one nearer. Reports leave a warning waiting, and `no` drops it. A warning on `next` is right about whether `stop all` would still save home. These are only tested: that a new game has no freeze coming, which typed lines count as `yes`, which ring a warning blames, that scrapping saves home, and that the year and the advice which are printed are the ones which were worked out.
-- **The game ends by its rules.** It's lost just when home is below 0 °C. It's won just when 90% of the light is caught, and home is unfrozen and would stay so in that light. Otherwise time is up after 50 decades.
+- **The forecast is right.** It gives the decade in which home would freeze if you gave no more orders, during the game or in its aftermath, and gives none otherwise. The aftermath is the twenty decades in which nothing more is launched or scrapped, and its freeze is the first of them in which home is below 0 °C. That panels wear and collectors land in it just as in play, and that twenty decades are enough, are only tested.
+- **Every dangerous step is held back for a warning, and no other is.** An order is dangerous if it brings on a freeze or brings one nearer. A decade is dangerous if, after it, home freezes even with no more launches. A step that's held back leaves the game as it was, and a reply that says WARNING is printed. Nothing but `yes` takes that step, so nothing else freezes home, brings on a freeze or brings one nearer. Reports leave a warning waiting, and `no` drops it. A warning on `next` is right about whether `stop all` would still save home, and if not, whether also scrapping every ring at each turn that's left would. These are only tested: that a new game has no freeze coming, which typed lines count as `yes`, which ring a warning blames, that nothing else saves home once it's said to be too late, and that the year and the advice which are printed are the ones which were worked out.
+- **The game ends by its rules.** It's lost just when home is below 0 °C. It's won just when 90% of the light is caught, and home is unfrozen and would stay so, both in that light and in the aftermath. Otherwise time is up after 50 decades, with an ending of its own just when the aftermath freezes home. The words of each ending are only tested.
 
-The proofs speak of calls that return, and the prover assumes that following the light, playing a decade, carrying out an order and judging the ending all do. So they don't rule out a crash: overflow, indexes and the ranges of numbers are checked at run time, where they aren't proved.
+The proofs speak of calls that return, and the prover assumes that following the light, playing a decade, carrying out an order, following the aftermath and judging the ending all do. So they don't rule out a crash: overflow, indexes and the ranges of numbers are checked at run time, where they aren't proved.
 
 ## What's only tested
 
 Besides what's named above, that's the reading of commands, the hints and the news, when `next` pauses, and the text of the reports and replies.
 
-src/model.tests has a second, plain version of the game with its own numbers. It's played beside the real one under random orders, and the two have to agree on every ton and every shipment, after each order and each decade. It shares the climate's formula with the game, so that is tested apart, against the fourth-power law in floats. test/run.sh plays the built program on bad input and on the busiest game.
+src/model.tests has a second, plain version of the game with its own numbers. It's played beside the real one under random orders, and the two have to agree on every ton and every shipment, after each order and each decade. It also plays on past a win and past 2600, to check the wins, and the last decades' warnings, advice and endings. It shares the climate's formula with the game, so that is tested apart, against the fourth-power law in floats. test/run.sh plays the built program on bad input and on the busiest game.
 
     stet prove --thorough
     stet test --thorough --scripts
@@ -58,6 +58,6 @@ src/model.tests has a second, plain version of the game with its own numbers. It
 | solar, light, climate | The planets and orbits, the path of the sunlight, and home's temperature |
 | matter, transport | The books on every ton, and wear, salvage and travel |
 | jobs, works | Mining, copying and launching, and how energy is divided among them |
-| game, session | Orders and decades, and the forecast and warnings that guard them |
+| game, aftermath, session | Orders and decades, what follows the last of them, and the forecast and warnings that guard them |
 | commands, dialog, main | Reading a line, and answering it |
 | reports, news, story, units | All that's printed |
