@@ -1,7 +1,7 @@
 # Notes
 
 ## Open questions about the spec
-- **Should a warning ever advise `stop` and `scrap` together?** Whether home can be saved supposes both, but once stopping alone isn't enough, the advice names only `scrap`, as it always has. An empty ring can't be scrapped, so its launches go on unless it's stopped. In the last decades they can land too late to scrap: after `build 0.2 0` in 2570, a player who only scraps can lose a home that stopping as well would have saved. The wording was left, since the owner said that the warnings stand.
+None.
 
 ## Rules that must always hold
 1. No share of sunlight is collected twice: a ring only gets what the rings inside it let through.
@@ -10,13 +10,17 @@
 4. An order that would freeze my home, during the game or in its aftermath, draws a warning first, and does nothing until I say yes.
 5. My factories never spend more energy than I have, or more on a job than the share that I gave it.
 6. I'm never told that I've won, or that home is still alive, when what I've already launched will freeze it.
-7. A warning on `next` tells me how to save home just when home can still be saved.
+7. A warning on `next` tells me how to save home just when home can still be saved by playing on.
+8. After I go back, every report is exactly as it was then, and the game plays on as if the rest had never happened.
+9. My `history`, typed into a new game, gives exactly this game, apart from a waiting warning.
+10. What `ahead` shows is what happens if I give no more orders.
 
 ## Other rules
 - The *aftermath* is the twenty decades in which nothing more is launched or scrapped, while collectors in transit land, panels wear and home's temperature follows, all as in play.
 - A game is won when the rings catch 90% of the sunlight, home can stay above freezing in that light, and it doesn't freeze in the aftermath. If only the aftermath stands in the way, play goes on, and the first hint says so. It's lost when home freezes, and time is up in 2600.
 - A forecast that reaches 2600 goes on through the aftermath, which includes the launches of the 2590s. A freeze there counts like any other, with its real year. If time is up with one to come, the ending gives its year, however much light is caught.
 - There are two warnings. A change of orders draws one if, left to run, it brings on a freeze or brings one nearer. `next` draws one before a decade after which it's too late to avoid the freeze by launching nothing more.
+- `undo` and `back` draw an order's warning, in the same words, if the game returned to has a freeze coming and this one has none, or a later one. A frozen home counts with its year, and an earlier `yes` excuses nothing.
 - Only collectors capture light. All the rest counts as escaping, even what falls on a planet.
 - The first factories are mined from Mercury. Their reactors give a steady 1 EW that isn't sunlight, so losing every ring isn't the end.
 - A decade runs under the light that it begins with. Panels wear first, then the factories work, and then shipments arrive.
@@ -31,10 +35,14 @@
 - Scrapping a ring ends its shade and its plan at once. Collectors that are already in transit still arrive.
 - Moving and scrapping cost no energy. The last factories can't be scrapped.
 - A warning blames the ring that takes the most of home's daylight in the decade that freezes it. For `next`, that supposes no more launches, as its year does.
-- A warning on `next` suggests `stop` only while `stop all` would still save home. After that it suggests just `scrap`. It says that it's too late if home would freeze even with all launches stopped and every ring scrapped at this turn and each one left. The last turn is in 2590.
-- A warning waits through reports and typing mistakes. `no`, another order or `next` drops it. `yes` to a `next` plays one decade.
+- A warning on `next` suggests `stop` only while `stop all` would still save home. After that it suggests `stop all` and `scrap` together. It says that it's too late if home would freeze even with all launches stopped and every ring scrapped at this turn and each one left. The last turn is in 2590.
+- A warning waits through reports and typing mistakes. `no`, another order, `next` or `back` drops it, even one that's refused or has nothing to take back. While it waits, `undo` is just `no`. `yes` to a `next` plays one decade.
 - `next N` stops early at a warning, at the end of the game, and when a planet becomes half gone or all gone. One that does both in a decade is only said to be gone.
 - A hint on unused energy is about the last decade, and is dropped once the split or the plans change.
 - That hint says "Copy more." only when copying's share is under 100% and, as things now stand, some planet that still has rock has working factories. Those in transit or in total darkness aren't working, and nor are so few that their daylight runs less than a megaton of them. Otherwise it stops at the reason.
-- After the game ends, the reports still work, with no hints or forecast, and orders don't.
-- Amounts are rounded down for display, apart from the "Spent" and "Lost to shade" columns, which go to the nearest percent.
+- `ahead` plays the present orders on through any pause or warning, and leaves out a held-back step. It has a row for each decade's end, ten by default, stopping where the game would end. The lines below always look to the end: the planets that would run out, soonest first and then nearest the sun, and then the ending, counting the aftermath.
+- A *step* is an order carried out, the decades that one `next` played, or a decade played by `yes`. `history` prints each in lower case, without units, with a default 100 written out and the count that `next` really played, and then `yes` if it needed one. The year comes first, and after each step that passes time.
+- A line whose first non-blank character is `#` is ignored, like a blank one.
+- `undo` takes back the last step. `back YEAR` returns to that year's start, before any orders given in it, and if that's inside a `next`, its earlier decades remain as one step. Neither is a step, and neither can be undone. A year that isn't a decade's start, from 2100 to now, is a typing mistake.
+- After the game ends, the reports still work, with no hints or forecast and nothing `ahead`, and orders don't. `undo` and `back` work after any ending, and play resumes.
+- Amounts are rounded down for display, apart from the "Spent" column of `energy` and the "Lost to shade" column of `light`, which go to the nearest percent.
