@@ -236,7 +236,7 @@ test "once it's too late to stop, a warning doesn't say that stopping saves home
 
       WARNING: After this decade, home freezes in 2270 even if you launch no more.
       The worst shade comes from the ring at 0.3 AU, 0°.
-      To save home, `scrap` what shades it. Type `yes` to go on anyway.
+      To save home, `stop all` and `scrap` what shades it. Type `yes` to go on anyway.
 
 
       """)
@@ -389,5 +389,19 @@ test "copying more isn't advised when the factories are stranded, or it's at 100
       .ends_with("Hint: 42.6% of your energy went unused for want of factories.\n\n")
     expect play(["build 0.3 90", "next 5", "split 0 100 0", "next"])
       .ends_with("Hint: 41.1% of your energy went unused for want of factories.\n\n")
+  })
+}
+
+test "stopping and scrapping, as a warning advises, saves a home that scrapping alone would lose"
+    with scenarios {
+  with_tool(() => {
+    warned = nearly_over[..5] + ["next 35", "build 0.2 0", "yes", "next", "yes", "next"]
+    expect play(warned).ends_with(
+      "To save home, `stop all` and `scrap` what shades it. Type `yes` to go on anyway.\n\n"
+    )
+
+    scrapping = "scrap 0.2 0\nnext\nyes\n".repeat(2)
+    expect play(warned + ["stop all", scrapping]).contains("Home is still alive")
+    expect play(warned + [scrapping]).contains("Home freezes in 2610, ")
   })
 }

@@ -407,7 +407,9 @@ fn World.check_advice(self, warning: Str) {
   can_be_saved = @is_saved_by_scrapping()
   expect warning.contains("\nTo save home, ") == can_be_saved
   expect warning.contains("\nIt's too late to save home.") == not can_be_saved
-  expect warning.contains("`stop`") == (@freeze_in_aftermath() is none)
+  can_be_stopped = @freeze_in_aftermath() is none
+  expect warning.contains("`stop`") == can_be_stopped
+  expect warning.contains("`stop all` and `scrap`") == (can_be_saved and not can_be_stopped)
 }
 
 // Takes the action, after checking any warning against the plain version.

@@ -78,7 +78,7 @@ pub fn chronicle(record: Record, before: Game, after: Game) -> Text {
 
 table advice(remedy: Remedy) -> Str {
   :stop     => "To save home, `stop` or `scrap` what shades it."
-  :scrap    => "To save home, `scrap` what shades it."
+  :scrap    => "To save home, `stop all` and `scrap` what shades it."
   :too_late => "It's too late to save home."
 }
 
