@@ -23,6 +23,9 @@ pub table Mistake | message: Str {
   home_planet     | "Earth is home. Nobody is going to take it apart."
 }
 
+// A line that's blank, or a comment, gets no reply.
+pub fn is_ignored(line: Str) -> Bool { line.cut('#').0.is_blank() }
+
 pub fn parse(line: Str) -> Command {
   // The reports write a ring as "0.3 AU, 90°", so it can be typed that way too.
   plain = line.lower_ascii().replace(",", " ")

@@ -1,5 +1,17 @@
 const polar = Ring { orbit: :au_0_3, tilt: :by_90 }
 
+test is_ignored {
+  ""                => true
+  " \t"             => true
+  "#"               => true
+  "# 2100"          => true
+  " \t#next"        => true
+  "\u{a0}# a # b"   => true
+  "next"            => false
+  "next # a decade" => false
+  ", # a comma"     => false
+}
+
 test parse {
   "split 20 30% 50"        => :order(:split(Split { mining: 20, copying: 30 }))
   "split 0 0 100"          => :order(:split(Split { mining: 0, copying: 0 }))

@@ -26,7 +26,7 @@ fn main() -> u8 {
   loop {
     bytes = input.read_line() catch e { return io.report(2, "sunshell: {e}") }
     line = (bytes else return 0).utf8_lossy()
-    if line.is_blank() { continue }
+    if commands.is_ignored(line) { continue }
     command = commands.parse(line) catch mistake {
       say(mistake.message)
       continue

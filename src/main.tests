@@ -38,6 +38,12 @@ test "a mistake gets a reply, and play goes on" with scenarios {
   })
 }
 
+test "a comment is ignored, like a blank line" with scenarios {
+  with_tool(() => {
+    expect play(["# 2100", "  # quit", "#next", "transit"]) == "Nothing is in transit.\n\n"
+  })
+}
+
 test "an order that would freeze home is warned of, and no drops it" with scenarios {
   with_tool(() => {
     output = play(["build 0.3 0", "no", "yes", "next 50"])
@@ -76,7 +82,7 @@ test "a long wait stops for news and for warnings, and home freezes only after y
 
 test "a warning waits through reports and typing mistakes" with scenarios {
   with_tool(() => {
-    between = each("help", "light", "fly", "build 0.3 45", "next 0", "yes please", "")
+    between = each("help", "light", "fly", "build 0.3 45", "next 0", "yes please", "", "# no")
     expect play(["build 0.3 0", between, "yes"]).ends_with("""
       Building 0.3 AU, 0° to 100% full, which takes 558 Et. It's number 1 in line.
       DANGER: On your present orders, home freezes in 2270.

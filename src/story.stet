@@ -40,6 +40,7 @@ pub const help = """
   Mining turns rock into ore. Copying turns ore into factories, which let you use
   more power. Launching turns ore into collectors, which make more power.
   Rings are filled in the order that you asked for them.
+  A line that begins with # is ignored.
   Units go up in thousands: M, G, T, P, E, Z, Y. The sun gives 382 YW.
   """
 
