@@ -6,7 +6,14 @@ import ./works { Split }
 
 pub type Report = status | light | home | transit | energy | mass | atlas | help
 
-pub type Command = order(Order) | next(decades: Int) | show(Report) | yes | no | quit
+pub type Command =
+  | order(Order)
+  | next(decades: Int)
+  | show(Report)
+  | ahead(decades: Int)
+  | yes
+  | no
+  | quit
 
 pub table Mistake | message: Str {
   unknown_command | "That isn't a command. Type `help` to see them."
@@ -16,6 +23,7 @@ pub table Mistake | message: Str {
   scrap_usage     | "Name a ring, as in `scrap 0.3 90`, or factories, as in `scrap mars 50`."
   send_usage      | "Give two planets and maybe a share, as in `send mercury venus 50`."
   next_usage      | "Give a whole number of decades from 1 up, as in `next 3`."
+  ahead_usage     | "Give a whole number of decades from 1 up, as in `ahead 3`."
   bad_orbit       | "The orbits are 0.2, 0.3, 0.5, 0.8 and 1.2 AU."
   bad_tilt        | "The tilts are 0, 30, 60, 90, 120 and 150 degrees."
   bad_planet      | "The planets to mine are Mercury, Venus, Mars, Jupiter and Saturn."
@@ -53,6 +61,9 @@ pub fn parse(line: Str) -> Command {
     ["next"] => :next(1)
     ["next", count] if count.to_int() is some(decades) and decades >= 1 => :next(decades)
     ["next", ..] => fail Mistake.next_usage
+    ["ahead"] => :ahead(10)
+    ["ahead", count] if count.to_int() is some(decades) and decades >= 1 => :ahead(decades)
+    ["ahead", ..] => fail Mistake.ahead_usage
     ["yes" | "y"] => :yes
     ["no" | "n"] => :no
     ["quit" | "exit"] => :quit

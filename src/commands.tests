@@ -27,6 +27,8 @@ test parse {
   "next"                   => :next(1)
   "next 1"                 => :next(1)
   "next 12"                => :next(12)
+  "ahead"                  => :ahead(10)
+  "Ahead 1"                => :ahead(1)
   "y"                      => :yes
   " YES "                  => :yes
   "n"                      => :no
@@ -55,3 +57,6 @@ expect parse("send mars pluto") fails :bad_planet
 expect parse("send mars earth") fails :home_planet
 expect parse("next 0") fails :next_usage
 expect parse("next 99999999999999999999") fails :next_usage
+expect parse("ahead 0") fails :ahead_usage
+expect parse("ahead 1.5") fails :ahead_usage
+expect parse("ahead 3 4") fails :ahead_usage

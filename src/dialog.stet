@@ -27,7 +27,7 @@ pub fn Dialog.answer(edit self, command: Command) -> Text {
   }
 
   // A report changes nothing, so a warning waits through it.
-  claim if command is :show(_) { identical(self, old self) }
+  claim if command is :show(_) | :ahead(_) { identical(self, old self) }
   claim if command is :no {
     identical(@session.game, old @session.game) and not @session.awaits_answer()
   }
@@ -36,6 +36,7 @@ pub fn Dialog.answer(edit self, command: Command) -> Text {
     :order(order) => @give(order)
     :next(decades) => @pass_time(decades)
     :show(report) => @show(report)
+    :ahead(decades) => reports.ahead(@session.game, decades)
     :yes => {
       before = @session.game
       outcome = @session.confirm() else return nothing_asked

@@ -58,6 +58,7 @@ test "in any game, a freeze follows a warning, and reports change nothing" (
 
   before = dialog.session
   for report in Report.all { expect not dialog.answer(:show(report)).is_empty() }
+  expect not dialog.answer(:ahead(3)).is_empty()
   expect dialog.session == before
 }
 
@@ -94,4 +95,47 @@ test "a warning advises stopping just when that saves home, and scrapping always
   }
 
   expect warnings > 1
+}
+
+fn between(text: Str, start: Str, end: Str) -> Str {
+  (text.cut_text(start).1 else panic("there's no {start}")).cut_text(end).0
+}
+
+// What `ahead 50` should say, word by word, gathered from the replies as the game is played out.
+fn words_ahead(take dialog: Dialog) -> List<Text> {
+  var rows = "Year Caught Spent Home", planets = "", reply = ""
+  while dialog.session.game.ending() is none {
+    reply = dialog.answer(:next(1))
+    if dialog.session.awaits_answer() { reply = dialog.answer(:yes) }
+    year = between(reply, "=== ", ",")
+    spent = between(dialog.answer(:show(:energy)), "and spent ", ".\n")
+    rows.add(" {year} {between(reply, "] ", " ")} {spent} {between(reply, "Home    ", " and")}")
+    for name in ["Mercury", "Venus", "Mars", "Jupiter", "Saturn"] {
+      if reply.contains("* {name} is gone.") { planets.add(" {name} runs out in {year}.") }
+    }
+  }
+
+  ending = if reply.contains("YOU WIN") {
+    "you win in {between(reply, "YOU WIN. In ", " ")}"
+  } else if reply.contains("YOU LOSE") {
+    "home freezes in {between(reply, "YOU LOSE. In ", " ")}"
+  } else if reply.contains("Home freezes in ") {
+    "home freezes in {between(reply, "Home freezes in ", ",")}"
+  } else {
+    "time is up in 2600 with {between(reply, "the rings catch ", " ")} caught"
+  }
+
+  "{rows}{planets} Left to run, {ending}.".words().map(word => copy word)
+}
+
+fn Dialog.check_ahead(edit self) {
+  expect @answer(:ahead(50)).words().map(word => copy word) == words_ahead(self)
+}
+
+type Orders = List<Order> where it.size <= 4
+
+test "what ahead shows is what then happens, whatever the orders" (orders: Orders) {
+  var dialog = midgame()
+  for order in orders { dialog.insist(order) }
+  dialog.check_ahead()
 }

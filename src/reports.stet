@@ -1,7 +1,7 @@
 // The reports that the player can ask for.
 import unicode
 import ./climate
-import ./game { Game, goal_percent, last_decade, power_supply, year_of }
+import ./game { Game, Record, goal_percent, last_decade, power_supply, year_of }
 import ./jobs
 import ./light { full_daylight }
 import ./matter { Place, Shipment }
@@ -232,12 +232,15 @@ pub fn energy(game: Game) -> Text {
   }
 
   given = record.shifts.sum(shift => shift.power)
-  spent = record.shifts.sum(shift => shift.spent())
   summary = """
-    In the {year_of(game.decade - 1)}s you had {units.power(record.supply)}. Factories could take {units.percent(given, record.supply)}, and spent {units.percent(spent, record.supply)}.
+    In the {year_of(game.decade - 1)}s you had {units.power(record.supply)}. Factories could take {units.percent(given, record.supply)}, and spent {share_spent(record)}.
     Collectors that wore out: {units.mass(record.worn)}. Half of their mass is salvaged.
     """
   if record.shifts.is_empty() { summary } else { "{summary}\n\n{grid(rows)}" }
+}
+
+fn share_spent(record: Record) -> Text {
+  units.percent(record.shifts.sum(shift => shift.spent()), record.supply)
 }
 
 fn job_row(job: Str, share: Int, output: jobs.Output, power: Int) -> List<Text> {
@@ -269,6 +272,54 @@ pub fn mass_ledger(game: Game) -> Text {
 
 fn mass_row(label: Str, megatons: Int) -> List<Text> {
   [label, "{megatons.with_commas()} Mt", units.mass(megatons)]
+}
+
+// The table stops after this many decades, and the lines below it look to the end.
+pub fn ahead(game: Game, decades: Int) -> Text {
+  require decades >= 1
+
+  if game.ending() is not none { return "The game is over, so there's nothing ahead." }
+  course = session.course(game)
+  var rows: List<List<Text>> = [["Year", "Caught", "Spent", "Home"]]
+  for future in course[1..].first_items(decades) {
+    rows.push([
+      "{year_of(future.decade)}",
+      units.share_of_sun(future.sunlight().captured()),
+      share_spent(future.last_record else panic("a decade has passed")),
+      units.temperature(future.temperature),
+    ])
+  }
+
+  lines = planets_running_out(course) + [prospect(course[course.size - 1])]
+  "{grid(rows)}\n\n{lines.join("\n")}"
+}
+
+// Soonest first, and then nearest the sun.
+fn planets_running_out(course: [Game]) -> List<Text> {
+  var lines = List<Text>()
+  for index in 1..course.size {
+    for body in Body.all {
+      (before, after) = (course[index - 1], course[index])
+      if before.matter.at(:rock(body)) > 0 and after.matter.at(:rock(body)) == 0 {
+        lines.push("{body.title} runs out in {year_of(after.decade)}.")
+      }
+    }
+  }
+
+  lines
+}
+
+fn prospect(ended: Game) -> Text {
+  year = year_of(ended.decade)
+  match ended.ending() else panic("a game that's left to run ends") {
+    :won => "Left to run, you win in {year}."
+    :frozen => "Left to run, home freezes in {year}."
+    :doomed(freeze) => "Left to run, home freezes in {year_of(freeze)}."
+    :out_of_time => {
+      captured = units.share_of_sun(ended.sunlight().captured())
+      "Left to run, time is up in {year} with {captured} caught."
+    }
+  }
 }
 
 pub fn atlas() -> Text {

@@ -55,6 +55,17 @@ pub fn freeze_decade(game: Game) -> Int? {
   if future.is_frozen() { future.decade } else { future.aftermath().freeze()?.decade }
 }
 
+// The game as it stands, and then at each decade's end until it's over, if it's left to run.
+pub fn course(game: Game) -> List<Game> {
+  var future = copy game, games: List<Game> = [game]
+  while future.ending() is none {
+    _ = future.advance()
+    games.push(future)
+  }
+
+  games
+}
+
 pub type Action = order(Order) | next_decade
 
 // What would still save home. Stopping is enough at first, and later it takes scrapping.

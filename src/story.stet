@@ -35,6 +35,7 @@ pub const help = """
     transit  what's on its way, and when it arrives
     energy   what the last decade's energy was spent on
     mass     where every mined ton is now
+    ahead    where your orders lead, for ten decades or as in `ahead 3`
     atlas    the orbits, tilts and planets, and what each costs
 
   Mining turns rock into ore. Copying turns ore into factories, which let you use
