@@ -4,7 +4,7 @@ import ./jobs { Plan }
 import ./solar { Body, Orbit, Percent, Ring, Tilt }
 import ./works { Split }
 
-pub type Report = status | light | home | transit | energy | mass | atlas | help
+pub type Report = status | light | home | transit | energy | mass | history | atlas | help
 
 pub type Command =
   | order(Order)

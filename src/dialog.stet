@@ -1,6 +1,7 @@
 // Answers each of the player's commands with text. It uses no ports.
 import ./commands { Command, Report }
 import ./game { Game, Order }
+import ./history
 import ./news
 import ./reports
 import ./session { Outcome, Session }
@@ -75,7 +76,10 @@ fn Dialog.pass_time(edit self, decades: Int) -> Text {
   var lines = List<Text>()
   loop {
     before = copy @session.game
-    outcome = @session.attempt(:next_decade) catch _ { panic("only an order can be refused") }
+    outcome = @session.attempt(:next_decade, is_same_wait: not lines.is_empty()) catch _ {
+      panic("only an order can be refused")
+    }
+
     text = @describe(outcome, before)
     if outcome is :warned(_) {
       if lines.is_empty() { return text }
@@ -124,6 +128,7 @@ fn Dialog.show(self, report: Report) -> Text {
     :transit => reports.transit(@session.game)
     :energy => reports.energy(@session.game)
     :mass => reports.mass_ledger(@session.game)
+    :history => history.transcript(@session.moves, 0)
     :atlas => reports.atlas()
     :help => story.help
   }

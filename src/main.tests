@@ -93,6 +93,7 @@ test "a warning waits through reports and typing mistakes" with scenarios {
       "# no",
       "ahead",
       "ahead 0",
+      "history",
     )
     expect play(["build 0.3 0", between, "yes"]).ends_with("""
       Building 0.3 AU, 0° to 100% full, which takes 558 Et. It's number 1 in line.
@@ -515,5 +516,86 @@ test "planets run out soonest first, and then nearest the sun" with scenarios {
     expect play(opening + ["send mercury venus 10", "send mercury mars 90", "ahead 1"]).contains(
       "\n\nMercury runs out in 2270.\nMars runs out in 2270.\nVenus runs out in 2420.\nLeft"
     )
+  })
+}
+
+test "history has the steps that were taken, in plain form" with scenarios {
+  with_tool(() => {
+    output = play([
+      "history",
+      "  # an opening",
+      "BUILD 0.3 AU, 90°",
+      "stop 0.5 0",
+      "Split 26% 32% 42%",
+      "next 2",
+      "next",
+      "send Mercury Mars 10%",
+      "stop all",
+      "history",
+    ])
+
+    expect output.starts_with("# 2100\n\nBuilding ") and output.ends_with("""
+      still arrive.
+
+      # 2100
+      build 0.3 90 100
+      split 26 32 42
+      next 2
+      # 2120
+      next 1
+      # 2130
+      send mercury mars 10
+      stop all
+
+
+      """)
+  })
+}
+
+// A game that's lost in 2270.
+const reckless: List<Str> = [
+  "build 0.3 0", "yes", "next 50", "next 50", "yes", "next", "yes", "next", "yes",
+]
+
+test "history has the decades really played, and each yes that was needed" with scenarios {
+  with_tool(() => {
+    expect play(reckless + ["next", "yes", "history"]).ends_with("""
+      There's no warning to answer.
+
+      # 2100
+      build 0.3 0 100
+      yes
+      next 14
+      # 2240
+      next 1
+      yes
+      # 2250
+      next 1
+      yes
+      # 2260
+      next 1
+      yes
+      # 2270
+
+
+      """)
+  })
+}
+
+test "a decade that's held back in the middle of a wait is a step of its own" with scenarios {
+  with_tool(() => {
+    warned: List<Str> = ["build 0.3 0", "yes", "split 26 32 42", "yes", "next 50"]
+    expect play(warned + ["history"]).ends_with("\nyes\nnext 12\n# 2220\n\n")
+    expect play(warned + ["yes", "history"])
+      .ends_with("\nyes\nnext 12\n# 2220\nnext 1\nyes\n# 2230\n\n")
+  })
+}
+
+test "a history, typed into a new game, gives the same game" with scenarios {
+  with_tool(() => {
+    reports = ["history", "status", "light", "home", "transit", "energy", "mass"].join("\n")
+    game = each(quick_game.utf8_lossy(), kind_game.utf8_lossy(), reckless.join("\n"))
+    kept = play([game, reports]).strip_prefix(play([game])) else panic("it begins the same")
+    expect play([kept.cut_text("\n\n").0, reports]).ends_with(kept)
   })
 }

@@ -196,11 +196,19 @@ fn with_no_more_launches(take game: Game) -> Game {
 
 pub type Outcome = warned(Warning) | obeyed(Order) | advanced(Record)
 
-// The game as an action would leave it.
-data Preview { game: Game, outcome: Outcome }
+// What set a move off: its own command, a `yes` to its warning, or the `next` that played the
+// decade before it.
+pub type Cue = command | yes | same_wait
+
+// An order that was carried out, or one decade that was played.
+pub data Move { action: Action, cue: Cue }
+
+// The game and its moves as an action would leave them.
+data Preview { game: Game, moves: List<Move>, outcome: Outcome }
 
 pub type Session {
   pub readonly game: Game,
+  pub readonly moves: List<Move> = [],
   pub readonly has_overruled_warning: Bool = false,
   held_back: Preview? = none,
 }
@@ -243,7 +251,7 @@ pub fn Session.darkest_ring(self) -> Ring {
 
 // Takes the action, unless it draws a warning. Either way, it drops one that was held back earlier.
 // allow(slow-guard): the forecast judges the ending of every decade anyway.
-pub fn Session.attempt(edit self, action: Action) -> Outcome {
+pub fn Session.attempt(edit self, action: Action, is_same_wait: Bool = false) -> Outcome {
   proved require @game.decade < last_decade and @game.ending() is none
   require @game.ending() is none  // This one runs, which tells the prover that `ending` returns.
   claim @has_overruled_warning == old @has_overruled_warning
@@ -288,11 +296,12 @@ pub fn Session.attempt(edit self, action: Action) -> Outcome {
   }
 
   if warning is some(danger) {
-    @held_back = Preview { game: after, outcome }
+    @held_back = Preview { game: after, moves: @moves + [Move { action, cue: :yes }], outcome }
     return :warned(danger)
   }
 
   @game = after
+  @moves.push(Move { action, cue: if is_same_wait { :same_wait } else { :command } })
   outcome
 }
 
@@ -302,8 +311,9 @@ pub fn Session.confirm(edit self) -> Outcome? {
   claim if result is none { identical(self, old self) }
   claim identical(@game, (old self).proposed()) and not @awaits_answer()
 
-  Preview { game, outcome } = try @held_back.take()
+  Preview { game, moves, outcome } = try @held_back.take()
   @game = game
+  @moves = moves
   @has_overruled_warning = true
   outcome
 }

@@ -36,6 +36,7 @@ pub const help = """
     energy   what the last decade's energy was spent on
     mass     where every mined ton is now
     ahead    where your orders lead, for ten decades or as in `ahead 3`
+    history  your steps so far, as lines that replay them in a new game
     atlas    the orbits, tilts and planets, and what each costs
 
   Mining turns rock into ore. Copying turns ore into factories, which let you use

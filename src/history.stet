@@ -1,0 +1,49 @@
+// Groups a game's moves into the steps that the player took, and writes them as lines that replay
+// them.
+import ./game { Order, year_of }
+import ./session { Move }
+import ./solar { Ring }
+
+// The first of the moves was made in the decade numbered `start`.
+pub fn transcript(moves: [Move], start: Int) -> Text {
+  var lines: List<Text> = ["# {year_of(start)}"], decade = start
+  for step in steps(moves) {
+    lines.push(match step[0].action {
+      :order(order) => order_line(order)
+      :next_decade => "next {step.size}"
+    })
+
+    if step[0].cue == :yes { lines.push("yes") }
+    if step[0].action == :next_decade {
+      decade += step.size
+      lines.push("# {year_of(decade)}")
+    }
+  }
+
+  lines.join("\n")
+}
+
+fn steps(moves: [Move]) -> List<[Move]> {
+  var found = List<[Move]>(), start = 0
+  for end in 1..=moves.size {
+    if end < moves.size and moves[end].cue == :same_wait { continue }
+    found.push(moves[start..end])
+    start = end
+  }
+
+  found
+}
+
+fn order_line(order: Order) -> Text {
+  match order {
+    :split(split) => "split {split.mining} {split.copying} {split.launching()}"
+    :build(plan) => "build {ring_words(plan.ring)} {plan.percent}"
+    :stop(ring) => "stop {ring_words(ring)}"
+    :stop_all => "stop all"
+    :scrap_ring(ring) => "scrap {ring_words(ring)}"
+    :scrap_factories(body, percent) => "scrap {body.name} {percent}"
+    :send(from, to, percent) => "send {from.name} {to.name} {percent}"
+  }
+}
+
+fn ring_words(ring: Ring) -> Text { "{ring.orbit.label} {ring.tilt.degrees}" }
