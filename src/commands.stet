@@ -11,6 +11,7 @@ pub type Command =
   | next(decades: Int)
   | show(Report)
   | ahead(decades: Int)
+  | undo
   | yes
   | no
   | quit
@@ -64,6 +65,7 @@ pub fn parse(line: Str) -> Command {
     ["ahead"] => :ahead(10)
     ["ahead", count] if count.to_int() is some(decades) and decades >= 1 => :ahead(decades)
     ["ahead", ..] => fail Mistake.ahead_usage
+    ["undo"] => :undo
     ["yes" | "y"] => :yes
     ["no" | "n"] => :no
     ["quit" | "exit"] => :quit

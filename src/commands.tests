@@ -29,6 +29,7 @@ test parse {
   "next 12"                => :next(12)
   "ahead"                  => :ahead(10)
   "Ahead 1"                => :ahead(1)
+  "undo"                   => :undo
   "y"                      => :yes
   " YES "                  => :yes
   "n"                      => :no
@@ -60,3 +61,4 @@ expect parse("next 99999999999999999999") fails :next_usage
 expect parse("ahead 0") fails :ahead_usage
 expect parse("ahead 1.5") fails :ahead_usage
 expect parse("ahead 3 4") fails :ahead_usage
+expect parse("undo 2") fails :unknown_command

@@ -43,7 +43,8 @@ pub fn Dialog.answer(edit self, command: Command) -> Text {
       outcome = @session.confirm() else return nothing_asked
       @describe(outcome, before) + @closing(outcome)
     }
-    :no => {
+    :undo if not @session.awaits_answer() => @go_back(history.before_last_step(@session.moves))
+    :no | :undo => {
       if not @session.awaits_answer() { return nothing_asked }
       @session.cancel()
       "Dropped. Nothing has changed."
@@ -53,14 +54,19 @@ pub fn Dialog.answer(edit self, command: Command) -> Text {
 }
 
 const nothing_asked = "There's no warning to answer."
-const game_over = "The game is over. You can still read the reports, or `quit`."
+
+// Like any other refusal, this drops a warning. One on going back may be waiting.
+fn Dialog.refuse_after_ending(edit self) -> Text {
+  @session.cancel()
+  "The game is over. You can still read the reports, or `quit`."
+}
 
 fn Dialog.give(edit self, order: Order) -> Text {
   claim if (old @session.game).ending() is none and @session.awaits_answer() {
     result.contains("WARNING: ")
   }
 
-  if @session.game.ending() is not none { return game_over }
+  if @session.game.ending() is not none { return @refuse_after_ending() }
   before = @session.game
   outcome = @session.attempt(:order(order)) catch refusal { return refusal.message }
   @describe(outcome, before) + @closing(outcome)
@@ -72,7 +78,7 @@ fn Dialog.pass_time(edit self, decades: Int) -> Text {
     result.contains("WARNING: ")
   }
 
-  if @session.game.ending() is not none { return game_over }
+  if @session.game.ending() is not none { return @refuse_after_ending() }
   var lines = List<Text>()
   loop {
     before = copy @session.game
@@ -97,6 +103,14 @@ fn Dialog.pass_time(edit self, decades: Int) -> Text {
   }
 }
 
+// Takes back all but the first `kept` moves.
+fn Dialog.go_back(edit self, kept: Size) -> Text {
+  if kept == @session.moves.size { return "There's nothing to take back." }
+  before = @session.game
+  outcome = @session.go_back(kept)
+  @describe(outcome, before) + @closing(outcome)
+}
+
 fn Dialog.describe(self, outcome: Outcome, before: Game) -> Text {
   claim if outcome is :warned(_) { result.starts_with("WARNING: ") }
 
@@ -104,6 +118,7 @@ fn Dialog.describe(self, outcome: Outcome, before: Game) -> Text {
     :warned(warning) => story.warning(warning, @session.darkest_ring())
     :obeyed(order) => story.acknowledgment(order, @session.game)
     :advanced(record) => story.chronicle(record, before, @session.game)
+    :went_back(removed) => "Taken back:\n{history.transcript(removed, @session.game.decade)}"
   }
 }
 
@@ -111,9 +126,9 @@ fn Dialog.describe(self, outcome: Outcome, before: Game) -> Text {
 fn Dialog.closing(self, outcome: Outcome) -> Text {
   game = @session.game
   standing = match outcome {
-    :warned(_) => ""
+    :warned(_) => return ""
     :obeyed(_) => reports.freeze_notice(game).map(notice => "\n{notice}") else ""
-    :advanced(_) => "\n\n{reports.status(game)}"
+    :advanced(_) | :went_back(_) => "\n\n{reports.status(game)}"
   }
 
   ending = game.ending() else return standing

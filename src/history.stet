@@ -23,6 +23,9 @@ pub fn transcript(moves: [Move], start: Int) -> Text {
   lines.join("\n")
 }
 
+// How many of the moves came before the last step.
+pub fn before_last_step(moves: [Move]) -> Size { moves.size - (steps(moves).last()?.size else 0) }
+
 fn steps(moves: [Move]) -> List<[Move]> {
   var found = List<[Move]>(), start = 0
   for end in 1..=moves.size {

@@ -294,9 +294,14 @@ test "an order whose collectors would land after the win, and freeze home, is wa
   })
 }
 
+// The shade of this ring is on its way in 2420, when the game would have been won.
+fn win_put_off() -> List<Str> {
+  nearly_won() + ["build 0.5 0", "yes", "next", "yes", "stop 0.5 0", "next", "yes"]
+}
+
 test "a win waits until the collectors that would freeze home are scrapped" with scenarios {
   with_tool(() => {
-    launched = nearly_won() + ["build 0.5 0", "yes", "next", "yes", "stop 0.5 0", "next", "yes"]
+    launched = win_put_off()
     expect play(launched).ends_with("""
       0.5 AU, 0°    stopped     0%        0    1.7 Zt
 
@@ -597,5 +602,93 @@ test "a history, typed into a new game, gives the same game" with scenarios {
     game = each(quick_game.utf8_lossy(), kind_game.utf8_lossy(), reckless.join("\n"))
     kept = play([game, reports]).strip_prefix(play([game])) else panic("it begins the same")
     expect play([kept.cut_text("\n\n").0, reports]).ends_with(kept)
+  })
+}
+
+// What the last of these lines gets, after the others.
+fn reply_to(opening: [Str], line: Str) -> Text {
+  play(opening + [line]).strip_prefix(play(opening)) else panic("it begins the same")
+}
+
+test "undo takes back one step at a time, and shows the status as it was" with scenarios {
+  with_tool(() => {
+    lines: List<Str> = ["build 0.3 90", "next 50", "next 50", "send mercury venus 30"]
+    (undone, removed) = each(
+      (1, "# 2250\nsend mercury venus 30"),
+      (2, "# 2240\nnext 1\n# 2250"),
+      (3, "# 2100\nnext 14\n# 2240"),
+      (4, "# 2100\nbuild 0.3 90 100"),
+    )
+
+    expect reply_to(lines + ["undo\n".repeat(undone - 1)], "undo")
+      == "Taken back:\n{removed}\n\n{reply_to(lines[..4 - undone], "status")}"
+  })
+}
+
+test "there's nothing to undo in a new game, and an undo isn't undone" with scenarios {
+  with_tool(() => {
+    opening = each("", "stop 0.3 0", "build 0.3 0\nno", "next 3\nundo")
+    expect reply_to([opening], "undo") == "There's nothing to take back.\n\n"
+  })
+}
+
+test "an undo that brings a freeze back is warned of, and another undo is no" with scenarios {
+  with_tool(() => {
+    expect play(["build 0.3 0", "yes", "next 5", "stop 0.3 0", "undo", "undo", "yes", "history"])
+      .ends_with("""
+        WARNING: Left to run, that order freezes home in 2270.
+        The worst shade comes from the ring at 0.3 AU, 0°.
+        Type `yes` to give the order anyway, or `no` to drop it.
+
+        Dropped. Nothing has changed.
+
+        There's no warning to answer.
+
+        # 2100
+        build 0.3 0 100
+        yes
+        next 5
+        # 2150
+        stop 0.3 0
+
+
+        """)
+  })
+}
+
+test "an undo that brings a freeze nearer waits for yes, which isn't a step" with scenarios {
+  with_tool(() => {
+    opening: List<Str> = ["build 0.3 0", "yes", "next 5"]
+    warned = opening + ["split 30 20 50", "undo"]
+    expect play(warned).contains("that order freezes home in 2270 instead of 2280.\n")
+    expect reply_to(warned, "yes")
+      == "Taken back:\n# 2150\nsplit 30 20 50\n\n{reply_to(opening, "status")}"
+    expect reply_to(warned + ["yes"], "history") == reply_to(opening, "history")
+  })
+}
+
+test "a lost game can be undone with no warning, and its last decade needs a new yes"
+    with scenarios {
+  with_tool(() => {
+    expect reply_to(reckless, "undo")
+      == "Taken back:\n# 2260\nnext 1\nyes\n# 2270\n\n{reply_to(reckless[..7], "status")}"
+    expect reply_to(reckless + ["undo"], "next").starts_with("WARNING: After this decade, ")
+  })
+}
+
+test "undoing the order that won a game is warned of, and a refused order drops that warning"
+    with scenarios {
+  with_tool(() => {
+    won = win_put_off() + ["next\nyes\nnext\nyes\nscrap 0.5 0\n".repeat(2)]
+    expect reply_to(won, "undo") == """
+      WARNING: Left to run, that order freezes home in 2470.
+      The worst shade comes from the ring at 0.3 AU, 60°.
+      Type `yes` to give the order anyway, or `no` to drop it.
+
+
+      """
+    expect reply_to(won + ["undo"], "yes").starts_with("Taken back:\n# 2460\nscrap 0.5 0\n\n===")
+    expect reply_to(won + ["undo", each("next", "stop all")], "yes")
+      == "There's no warning to answer.\n\n"
   })
 }

@@ -194,7 +194,11 @@ fn with_no_more_launches(take game: Game) -> Game {
   game
 }
 
-pub type Outcome = warned(Warning) | obeyed(Order) | advanced(Record)
+pub type Outcome =
+  | warned(Warning)
+  | obeyed(Order)
+  | advanced(Record)
+  | went_back(removed: List<Move>)
 
 // What set a move off: its own command, a `yes` to its warning, or the `next` that played the
 // decade before it.
@@ -202,6 +206,18 @@ pub type Cue = command | yes | same_wait
 
 // An order that was carried out, or one decade that was played.
 pub data Move { action: Action, cue: Cue }
+
+fn replay(moves: [Move]) -> Game {
+  var game = Game.new()
+  for move in moves {
+    match move.action {
+      :order(order) => game.obey(order) catch _ { panic("it was carried out before") }
+      :next_decade => _ = game.advance()
+    }
+  }
+
+  game
+}
 
 // The game and its moves as an action would leave them.
 data Preview { game: Game, moves: List<Move>, outcome: Outcome }
@@ -302,6 +318,24 @@ pub fn Session.attempt(edit self, action: Action, is_same_wait: Bool = false) ->
 
   @game = after
   @moves.push(Move { action, cue: if is_same_wait { :same_wait } else { :command } })
+  outcome
+}
+
+// Returns to the game as it was after the first `kept` moves, unless that draws a warning. Either
+// way, it drops an action that was held back earlier.
+pub fn Session.go_back(edit self, kept: Size) -> Outcome {
+  require kept < @moves.size
+
+  @held_back = none
+  earlier = replay(@moves[..kept])
+  outcome = Outcome.went_back(copy @moves[kept..])
+  if order_warning(@game, earlier) is some(danger) {
+    @held_back = Preview { game: earlier, moves: copy @moves[..kept], outcome }
+    return :warned(danger)
+  }
+
+  @game = earlier
+  @moves.truncate(kept)
   outcome
 }
 

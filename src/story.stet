@@ -26,6 +26,7 @@ pub const help = """
     scrap PLANET SHARE%       melt factories down for ore       scrap mars 50
     send FROM TO [SHARE%]     move factories to another planet  send mars venus
     next [DECADES]            let time pass                     next 3
+    undo                      take back your last step
     quit
 
   Reports
