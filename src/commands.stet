@@ -1,5 +1,5 @@
 // Reads a line that the player typed.
-import ./game { Order }
+import ./game { Decade, Order, first_year }
 import ./jobs { Plan }
 import ./solar { Body, Orbit, Percent, Ring, Tilt }
 import ./works { Split }
@@ -12,6 +12,7 @@ pub type Command =
   | show(Report)
   | ahead(decades: Int)
   | undo
+  | back(Decade)
   | yes
   | no
   | quit
@@ -25,6 +26,7 @@ pub table Mistake | message: Str {
   send_usage      | "Give two planets and maybe a share, as in `send mercury venus 50`."
   next_usage      | "Give a whole number of decades from 1 up, as in `next 3`."
   ahead_usage     | "Give a whole number of decades from 1 up, as in `ahead 3`."
+  back_usage      | "Give a year that you've reached, as in `back 2100`."
   bad_orbit       | "The orbits are 0.2, 0.3, 0.5, 0.8 and 1.2 AU."
   bad_tilt        | "The tilts are 0, 30, 60, 90, 120 and 150 degrees."
   bad_planet      | "The planets to mine are Mercury, Venus, Mars, Jupiter and Saturn."
@@ -66,12 +68,21 @@ pub fn parse(line: Str) -> Command {
     ["ahead", count] if count.to_int() is some(decades) and decades >= 1 => :ahead(decades)
     ["ahead", ..] => fail Mistake.ahead_usage
     ["undo"] => :undo
+    ["back", year] => :back(parse_year(year) else fail Mistake.back_usage)
+    ["back", ..] => fail Mistake.back_usage
     ["yes" | "y"] => :yes
     ["no" | "n"] => :no
     ["quit" | "exit"] => :quit
     [word] => :show(Report.from_name(word) else fail Mistake.unknown_command)
     else => fail Mistake.unknown_command
   }
+}
+
+// The decade that begins in this year.
+fn parse_year(word: Str) -> Decade? {
+  year = try word.to_int()
+  if year < first_year or year % 10 != 0 { return none }
+  Decade.of((year - first_year) / 10)
 }
 
 fn parse_percent(word: Str) -> Percent? { Percent.of(try word.trim_suffix("%").to_int()) }

@@ -30,6 +30,8 @@ test parse {
   "ahead"                  => :ahead(10)
   "Ahead 1"                => :ahead(1)
   "undo"                   => :undo
+  "back 2100"              => :back(0)
+  "BACK 2600"              => :back(50)
   "y"                      => :yes
   " YES "                  => :yes
   "n"                      => :no
@@ -62,3 +64,8 @@ expect parse("ahead 0") fails :ahead_usage
 expect parse("ahead 1.5") fails :ahead_usage
 expect parse("ahead 3 4") fails :ahead_usage
 expect parse("undo 2") fails :unknown_command
+
+test "back takes just the start of a decade in the game" {
+  year = each("", "2090", "2115", "2610", "3", "soon", "2100 2110", "-9223372036854775800")
+  expect parse("back {year}") fails :back_usage
+}

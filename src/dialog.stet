@@ -1,5 +1,5 @@
 // Answers each of the player's commands with text. It uses no ports.
-import ./commands { Command, Report }
+import ./commands { Command, Mistake, Report }
 import ./game { Game, Order }
 import ./history
 import ./news
@@ -43,6 +43,10 @@ pub fn Dialog.answer(edit self, command: Command) -> Text {
       outcome = @session.confirm() else return nothing_asked
       @describe(outcome, before) + @closing(outcome)
     }
+    :back(decade) => {
+      if decade > @session.game.decade { return Mistake.back_usage.message }
+      @go_back(history.before_decade(@session.moves, decade))
+    }
     :undo if not @session.awaits_answer() => @go_back(history.before_last_step(@session.moves))
     :no | :undo => {
       if not @session.awaits_answer() { return nothing_asked }
@@ -58,7 +62,7 @@ const nothing_asked = "There's no warning to answer."
 // Like any other refusal, this drops a warning. One on going back may be waiting.
 fn Dialog.refuse_after_ending(edit self) -> Text {
   @session.cancel()
-  "The game is over. You can still read the reports, or `quit`."
+  "The game is over. You can still read the reports, go `back`, or `quit`."
 }
 
 fn Dialog.give(edit self, order: Order) -> Text {
@@ -105,7 +109,11 @@ fn Dialog.pass_time(edit self, decades: Int) -> Text {
 
 // Takes back all but the first `kept` moves.
 fn Dialog.go_back(edit self, kept: Size) -> Text {
-  if kept == @session.moves.size { return "There's nothing to take back." }
+  if kept == @session.moves.size {
+    @session.cancel()
+    return "There's nothing to take back."
+  }
+
   before = @session.game
   outcome = @session.go_back(kept)
   @describe(outcome, before) + @closing(outcome)

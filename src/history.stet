@@ -26,6 +26,17 @@ pub fn transcript(moves: [Move], start: Int) -> Text {
 // How many of the moves came before the last step.
 pub fn before_last_step(moves: [Move]) -> Size { moves.size - (steps(moves).last()?.size else 0) }
 
+// How many of the moves came before this decade began, which the game has reached.
+pub fn before_decade(moves: [Move], decade: Int) -> Size {
+  var kept = 0, passed = 0
+  while passed < decade {
+    if moves[kept].action == :next_decade { passed += 1 }
+    kept += 1
+  }
+
+  kept
+}
+
 fn steps(moves: [Move]) -> List<[Move]> {
   var found = List<[Move]>(), start = 0
   for end in 1..=moves.size {

@@ -76,7 +76,9 @@ test "a long wait stops for news and for warnings, and home freezes only after y
 
     lost = play(opening + ["yes", "next", "yes", "next", "yes", "next"])
     expect lost.contains("YOU LOSE")
-    expect lost.ends_with("The game is over. You can still read the reports, or `quit`.\n\n")
+    expect lost.ends_with(
+      "The game is over. You can still read the reports, go `back`, or `quit`.\n\n"
+    )
   })
 }
 
@@ -94,6 +96,8 @@ test "a warning waits through reports and typing mistakes" with scenarios {
       "ahead",
       "ahead 0",
       "history",
+      "back",
+      "back 2110",
     )
     expect play(["build 0.3 0", between, "yes"]).ends_with("""
       Building 0.3 AU, 0° to 100% full, which takes 558 Et. It's number 1 in line.
@@ -104,9 +108,9 @@ test "a warning waits through reports and typing mistakes" with scenarios {
   })
 }
 
-test "another order drops a warning, even if it's refused, and so does next" with scenarios {
+test "another order drops a warning, even if it's refused, and so do next and back" with scenarios {
   with_tool(() => {
-    between = each("split 20 30 50", "stop 0.3 90", "next")
+    between = each("split 20 30 50", "stop 0.3 90", "next", "back 2100")
     output = play(["build 0.3 0", between, "yes"])
     expect output.ends_with("There's no warning to answer.\n\n") and not output.contains("Building")
   })
@@ -143,7 +147,7 @@ test "a warning in the middle of a wait comes last, after how things stand" with
 test "after the game ends, reports work and orders don't" with scenarios {
   with_tool(() => {
     expect play(["next 50", "build 0.3 90", "transit"]).ends_with("""
-      The game is over. You can still read the reports, or `quit`.
+      The game is over. You can still read the reports, go `back`, or `quit`.
 
       Nothing is in transit.
 
@@ -690,5 +694,101 @@ test "undoing the order that won a game is warned of, and a refused order drops 
     expect reply_to(won + ["undo"], "yes").starts_with("Taken back:\n# 2460\nscrap 0.5 0\n\n===")
     expect reply_to(won + ["undo", each("next", "stop all")], "yes")
       == "There's no warning to answer.\n\n"
+  })
+}
+
+test "going back into a wait leaves its earlier decades as one step" with scenarios {
+  with_tool(() => {
+    opening: List<Str> = ["build 0.3 90", "next 50", "next 50", "undo"]
+    expect reply_to(opening, "back 2200")
+      == "Taken back:\n# 2200\nnext 4\n# 2240\n\n{reply_to(["build 0.3 90", "next 10"], "status")}"
+
+    resumed = opening + ["back 2200", "send mercury venus 30"]
+    expect play(resumed + ["ahead 4", "history"]).ends_with("""
+      Year   Caught  Spent     Home
+      2210  0.0582%  40.8%  14.9 °C
+      2220   0.139%  46.4%  14.9 °C
+      2230   0.414%  59.6%  14.9 °C
+      2240    1.26%  61.9%  14.8 °C
+
+      Mercury runs out in 2250.
+      Venus runs out in 2300.
+      Left to run, time is up in 2600 with 1.51% caught.
+
+      # 2100
+      build 0.3 90 100
+      next 10
+      # 2200
+      send mercury venus 30
+
+
+      """)
+    expect reply_to(resumed + ["undo"], "undo")
+      .starts_with("Taken back:\n# 2100\nnext 10\n# 2200\n\n=== 2100, ")
+  })
+}
+
+test "back returns to a year's start, before its orders, and only to one that's been reached"
+    with scenarios {
+  with_tool(() => {
+    waited: List<Str> = ["build 0.3 90", "split 26 32 42", "next 2", "next"]
+    ordered = waited + ["send mercury mars 10", "stop all"]
+    expect reply_to(ordered, "back 2130")
+      == "Taken back:\n# 2130\nsend mercury mars 10\nstop all\n\n{reply_to(waited, "status")}"
+    expect reply_to(ordered + ["back 2130"], "back 2130") == "There's nothing to take back.\n\n"
+    expect reply_to(ordered, each("back 2115", "back", "back 2140"))
+      == "Give a year that you've reached, as in `back 2100`.\n\n"
+    expect reply_to(ordered, "back 2100")
+      == "Taken back:\n{reply_to(ordered, "history")}{play(["status"])}"
+  })
+}
+
+test "back is warned of like an order, and drops a warning that's waiting" with scenarios {
+  with_tool(() => {
+    opening: List<Str> = ["build 0.3 0", "yes", "next 5"]
+    warned = opening + ["stop 0.3 0", "undo", "back 2150"]
+    expect reply_to(warned[..5], "back 2150") == reply_to([], "build 0.3 0")
+    expect reply_to(warned, "yes")
+      == "Taken back:\n# 2150\nstop 0.3 0\n\n{reply_to(opening, "status")}"
+    expect reply_to(warned + ["back 2100"], "yes") == "There's no warning to answer.\n\n"
+  })
+}
+
+test "a frozen home counts with its year, so going back to an earlier freeze is warned of"
+    with scenarios {
+  with_tool(() => {
+    expect reply_to(reckless, "back 2200").starts_with(
+      "Taken back:\n# 2200\nnext 4\n# 2240\nnext 1\nyes\n# 2250\nnext 1\nyes\n# 2260\nnext 1\nyes\n"
+    )
+
+    lost = reckless[..2] + ["next 5", "split 30 20 50", "next 50\nyes\n".repeat(6)]
+    expect play(lost).contains("YOU LOSE. In 2280 ")
+    expect reply_to(lost, "back 2150") == """
+      WARNING: Left to run, that order freezes home in 2270 instead of 2280.
+      The worst shade comes from the ring at 0.3 AU, 0°.
+      Type `yes` to give the order anyway, or `no` to drop it.
+
+
+      """
+  })
+}
+
+test "play resumes after a win, or when time was up" with scenarios {
+  with_tool(() => {
+    won = nearly_won() + ["next 5"]
+    expect reply_to(won, "back 2410").starts_with("Taken back:\n# 2410\nnext 1\n# 2420\n\n===")
+    expect reply_to(won + ["back 2410"], "next") == reply_to(nearly_won() + ["next"], "next")
+
+    doomed = nearly_over + ["build 0.3 0", "yes", "next", "yes", "next", "yes"]
+    expect reply_to(doomed, "back 2590").starts_with("Taken back:\n# 2590\nnext 1\nyes\n# 2600\n")
+    expect reply_to(doomed + ["back 2590", "back 2580"], "next 2")
+      == reply_to(nearly_over, "next 2")
+    expect reply_to(["next 50", "back 2590"], "next").contains("TIME IS UP. In 2600 ")
+  })
+}
+
+test "help lists the commands that look ahead and go back" with scenarios {
+  with_tool(() => {
+    expect play(["help"]).contains("\n  {each("ahead", "history", "undo", "back YEAR")}  ")
   })
 }

@@ -27,6 +27,7 @@ pub const help = """
     send FROM TO [SHARE%]     move factories to another planet  send mars venus
     next [DECADES]            let time pass                     next 3
     undo                      take back your last step
+    back YEAR                 return to the start of a year     back 2200
     quit
 
   Reports
