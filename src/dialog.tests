@@ -1,3 +1,4 @@
+import ./commands
 import ./jobs { Plan }
 import ./solar { Ring }
 import ./works { Split }
@@ -138,4 +139,98 @@ test "what ahead shows is what then happens, whatever the orders" (orders: Order
   var dialog = midgame()
   for order in orders { dialog.insist(order) }
   dialog.check_ahead()
+}
+
+// A plain way to go back: a copy of the whole dialog from before each step, and one from now.
+type Diary { pages: List<Dialog> = [Dialog.new()] }
+
+fn Dialog.decade(self) -> Int { @session.game.decade }
+
+fn Diary.at_start_of(take self, decade: Int) -> Diary {
+  reached = @pages.find_where(page => page.decade() >= decade) else panic("it was reached")
+  @pages.truncate(reached + 1)
+  if @pages[reached].decade() > decade {
+    var page = copy @pages[reached - 1]
+    _ = page.answer(:next(decade - page.decade()))
+    @pages[reached] = page
+  }
+
+  self
+}
+
+fn Diary.without_last_step(take self) -> Diary {
+  if @pages.size > 1 { _ = @pages.pop() }
+  self
+}
+
+// A dialog, and the diary that it has to agree with.
+type Diarist { dialog: Dialog = Dialog.new(), diary: Diary = Diary {}, destination: Diary? = none }
+
+fn Diarist.answer(edit self, command: Command) {
+  match command {
+    :undo if not @dialog.session.awaits_answer() => @destination = @diary.without_last_step()
+    :back(decade) if decade <= @dialog.decade() => @destination = @diary.at_start_of(decade)
+    :back(_) | :yes => {}
+    else => @destination = none
+  }
+
+  (moves, reply) = (@dialog.session.moves.size, @dialog.answer(command))
+  if not @dialog.session.awaits_answer() and @destination.take() is some(earlier) {
+    expect reply.starts_with("Taken back:\n") or reply == "There's nothing to take back."
+    @diary = earlier
+  } else if @dialog.session.moves.size != moves {
+    var page = copy @dialog
+    page.session.cancel()
+    @diary.pages.push(page)
+  }
+
+  @dialog.check_same_game(@diary.pages[@diary.pages.size - 1])
+}
+
+// Every report, and all of play, depends on just these.
+fn Dialog.check_same_game(self, other: Dialog) {
+  expect @session.game == other.session.game and @session.moves == other.session.moves
+}
+
+fn typed_into_a_new_game(lines: Str) -> Dialog {
+  var dialog = Dialog.new()
+  for line in lines.lines() {
+    if not commands.is_ignored(line) { _ = dialog.answer(commands.parse(line)) }
+  }
+
+  dialog
+}
+
+// A share of 0% is refused as a typing mistake.
+fn can_be_typed(order: Order) -> Bool {
+  order is not :build(Plan { percent: 0, .. }) | :scrap_factories(_, 0) | :send(_, _, 0)
+}
+
+type Whim = order(Order) | shade_home | stop_all | wait(u8) | yes | no | undo | back(u8)
+type Whims = List<(Whim, Bool)> where it.size <= 8
+
+test "going back restores the game as it was, and its history replays it" (whims: Whims) {
+  var diarist = Diarist {}
+  for line in ["build 0.3 90 30", "send mercury venus 50", "next 14"] {
+    diarist.answer(commands.parse(line))
+  }
+
+  for (whim, insists) in whims {
+    diarist.answer(match whim {
+      :order(order) => if can_be_typed(order) { :order(order) } else { continue }
+      :shade_home => commands.parse("build 0.3 0")
+      :stop_all => :order(:stop_all)
+      :wait(decades) => :next(Int(decades % 50) + 1)
+      :yes => :yes
+      :no => :no
+      :undo => :undo
+      :back(decades) => :back(Int(decades) % min(diarist.dialog.decade() + 2, 51))
+    })
+
+    if insists { diarist.answer(:yes) }
+  }
+
+  replayed = typed_into_a_new_game(diarist.dialog.answer(:show(:history)))
+  replayed.check_same_game(diarist.dialog)
+  expect not replayed.session.awaits_answer()
 }

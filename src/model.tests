@@ -6,7 +6,7 @@ import ./game { Game, Order }
 import ./jobs { Plan }
 import ./light { Sunlight }
 import ./matter { Place, Shipment }
-import ./session { Action, Session }
+import ./session { Action, Session, Warning }
 import ./solar { Body, Orbit, Ring, Tilt }
 import ./story
 import ./works { Split }
@@ -387,6 +387,11 @@ fn World.freeze_to_warn_of(self, action: Action) -> Freeze? {
   var after = copy self
   :order(order) = action else return after.freeze_in_a_decade() else after.freeze_in_aftermath()
   _ = after.obey(order)
+  @freeze_brought_on_by(after)
+}
+
+// The freeze that's coming in the other world, unless this one has it as soon.
+fn World.freeze_brought_on_by(self, after: World) -> Freeze? {
   freeze = try after.freeze_if_left_to_run()
   is_no_nearer = @freeze_if_left_to_run() is some(earlier) and earlier.decade <= freeze.decade
   if is_no_nearer { none } else { freeze }
@@ -412,16 +417,22 @@ fn World.check_advice(self, warning: Str) {
   expect warning.contains("`stop all` and `scrap`") == (can_be_saved and not can_be_stopped)
 }
 
+// The waiting warning names this freeze's year, and the ring that's most to blame for it.
+fn Session.checked_text(self, warning: Warning, freeze: Freeze) -> Text {
+  (sunlight, blamed) = (Sunlight.through(freeze.collectors), @darkest_ring())
+  text = story.warning(warning, blamed)
+  expect text.contains(" in {2100 + 10 * freeze.decade}")
+  expect all_rings.all(ring => sunlight.shade_on_home(ring) <= sunlight.shade_on_home(blamed))
+  text
+}
+
 // Takes the action, after checking any warning against the plain version.
 fn Session.insist(edit self, action: Action) {
   expected = World.of(@game).freeze_to_warn_of(action)
   outcome = @attempt(action) catch _ { return }
   expect @awaits_answer() == (expected is not none)
   if outcome is :warned(warning) and expected is some(freeze) {
-    (sunlight, blamed) = (Sunlight.through(freeze.collectors), @darkest_ring())
-    text = story.warning(warning, blamed)
-    expect text.contains(" in {2100 + 10 * freeze.decade}")
-    expect all_rings.all(ring => sunlight.shade_on_home(ring) <= sunlight.shade_on_home(blamed))
+    text = @checked_text(warning, freeze)
     if action == :next_decade { World.of(@game).check_advice(text) }
     _ = @confirm()
   }
@@ -475,4 +486,35 @@ test "so they do when other orders follow a dangerous one" (orbit: Orbit, orders
   }
 
   session.play_out()
+}
+
+test "going back is warned of just when the plain version has a new or nearer freeze there" {
+  var session = nearly_over(:venus, 3), past = List<Session>()
+  actions: List<Action> = [
+    :order(build(:au_0_3, :flat, 100)),
+    :order(build(:au_0_3, :flat, 25)),
+    :order(:stop_all),
+    :next_decade,
+    :order(build(:au_0_2, :flat, 100)),
+    :next_decade,
+    :next_decade,
+  ]
+  for action in actions[..each(1..actions.size + 1)] {
+    past.push(session)
+    session.insist(action)
+  }
+
+  for earlier in past {
+    var returned = copy session
+    outcome = returned.go_back(earlier.moves.size)
+    expected = World.of(session.game).freeze_brought_on_by(World.of(earlier.game))
+    expect returned.awaits_answer() == (expected is not none)
+    if outcome is :warned(warning) and expected is some(freeze) {
+      _ = returned.checked_text(warning, freeze)
+      expect returned.game == session.game
+      _ = returned.confirm()
+    }
+
+    expect returned.game == earlier.game
+  }
 }

@@ -22,6 +22,30 @@ expect_text '=== 2120, with 48 decades left ==='
     for tilt in 90 60 120 30 150 0; do echo "build $orbit $tilt 1"; done
   done
   for planet in venus mars jupiter saturn; do echo "send mercury $planet 20"; done
+} > orders
+{
+  cat orders
   for _ in $(seq 50); do printf '%s\n' next light home transit energy mass atlas help; done
 } | "$PROGRAM" > out
 expect_text 'TIME IS UP. In 2600'
+
+# Its history, typed into a new game, gives the same reports. So does going back to it from the end.
+reports() { printf '%s\n' history status light home transit energy mass; }
+last_history_on() { awk '/^# 2100$/ { kept = "" } { kept = kept $0 "\n" } END { printf "%s", kept }'; }
+{ cat orders; echo 'next 10'; reports; } | "$PROGRAM" | last_history_on > expected
+{ sed '/^$/q' expected; reports; } | "$PROGRAM" | last_history_on | cmp - expected
+{
+  cat orders
+  echo 'next 10'
+  for _ in $(seq 40); do printf '%s\n' 'ahead 50' next; done
+  for year in $(seq 2590 -10 2200); do echo "back $year"; done
+  reports
+} | "$PROGRAM" > out
+expect_text 'TIME IS UP. In 2600'
+last_history_on < out | cmp - expected
+
+# A long game is taken back a step at a time.
+for _ in $(seq 1000); do printf '%s\n' 'build 0.3 90' 'stop all'; done > many
+{ cat many; sed 's/.*/undo/' many; echo history; } | "$PROGRAM" > out
+[ "$(grep -c '^Taken back:' out)" = 2000 ]
+[ "$(tail -n 2 out)" = '# 2100' ]
