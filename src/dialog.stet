@@ -20,16 +20,37 @@ pub fn Dialog.answer(edit self, command: Command) -> Text {
     @session.has_overruled_warning == old @session.has_overruled_warning
   }
 
-  // An order or a wait that's held back is answered with a warning.
-  claim if command is :order(_) | :next(_)
-      and (old @session.game).ending() is none
-      and @session.awaits_answer() {
+  // An order, a wait or an undo that's held back is answered with a warning.
+  claim if command is :order(_) | :next(_) | :undo and @session.awaits_answer() {
     result.contains("WARNING: ")
+  }
+
+  // Otherwise an undo returns to an earlier game, if there is one.
+  claim if command is :undo
+      and not (old @session).awaits_answer()
+      and not @session.awaits_answer() {
+    @session.moves.is_prefix_of(old @session.moves)
+      and (@session.moves.is_empty() or @session.moves.size < (old @session.moves).size)
+  }
+
+  // Going back to a year that's been reached draws a warning, or else returns to its start.
+  claim if command is :back(decade) and decade <= (old @session.game).decade {
+    if @session.awaits_answer() {
+      result.contains("WARNING: ")
+    } else {
+      @session.game.decade == decade
+        and @session.moves.is_prefix_of(old @session.moves)
+        and @session.moves.last()?.action is not some(:order(_))
+    }
   }
 
   // A report changes nothing, so a warning waits through it.
   claim if command is :show(_) | :ahead(_) { identical(self, old self) }
-  claim if command is :no {
+  claim if command is :back(decade) and decade > (old @session.game).decade {
+    identical(self, old self)
+  }
+
+  claim if command is :no or (command is :undo and (old @session).awaits_answer()) {
     identical(@session.game, old @session.game) and not @session.awaits_answer()
   }
 
@@ -66,9 +87,7 @@ fn Dialog.refuse_after_ending(edit self) -> Text {
 }
 
 fn Dialog.give(edit self, order: Order) -> Text {
-  claim if (old @session.game).ending() is none and @session.awaits_answer() {
-    result.contains("WARNING: ")
-  }
+  claim if @session.awaits_answer() { result.contains("WARNING: ") }
 
   if @session.game.ending() is not none { return @refuse_after_ending() }
   before = @session.game
@@ -78,9 +97,7 @@ fn Dialog.give(edit self, order: Order) -> Text {
 
 // Stops early at a warning, at the end of the game, or when a planet is running out.
 fn Dialog.pass_time(edit self, decades: Int) -> Text {
-  claim if (old @session.game).ending() is none and @session.awaits_answer() {
-    result.contains("WARNING: ")
-  }
+  claim if @session.awaits_answer() { result.contains("WARNING: ") }
 
   if @session.game.ending() is not none { return @refuse_after_ending() }
   var lines = List<Text>()
@@ -109,6 +126,12 @@ fn Dialog.pass_time(edit self, decades: Int) -> Text {
 
 // Takes back all but the first `kept` moves.
 fn Dialog.go_back(edit self, kept: Size) -> Text {
+  claim if @session.awaits_answer() {
+    result.contains("WARNING: ")
+  } else {
+    @session.moves == (old @session.moves)[..kept]
+  }
+
   if kept == @session.moves.size {
     @session.cancel()
     return "There's nothing to take back."

@@ -24,12 +24,24 @@ pub fn transcript(moves: [Move], start: Int) -> Text {
 }
 
 // How many of the moves came before the last step.
-pub fn before_last_step(moves: [Move]) -> Size { moves.size - (steps(moves).last()?.size else 0) }
+pub fn before_last_step(moves: [Move]) -> Size {
+  moves.find_last_where(move => move.cue != :same_wait) else 0
+}
 
 // How many of the moves came before this decade began, which the game has reached.
 pub fn before_decade(moves: [Move], decade: Int) -> Size {
+  proved require 0 <= decade <= session.decades_in(moves)
+
+  // It keeps every earlier decade, and none of the orders given in this one.
+  claim result <= moves.size and session.decades_in(moves[..result]) == decade
+  claim result == 0 or moves[result - 1].action == :next_decade
+
   var kept = 0, passed = 0
   while passed < decade {
+    invariant 0 <= kept <= moves.size and passed == session.decades_in(moves[..kept])
+    invariant passed < decade
+      or (passed == decade and (kept == 0 or moves[kept - 1].action == :next_decade))
+
     if moves[kept].action == :next_decade { passed += 1 }
     kept += 1
   }

@@ -57,8 +57,15 @@ pub fn freeze_decade(game: Game) -> Int? {
 
 // The game as it stands, and then at each decade's end until it's over, if it's left to run.
 pub fn course(game: Game) -> List<Game> {
+  claim result.size > 0 and result[0] == game and result[result.size - 1] == fate(game)
+  claim every index in 1..result.size { decade_later(result[index - 1]) == result[index] }
+
   var future = copy game, games: List<Game> = [game]
   while future.ending() is none {
+    invariant identical(fate(future), fate(game))
+    invariant games.size > 0 and games[0] == game and games[games.size - 1] == future
+    invariant every index in 1..games.size { decade_later(games[index - 1]) == games[index] }
+
     _ = future.advance()
     games.push(future)
   }
@@ -207,9 +214,53 @@ pub type Cue = command | yes | same_wait
 // An order that was carried out, or one decade that was played.
 pub data Move { action: Action, cue: Cue }
 
+// The game after a move, unless a player couldn't make it there just so: the game is over, the
+// order is refused, or it has a `yes` that it doesn't need or lacks one that it does.
+spec fn after_move(game: Game, move: Move) -> Game? {
+  if game.ending() is not none { return none }
+  match move.action {
+    :order(order) => {
+      after = try after_order(game, order)
+      if (move.cue == :yes) == is_worse(game, after) { after } else { none }
+    }
+    :next_decade => {
+      after = try decade_later(game)
+      if (move.cue == :yes) == is_past_stopping(after) { after } else { none }
+    }
+  }
+}
+
+// The game that these moves give, if they're made in a new one.
+spec fn replayed(moves: [Move]) -> Game? {
+  claim if result is some(game) { game.decade == decades_in(moves) }
+
+  last = moves.last() else return Game.new()
+  after_move(try replayed(moves[..moves.size - 1]), last)
+}
+
+pub spec fn decades_in(moves: [Move]) -> Int { moves.count(move => move.action == :next_decade) }
+
+// Moves that can be replayed can be as far as any one of them, where the game isn't over yet.
+proof fn replays_as_far_as(moves: [Move], index: Int) {
+  require replayed(moves) is not none, 0 <= index < moves.size
+  claim replayed(moves[..index]) is some(game)
+    and game.ending() is none
+    and after_move(game, moves[index]) is some(after)
+    and replayed(moves[..index + 1]) == after
+
+  if index < moves.size - 1 { replays_as_far_as(moves[..moves.size - 1], index) }
+}
+
+// Playing the moves again is quick, and saves keeping a copy of the game for each.
 fn replay(moves: [Move]) -> Game {
+  proved require replayed(moves) is not none
+  claim replayed(moves) == result
+
   var game = Game.new()
-  for move in moves {
+  for done, move in moves {
+    invariant replayed(moves[..done]) == game
+
+    proof replays_as_far_as(moves, done)
     match move.action {
       :order(order) => game.obey(order) catch _ { panic("it was carried out before") }
       :next_decade => _ = game.advance()
@@ -234,6 +285,11 @@ pub type Session {
   // Nothing but a yes brings on a freeze, or brings one nearer.
   claim every method except [confirm] { not is_worse(old @game, @game) }
 
+  // The game is just what its moves give in a new one, so nothing that was taken back is left in
+  // it.
+  claim replayed(@moves) == @game
+  claim if @held_back is some(preview) { replayed(preview.moves) == preview.game }
+
 pub fn Session.new() -> Session { Session { game: Game.new() } }
 
 pub fn Session.awaits_answer(self) -> Bool { @held_back is not none }
@@ -241,6 +297,10 @@ pub fn Session.awaits_answer(self) -> Bool { @held_back is not none }
 // The game as it will be, if the player says yes to any warning that's waiting.
 spec fn Session.proposed(self) -> Game {
   if @held_back is some(preview) { preview.game } else { @game }
+}
+
+spec fn Session.proposed_moves(self) -> [Move] {
+  if @held_back is some(preview) { preview.moves } else { @moves }
 }
 
 // The ring that takes the most of home's light in the decade whose freeze is being warned of.
@@ -272,7 +332,14 @@ pub fn Session.attempt(edit self, action: Action, is_same_wait: Bool = false) ->
   require @game.ending() is none  // This one runs, which tells the prover that `ending` returns.
   claim @has_overruled_warning == old @has_overruled_warning
   claim @awaits_answer() == (succeeds and result is :warned(_))
-  claim if fails or result is :warned(_) { identical(@game, old @game) }
+  claim if fails or result is :warned(_) { identical(@game, old @game) and @moves == old @moves }
+
+  // It adds this one move, and leaves the earlier ones as they were.
+  claim if succeeds {
+    @proposed_moves().last() is some(move)
+      and move.action == action
+      and @proposed_moves() == old @moves + [move]
+  }
 
   // However many warnings were overruled before, the step that freezes home needs its own yes.
   claim if @game.is_frozen() { (old @game).is_frozen() }
@@ -325,7 +392,21 @@ pub fn Session.attempt(edit self, action: Action, is_same_wait: Bool = false) ->
 // way, it drops an action that was held back earlier.
 pub fn Session.go_back(edit self, kept: Size) -> Outcome {
   require kept < @moves.size
+  claim @has_overruled_warning == old @has_overruled_warning
+  claim @awaits_answer() == (result is :warned(_))
+  claim if result is :warned(_) { identical(@game, old @game) and @moves == old @moves }
 
+  // Play resumes after the moves that are kept, and the rest are the ones said to be removed.
+  claim @proposed_moves() == (old @moves)[..kept] and @proposed().ending() is none
+  claim result is :warned(_) or (result is :went_back(removed) and @moves + removed == old @moves)
+
+  // It's warned of just as an order is.
+  claim (result is :warned(_)) == is_worse(old @game, @proposed())
+  claim if result is :warned(warning) {
+    warning is not :past_stopping(_, _) and is_true(warning, old @game, @proposed())
+  }
+
+  proof replays_as_far_as(@moves, kept)
   @held_back = none
   earlier = replay(@moves[..kept])
   outcome = Outcome.went_back(copy @moves[kept..])
@@ -344,6 +425,7 @@ pub fn Session.confirm(edit self) -> Outcome? {
   claim (result is not none) == (old self).awaits_answer()
   claim if result is none { identical(self, old self) }
   claim identical(@game, (old self).proposed()) and not @awaits_answer()
+  claim @moves == (old self).proposed_moves()
 
   Preview { game, moves, outcome } = try @held_back.take()
   @game = game
@@ -353,7 +435,7 @@ pub fn Session.confirm(edit self) -> Outcome? {
 }
 
 pub fn Session.cancel(edit self) {
-  claim identical(@game, old @game) and not @awaits_answer()
+  claim identical(@game, old @game) and @moves == old @moves and not @awaits_answer()
 
   @held_back = none
 }
