@@ -38,6 +38,7 @@ pub fn before_decade(moves: [Move], decade: Int) -> Size {
 
   var kept = 0, passed = 0
   while passed < decade {
+    // `passed` counts the decades among the moves that are kept so far.
     invariant 0 <= kept <= moves.size and passed == session.decades_in(moves[..kept])
     invariant passed < decade
       or (passed == decade and (kept == 0 or moves[kept - 1].action == :next_decade))
