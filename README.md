@@ -20,7 +20,13 @@ That starts a ring at 0.3 AU, tilted 90° so that it barely shades home. It give
 
 `help` lists the orders, and `atlas` has all the costs. The other reports are `status`, `light`, `home`, `transit`, `energy` and `mass`.
 
-There's no luck in it and nothing is saved, so a file of commands replays a game. Two wins are in test/games/, if you want them spoiled. One takes 32 decades and leaves home at 0.9 °C, and the other takes 47 and keeps it above 11 °C.
+`ahead` shows where your present orders lead. `undo` takes back a step, and `back 2200` returns to the start of that year, even after the game has ended.
+
+There's no luck in it, so a file of commands replays a game, and a line that begins with `#` is ignored. The program saves nothing itself. To keep a game, copy what `history` prints into a file, and to go on with it:
+
+    cat kept.txt - | out/sunshell
+
+Two wins are in test/games/, if you want them spoiled. One takes 32 decades and leaves home at 0.9 °C, and the other takes 47 and keeps it above 11 °C.
 
     out/sunshell < test/games/quick.txt
 
@@ -37,7 +43,10 @@ There's no luck in it and nothing is saved, so a file of commands replays a game
 - **No job spends more than its share of the energy that you have.** This is judged by the tons that a decade really mined, copied and launched, at their full cost, so no work can be left off the books. The planets are given all the power that there is, or else all that they can use. Mining and copying stop only when their energy or their material runs out, and launches go only to planned rings. These are only tested: the costs themselves, how the power is shared among the planets, that each job is handed the whole of its share, and how much is launched to each ring, which includes never passing a plan.
 - **Wear takes its orbit's percentage from a ring.** The percentages, that every decade applies them once, and that half of the worn mass is salvaged are only tested.
 - **The forecast is right.** It gives the decade in which home would freeze if you gave no more orders, during the game or in its aftermath, and gives none otherwise. The aftermath is the twenty decades in which nothing more is launched or scrapped, and its freeze is the first of them in which home is below 0 °C. That panels wear and collectors land in it just as in play, and that twenty decades are enough, are only tested.
-- **Every dangerous step is held back for a warning, and no other is.** An order is dangerous if it brings on a freeze or brings one nearer. A decade is dangerous if, after it, home freezes even with no more launches. A step that's held back leaves the game as it was, and a reply that says WARNING is printed. Nothing but `yes` takes that step, so nothing else freezes home, brings on a freeze or brings one nearer. Reports leave a warning waiting, and `no` drops it. A warning on `next` is right about whether `stop all` would still save home, and if not, whether also scrapping every ring at each turn that's left would. These are only tested: that a new game has no freeze coming, which typed lines count as `yes`, which ring a warning blames, that nothing else saves home once it's said to be too late, and that the year and the advice which are printed are the ones which were worked out.
+- **Every dangerous step is held back for a warning, and no other is.** An order, or going back, is dangerous if it brings on a freeze or brings one nearer. A decade is dangerous if, after it, home freezes even with no more launches. A step that's held back leaves the game as it was, and a reply that says WARNING is printed. Nothing but `yes` takes that step, so nothing else freezes home, brings on a freeze or brings one nearer. Reports leave a warning waiting, and `no` drops it. A warning on `next` is right about whether `stop all` would still save home, and if not, whether also scrapping every ring at each turn that's left would. These are only tested: that a new game has no freeze coming, which typed lines count as `yes`, which ring a warning blames, that nothing else but going back saves home once it's said to be too late, and that the year and the advice which are printed are the ones which were worked out.
+- **`ahead` follows the real game.** Its course is the game after each decade, played as `next` plays it with no more orders, to the end. The figures and lines that are printed from that course are only tested.
+- **A game is just what its recorded orders and decades give in a new one.** None of them would be refused there, and each is marked with a `yes` just if it would draw a warning. How decades are grouped into steps, and that the lines which `history` prints are read back as the same steps, are only tested.
+- **Going back leaves nothing of what it removes.** Play only adds to that record, and going back only cuts off its end, so the game is exactly the one that you had then, and isn't over. `back` lands at the start of the year that it's given, before any order. Reading that year, that `undo` removes just one step, and the reply's text are only tested.
 - **The game ends by its rules.** It's lost just when home is below 0 °C. It's won just when 90% of the light is caught, and home is unfrozen and would stay so, both in that light and in the aftermath. Otherwise time is up after 50 decades, with an ending of its own just when the aftermath freezes home. The words of each ending are only tested.
 
 The proofs speak of calls that return, and the prover assumes that following the light, playing a decade, carrying out an order, following the aftermath and judging the ending all do. So they don't rule out a crash: overflow, indexes and the ranges of numbers are checked at run time, where they aren't proved.
@@ -46,7 +55,9 @@ The proofs speak of calls that return, and the prover assumes that following the
 
 Besides what's named above, that's the reading of commands, the hints and the news, when `next` pauses, and the text of the reports and replies.
 
-src/model.tests has a second, plain version of the game with its own numbers. It's played beside the real one under random orders, and the two have to agree on every ton and every shipment, after each order and each decade. It also plays on past a win and past 2600, to check the wins, and the last decades' warnings, advice and endings. It shares the climate's formula with the game, so that is tested apart, against the fourth-power law in floats. test/run.sh plays the built program on bad input and on the busiest game.
+src/model.tests has a second, plain version of the game with its own numbers. It's played beside the real one under random orders, and the two have to agree on every ton and every shipment, after each order and each decade. It also plays on past a win and past 2600, to check the wins, the last decades' warnings, advice and endings, and the warnings on going back. It shares the climate's formula with the game, so that is tested apart, against the fourth-power law in floats.
+
+src/dialog.tests checks `ahead` against the replies of the game played out, and `undo` and `back` against copies kept from before each step, and then types the `history` into a new game. test/run.sh plays the built program on bad input and on the busiest game, which it also replays and takes back.
 
     stet prove --thorough
     stet test --thorough --scripts
@@ -58,6 +69,7 @@ src/model.tests has a second, plain version of the game with its own numbers. It
 | solar, light, climate | The planets and orbits, the path of the sunlight, and home's temperature |
 | matter, transport | The books on every ton, and wear, salvage and travel |
 | jobs, works | Mining, copying and launching, and how energy is divided among them |
-| game, aftermath, session | Orders and decades, what follows the last of them, and the forecast and warnings that guard them |
+| game, aftermath, session | Orders and decades, what follows the last of them, the forecast and warnings that guard them, and going back |
+| history | A game's steps, and the lines that replay them |
 | commands, dialog, main | Reading a line, and answering it |
 | reports, news, story, units | All that's printed |
