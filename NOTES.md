@@ -1,7 +1,7 @@
 # Notes
 
 ## Open questions about the spec
-None.
+- Is `until 2270` the right way to write an `until` that played through a pause? The ticket asks for `next` and the count, but after `build 0.3 90`, `next 17` pauses in 2240, so that history would give another game and break rule 9. Several `next` lines would reach the year, but as several steps for `undo`. So just those steps are written as `until`.
 
 ## Rules that must always hold
 1. No share of sunlight is collected twice: a ring only gets what the rings inside it let through.
@@ -10,10 +10,12 @@ None.
 4. An order that would freeze my home, during the game or in its aftermath, draws a warning first, and does nothing until I say yes.
 5. My factories never spend more energy than I have, or more on a job than the share that I gave it.
 6. I'm never told that I've won, or that home is still alive, when what I've already launched will freeze it.
-7. A warning on `next` tells me how to save home just when home can still be saved by playing on.
+7. A warning on `next` or `until` tells me how to save home just when home can still be saved by playing on.
 8. After I go back, every report is exactly as it was then, and the game plays on as if the rest had never happened.
 9. My `history`, typed into a new game, gives exactly this game, apart from a waiting warning.
 10. What `ahead` shows is what happens if I give no more orders.
+11. `until` leaves the planets, the rings and home just as playing those decades one at a time would.
+12. `until` reaches the year that I gave, unless a warning or the end of the game comes first, and it never goes past any of the three.
 
 ## Other rules
 - The *aftermath* is the twenty decades in which nothing more is launched or scrapped, while collectors in transit land, panels wear and home's temperature follows, all as in play.
@@ -36,13 +38,15 @@ None.
 - Moving and scrapping cost no energy. The last factories can't be scrapped.
 - A warning blames the ring that takes the most of home's daylight in the decade that freezes it. For `next`, that supposes no more launches, as its year does.
 - A warning on `next` suggests `stop` only while `stop all` would still save home. After that it suggests `stop all` and `scrap` together. It says that it's too late if home would freeze even with all launches stopped and every ring scrapped at this turn and each one left. The last turn is in 2590.
-- A warning waits through reports and typing mistakes. `no`, another order, `next` or `back` drops it, even one that's refused or has nothing to take back. While it waits, `undo` is just `no`. `yes` to a `next` plays one decade.
+- A warning waits through reports and typing mistakes. `no`, another order, `next`, `until` or `back` drops it, even one that's refused or has nothing to take back. While it waits, `undo` is just `no`. `yes` to a `next` or an `until` plays one decade.
 - `next N` stops early at a warning, at the end of the game, and when a planet becomes half gone or all gone. One that does both in a decade is only said to be gone.
+- `until YEAR` plays until that year begins. It prints, warns and stops as `next` does, but never pauses for a planet. A year that isn't a decade's start, later than now and no later than 2600, is a typing mistake. In a finished game, though, any decade's start from 2100 to 2600 is refused as `next` is.
 - A hint on unused energy is about the last decade, and is dropped once the split or the plans change.
 - That hint says "Copy more." only when copying's share is under 100% and, as things now stand, some planet that still has rock has working factories. Those in transit or in total darkness aren't working, and nor are so few that their daylight runs less than a megaton of them. Otherwise it stops at the reason.
 - `ahead` plays the present orders on through any pause or warning, and leaves out a held-back step. It has a row for each decade's end, ten by default, stopping where the game would end. The lines below always look to the end: the planets that would run out, soonest first and then nearest the sun, and then the ending, counting the aftermath.
-- A *step* is an order carried out, the decades that one `next` played, or a decade played by `yes`. `history` prints each in lower case, without units, with a default 100 written out and the count that `next` really played, and then `yes` if it needed one. The year comes first, and after each step that passes time.
+- A *step* is an order carried out, the decades that one `next` or `until` played, or a decade played by `yes`. `history` prints each in lower case, without units, with a default 100 written out and the count that `next` really played, and then `yes` if it needed one. The year comes first, and after each step that passes time.
+- `history` and "Taken back" write an `until` as `next` with the count really played, unless that `next` would pause before its last decade. Then they write `until` with the year really reached.
 - A line whose first non-blank character is `#` is ignored, like a blank one.
-- `undo` takes back the last step. `back YEAR` returns to that year's start, before any orders given in it, and if that's inside a `next`, its earlier decades remain as one step. Neither is a step, and neither can be undone. A year that isn't a decade's start, from 2100 to now, is a typing mistake.
+- `undo` takes back the last step. `back YEAR` returns to that year's start, before any orders given in it, and if that's inside a `next` or an `until`, its earlier decades remain as one step. Neither is a step, and neither can be undone. A year that isn't a decade's start, from 2100 to now, is a typing mistake.
 - After the game ends, the reports still work, with no hints or forecast and nothing `ahead`, and orders don't. `undo` and `back` work after any ending, and play resumes.
 - Amounts are rounded down for display, apart from the "Spent" column of `energy` and the "Lost to shade" column of `light`, which go to the nearest percent.
