@@ -9,6 +9,7 @@ pub type Report = status | light | home | transit | energy | mass | history | at
 pub type Command =
   | order(Order)
   | next(decades: Int)
+  | until(Decade)
   | show(Report)
   | ahead(decades: Int)
   | undo
@@ -25,6 +26,7 @@ pub table Mistake | message: Str {
   scrap_usage     | "Name a ring, as in `scrap 0.3 90`, or factories, as in `scrap mars 50`."
   send_usage      | "Give two planets and maybe a share, as in `send mercury venus 50`."
   next_usage      | "Give a whole number of decades from 1 up, as in `next 3`."
+  until_usage     | "Give a year that's still to come, as in `until 2600`."
   ahead_usage     | "Give a whole number of decades from 1 up, as in `ahead 3`."
   back_usage      | "Give a year that you've reached, as in `back 2100`."
   bad_orbit       | "The orbits are 0.2, 0.3, 0.5, 0.8 and 1.2 AU."
@@ -64,6 +66,8 @@ pub fn parse(line: Str) -> Command {
     ["next"] => :next(1)
     ["next", count] if count.to_int() is some(decades) and decades >= 1 => :next(decades)
     ["next", ..] => fail Mistake.next_usage
+    ["until", year] => :until(parse_year(year) else fail Mistake.until_usage)
+    ["until", ..] => fail Mistake.until_usage
     ["ahead"] => :ahead(10)
     ["ahead", count] if count.to_int() is some(decades) and decades >= 1 => :ahead(decades)
     ["ahead", ..] => fail Mistake.ahead_usage

@@ -27,6 +27,8 @@ test parse {
   "next"                   => :next(1)
   "next 1"                 => :next(1)
   "next 12"                => :next(12)
+  "until 2100"             => :until(0)
+  "Until 2600"             => :until(50)
   "ahead"                  => :ahead(10)
   "Ahead 1"                => :ahead(1)
   "undo"                   => :undo
@@ -65,7 +67,8 @@ expect parse("ahead 1.5") fails :ahead_usage
 expect parse("ahead 3 4") fails :ahead_usage
 expect parse("undo 2") fails :unknown_command
 
-test "back takes just the start of a decade in the game" {
+test "back and until take just the start of a decade in the game" {
   year = each("", "2090", "2115", "2610", "3", "soon", "2100 2110", "-9223372036854775800")
   expect parse("back {year}") fails :back_usage
+  expect parse("until {year}") fails :until_usage
 }

@@ -4,7 +4,7 @@ import ./game { Game, Order }
 import ./history
 import ./news
 import ./reports
-import ./session { Outcome, Session }
+import ./session { Cue, Outcome, Session }
 import ./story
 
 pub type Dialog { session: Session }
@@ -56,7 +56,12 @@ pub fn Dialog.answer(edit self, command: Command) -> Text {
 
   match command {
     :order(order) => @give(order)
-    :next(decades) => @pass_time(decades)
+    :next(decades) => @pass_time(decades, can_pause: true)
+    :until(decade) => {
+      if @session.game.ending() is not none { return @refuse_after_ending() }
+      if decade <= @session.game.decade { return Mistake.until_usage.message }
+      @pass_time(decade - @session.game.decade, can_pause: false)
+    }
     :show(report) => @show(report)
     :ahead(decades) => reports.ahead(@session.game, decades)
     :yes => {
@@ -95,17 +100,16 @@ fn Dialog.give(edit self, order: Order) -> Text {
   @describe(outcome, before) + @closing(outcome)
 }
 
-// Stops early at a warning, at the end of the game, or when a planet is running out.
-fn Dialog.pass_time(edit self, decades: Int) -> Text {
+// Stops early at a warning, at the end of the game, or, if it can pause, when a planet is running
+// out.
+fn Dialog.pass_time(edit self, decades: Int, can_pause: Bool) -> Text {
   claim if @session.awaits_answer() { result.contains("WARNING: ") }
 
   if @session.game.ending() is not none { return @refuse_after_ending() }
-  var lines = List<Text>()
+  var lines = List<Text>(), cue = Cue.command
   loop {
     before = copy @session.game
-    outcome = @session.attempt(:next_decade, is_same_wait: not lines.is_empty()) catch _ {
-      panic("only an order can be refused")
-    }
+    outcome = @session.attempt(:next_decade, cue) catch _ { panic("only an order can be refused") }
 
     text = @describe(outcome, before)
     if outcome is :warned(_) {
@@ -118,9 +122,12 @@ fn Dialog.pass_time(edit self, decades: Int) -> Text {
       return lines.join("\n") + @closing(outcome)
     }
 
-    if news.calls_for_pause(before, @session.game) {
+    calls_for_pause = news.calls_for_pause(before, @session.game)
+    if calls_for_pause and can_pause {
       return "{lines.join("\n")}\nPaused early, in case you have new orders.{@closing(outcome)}"
     }
+
+    cue = if calls_for_pause { :skipped_pause } else { :same_wait }
   }
 }
 

@@ -10,7 +10,7 @@ pub fn transcript(moves: [Move], start: Int) -> Text {
   for step in steps(moves) {
     lines.push(match step[0].action {
       :order(order) => order_line(order)
-      :next_decade => "next {step.size}"
+      :next_decade => wait_line(step, decade)
     })
 
     if step[0].cue == :yes { lines.push("yes") }
@@ -24,9 +24,7 @@ pub fn transcript(moves: [Move], start: Int) -> Text {
 }
 
 // How many of the moves came before the last step.
-pub fn before_last_step(moves: [Move]) -> Size {
-  moves.find_last_where(move => move.cue != :same_wait) else 0
-}
+pub fn before_last_step(moves: [Move]) -> Size { moves.find_last_where(begins_step) else 0 }
 
 // How many of the moves came before this decade began, which the game has reached.
 pub fn before_decade(moves: [Move], decade: Int) -> Size {
@@ -50,15 +48,27 @@ pub fn before_decade(moves: [Move], decade: Int) -> Size {
   kept
 }
 
+fn begins_step(move: Move) -> Bool { move.cue is :command | :yes }
+
 fn steps(moves: [Move]) -> List<[Move]> {
   var found = List<[Move]>(), start = 0
   for end in 1..=moves.size {
-    if end < moves.size and moves[end].cue == :same_wait { continue }
+    if end < moves.size and not begins_step(moves[end]) { continue }
     found.push(moves[start..end])
     start = end
   }
 
   found
+}
+
+// `next` would stop short at a pause, so only `until` replays a wait that went through one. A pause
+// before its first decade doesn't count, which is where `back` may have cut it.
+fn wait_line(step: [Move], start: Int) -> Text {
+  if step[1..].any(move => move.cue == :skipped_pause) {
+    "until {year_of(start + step.size)}"
+  } else {
+    "next {step.size}"
+  }
 }
 
 fn order_line(order: Order) -> Text {

@@ -98,6 +98,9 @@ test "a warning waits through reports and typing mistakes" with scenarios {
       "history",
       "back",
       "back 2110",
+      "until",
+      "until 2100",
+      "until 2115",
     )
     expect play(["build 0.3 0", between, "yes"]).ends_with("""
       Building 0.3 AU, 0° to 100% full, which takes 558 Et. It's number 1 in line.
@@ -108,9 +111,10 @@ test "a warning waits through reports and typing mistakes" with scenarios {
   })
 }
 
-test "another order drops a warning, even if it's refused, and so do next and back" with scenarios {
+test "another order drops a warning, even if it's refused, and so do next, until and back"
+    with scenarios {
   with_tool(() => {
-    between = each("split 20 30 50", "stop 0.3 90", "next", "back 2100")
+    between = each("split 20 30 50", "stop 0.3 90", "next", "until 2110", "back 2100")
     output = play(["build 0.3 0", between, "yes"])
     expect output.ends_with("There's no warning to answer.\n\n") and not output.contains("Building")
   })
@@ -692,7 +696,7 @@ test "undoing the order that won a game is warned of, and a refused order drops 
 
       """
     expect reply_to(won + ["undo"], "yes").starts_with("Taken back:\n# 2460\nscrap 0.5 0\n\n===")
-    expect reply_to(won + ["undo", each("next", "stop all")], "yes")
+    expect reply_to(won + ["undo", each("next", "until 2100", "until 2600", "stop all")], "yes")
       == "There's no warning to answer.\n\n"
   })
 }
@@ -790,5 +794,118 @@ test "play resumes after a win, or when time was up" with scenarios {
 test "help lists the commands that look ahead and go back" with scenarios {
   with_tool(() => {
     expect play(["help"]).contains("\n  {each("ahead", "history", "undo", "back YEAR")}  ")
+  })
+}
+
+test "help lists until below next" with scenarios {
+  with_tool(() => { expect play(["help"]).contains(" next 3\n  until YEAR  ") })
+}
+
+test "until prints what next would, and is one step that's written as next" with scenarios {
+  with_tool(() => {
+    opening: List<Str> = ["build 0.3 90"]
+    expect reply_to(opening, "until 2130") == reply_to(opening, "next 3")
+
+    waited = opening + ["until 2130"]
+    expect reply_to(waited, "history") == "# 2100\nbuild 0.3 90 100\nnext 3\n# 2130\n\n"
+    expect reply_to(waited, "undo")
+      == "Taken back:\n# 2100\nnext 3\n# 2130\n\n{reply_to(opening, "status")}"
+  })
+}
+
+test "until prints a planet's news and plays on, where next still pauses" with scenarios {
+  with_tool(() => {
+    status = reply_to(["build 0.3 90", "next 14", "next", "next 2"], "status")
+    expect status.starts_with("=== 2270, ")
+    expect reply_to(["build 0.3 90"], "until 2270").ends_with("""
+      2230s: mined 143 Et, copied 2.56 Et, launched 98.3 Et.
+        * More than half of Mercury is gone.
+      2240s: mined 117 Et, copied 7.79 Et, launched 173 Et.
+        * Mercury is gone.
+      2250s: mined 0, copied 1.4 Et, launched 0.
+        * A tenth of the sun is yours. The rings can be seen at noon.
+      2260s: mined 0, copied 4.32 Et, launched 0.
+        * Home is now cool. Summers are short, and vineyards move south.
+
+      {status}
+      """)
+    expect reply_to(["build 0.3 90", "until 2110", "until 2200"], "next 10")
+      .contains("Mercury is gone.\nPaused early, in case you have new orders.\n\n=== 2240, ")
+  })
+}
+
+const until_usage = "Give a year that's still to come, as in `until 2600`.\n\n"
+
+test "until takes only a year that's still to come" with scenarios {
+  with_tool(() => {
+    year = each("", "2100", "2110", "2120", "2135", "2610", "soon", "2130 2140")
+    expect reply_to(["until 2120"], "until {year}") == until_usage
+  })
+}
+
+test "until stops at a warning as next does, and yes plays one decade" with scenarios {
+  with_tool(() => {
+    opening: List<Str> = ["split 26 32 42", "build 0.3 0", "yes"]
+    expect reply_to(opening, "until 2600").contains("\n\nWARNING: After this decade, ")
+    expect play(opening + ["until 2600", "until 2230", "yes", "history"])
+      == play(opening + ["next 50", "next", "yes", "history"])
+  })
+}
+
+test "until stops at a win, and then refuses any year of the game" with scenarios {
+  with_tool(() => {
+    kind = kind_game.utf8() else panic("it's text")
+    won: List<Str> = [kind.cut_text("next 50").0, "until 2600"]
+    expect play(won).contains("  * Jupiter is gone.\n\n=== 2570, ")
+    expect play(won).ends_with("home was 11.6 °C. A better game is quicker, or kinder.\n\n")
+    expect reply_to(won, each("until 2100", "until 2200", "until 2570", "until 2600"))
+      == "The game is over. You can still read the reports, go `back`, or `quit`.\n\n"
+    expect reply_to(won, "until 2605") == until_usage
+  })
+}
+
+// Mercury is half gone in 2240, and gone in 2250.
+test "a wait is written as until just when next would pause short of its year" with scenarios {
+  with_tool(() => {
+    (lines, written) = each(
+      ("until 2240", "next 14\n# 2240"),
+      ("until 2250", "until 2250\n# 2250"),
+      ("until 2600", "until 2600\n# 2600"),
+      ("until 2250\nuntil 2270", "until 2250\n# 2250\nnext 2\n# 2270"),
+      ("until 2270\nback 2260", "until 2260\n# 2260"),
+      ("until 2270\nback 2240", "next 14\n# 2240"),
+    )
+
+    history = reply_to(["build 0.3 90", lines], "history")
+    expect history == "# 2100\nbuild 0.3 90 100\n{written}\n\n"
+    expect reply_to([history], "history") == history
+  })
+}
+
+test "an until that a warning stopped is written with the year that it reached" with scenarios {
+  with_tool(() => {
+    opening: List<Str> = ["build 0.3 90", "next 10", "send mercury venus 30", "build 0.3 0", "yes"]
+    expect reply_to(opening + ["until 2600", "yes"], "history")
+      .ends_with("\nyes\nuntil 2280\n# 2280\nnext 1\nyes\n# 2290\n\n")
+  })
+}
+
+test "an until that went through pauses is taken back whole, or from any year in it"
+    with scenarios {
+  with_tool(() => {
+    waited: List<Str> = ["build 0.3 90", "until 2270"]
+    expect reply_to(waited, "undo")
+      == "Taken back:\n# 2100\nuntil 2270\n# 2270\n\n{reply_to(waited[..1], "status")}"
+    expect reply_to(waited, "back 2240").starts_with("Taken back:\n# 2240\nuntil 2270\n# 2270\n\n")
+    expect reply_to(waited, "back 2250").starts_with("Taken back:\n# 2250\nnext 2\n# 2270\n\n")
+  })
+}
+
+test "going back into an until leaves its earlier decades as one step" with scenarios {
+  with_tool(() => {
+    expect reply_to(
+      ["build 0.3 0", "until 2110", "yes", "build 0.3 90", "until 2150", "back 2130"],
+      "history",
+    ) == "# 2100\nnext 1\n# 2110\nbuild 0.3 90 100\nnext 2\n# 2130\n\n"
   })
 }

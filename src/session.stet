@@ -207,9 +207,14 @@ pub type Outcome =
   | advanced(Record)
   | went_back(removed: List<Move>)
 
-// What set a move off: its own command, a `yes` to its warning, or the `next` that played the
-// decade before it.
-pub type Cue = command | yes | same_wait
+// What set a move off.
+pub type Cue =
+  | command
+  | yes
+  // The `next` or `until` that played the decade before it.
+  | same_wait
+  // An `until` that played the decade before it, after which `next` would have paused.
+  | skipped_pause
 
 // An order that was carried out, or one decade that was played.
 pub data Move { action: Action, cue: Cue }
@@ -327,7 +332,8 @@ pub fn Session.darkest_ring(self) -> Ring {
 
 // Takes the action, unless it draws a warning. Either way, it drops one that was held back earlier.
 // allow(slow-guard): the forecast judges the ending of every decade anyway.
-pub fn Session.attempt(edit self, action: Action, is_same_wait: Bool = false) -> Outcome {
+pub fn Session.attempt(edit self, action: Action, cue: Cue = :command) -> Outcome {
+  proved require cue != :yes
   proved require @game.decade < last_decade and @game.ending() is none
   require @game.ending() is none  // This one runs, which tells the prover that `ending` returns.
   claim @has_overruled_warning == old @has_overruled_warning
@@ -384,7 +390,7 @@ pub fn Session.attempt(edit self, action: Action, is_same_wait: Bool = false) ->
   }
 
   @game = after
-  @moves.push(Move { action, cue: if is_same_wait { :same_wait } else { :command } })
+  @moves.push(Move { action, cue })
   outcome
 }
 

@@ -26,6 +26,7 @@ pub const help = """
     scrap PLANET SHARE%       melt factories down for ore       scrap mars 50
     send FROM TO [SHARE%]     move factories to another planet  send mars venus
     next [DECADES]            let time pass                     next 3
+    until YEAR                play on to the start of a year    until 2570
     undo                      take back your last step
     back YEAR                 return to the start of a year     back 2200
     quit
