@@ -3,7 +3,7 @@ import ./jobs { Plan }
 import ./solar { Ring }
 import ./works { Split }
 
-type Step = order(Order) | wait(u8) | yes | no
+type Step = order(Order) | wait(u8) | until(u8) | yes | no
 type Steps = List<Step> where it.size <= 10
 
 // Most of what can go wrong needs a large swarm, so this begins where Mercury is running out.
@@ -41,6 +41,7 @@ test "in any game, a freeze follows a warning, and reports change nothing" (
     command: Command = match step {
       :order(order) => :order(order)
       :wait(decades) => :next(Int(decades % 8) + 1)
+      :until(decades) => :until(min(dialog.decade() + Int(decades % 8) + 1, 50))
       :yes => :yes
       :no => :no
     }
@@ -141,6 +142,48 @@ test "what ahead shows is what then happens, whatever the orders" (orders: Order
   dialog.check_ahead()
 }
 
+// What `until` should say, gathered from the replies as its decades are played one at a time.
+fn Dialog.step_until(edit self, decade: Int) -> Text {
+  var lines = List<Text>(), closing = List<Text>()
+  while @decade() < decade and @session.game.ending() is none {
+    reply = @answer(:next(1))
+    if @session.awaits_answer() {
+      closing.push(reply)
+      break
+    }
+
+    (chronicle, standing) = reply.cut_text("\n\n")
+    lines.push(chronicle)
+    closing = [standing else panic("the status follows")]
+  }
+
+  (if lines.is_empty() { closing } else { [lines.join("\n")] + closing }).join("\n\n")
+}
+
+fn Dialog.check_until(edit self, decade: Int) {
+  var stepped = copy self
+  expect @answer(:until(decade)) == stepped.step_until(decade)
+  expect @session.game == stepped.session.game
+  expect @answer(:yes) == stepped.answer(:yes)
+  expect @session.game == stepped.session.game
+}
+
+test "until says and does what its decades would one at a time, whatever the orders" (
+  orders: Orders,
+  decades: u8,
+) {
+  var dialog = midgame()
+  for order in orders { dialog.insist(order) }
+  dialog.check_until(50 - Int(decades) % (50 - dialog.decade()))
+}
+
+test "so it does for every year, through pauses and up to a warning, and its history replays" {
+  opening = each("", "build 0.3 0\nyes")
+  var dialog = typed_into_a_new_game("build 0.3 90\nnext 10\nsend mercury venus 30\n{opening}")
+  dialog.check_until(each(11..=50))
+  typed_into_a_new_game(dialog.answer(:show(:history))).check_same_game(dialog)
+}
+
 // A plain way to go back: a copy of the whole dialog from before each step, and one from now.
 type Diary { pages: List<Dialog> = [Dialog.new()] }
 
@@ -151,7 +194,7 @@ fn Diary.at_start_of(take self, decade: Int) -> Diary {
   @pages.truncate(reached + 1)
   if @pages[reached].decade() > decade {
     var page = copy @pages[reached - 1]
-    _ = page.answer(:next(decade - page.decade()))
+    _ = page.answer(:until(decade))
     @pages[reached] = page
   }
 
@@ -170,6 +213,7 @@ fn Diarist.answer(edit self, command: Command) {
   match command {
     :undo if not @dialog.session.awaits_answer() => @destination = @diary.without_last_step()
     :back(decade) if decade <= @dialog.decade() => @destination = @diary.at_start_of(decade)
+    :until(decade) if decade <= @dialog.decade() and @dialog.session.game.ending() is none => {}
     :back(_) | :yes => {}
     else => @destination = none
   }
@@ -206,7 +250,7 @@ fn can_be_typed(order: Order) -> Bool {
   order is not :build(Plan { percent: 0, .. }) | :scrap_factories(_, 0) | :send(_, _, 0)
 }
 
-type Whim = order(Order) | shade_home | stop_all | wait(u8) | yes | no | undo | back(u8)
+type Whim = order(Order) | shade_home | stop_all | wait(u8) | until(u8) | yes | no | undo | back(u8)
 type Whims = List<(Whim, Bool)> where it.size <= 8
 
 test "going back restores the game as it was, and its history replays it" (whims: Whims) {
@@ -221,6 +265,7 @@ test "going back restores the game as it was, and its history replays it" (whims
       :shade_home => commands.parse("build 0.3 0")
       :stop_all => :order(:stop_all)
       :wait(decades) => :next(Int(decades % 50) + 1)
+      :until(decades) => :until((diarist.dialog.decade() + Int(decades)) % 51)
       :yes => :yes
       :no => :no
       :undo => :undo

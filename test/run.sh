@@ -44,6 +44,15 @@ last_history_on() { awk '/^# 2100$/ { kept = "" } { kept = kept $0 "\n" } END { 
 expect_text 'TIME IS UP. In 2600'
 last_history_on < out | cmp - expected
 
+# One `until` plays it to the same end, and is replayed and taken back whole.
+last_status_on() { awk '/^=== / { kept = "" } { kept = kept $0 "\n" } END { printf "%s", kept }'; }
+{ cat orders; seq 50 | sed 's/.*/next/'; } | "$PROGRAM" | last_status_on > expected
+{ cat orders; echo 'until 2600'; } | "$PROGRAM" | last_status_on | cmp - expected
+{ cat orders; echo 'until 2600'; reports; } | "$PROGRAM" | last_history_on > expected
+{ sed '/^$/q' expected; reports; } | "$PROGRAM" | last_history_on | cmp - expected
+{ cat orders; echo 'until 2600'; echo undo; } | "$PROGRAM" | last_status_on > out
+expect_text '=== 2100, with 50 decades left ==='
+
 # A long game is taken back a step at a time.
 for _ in $(seq 1000); do printf '%s\n' 'build 0.3 90' 'stop all'; done > many
 { cat many; sed 's/.*/undo/' many; echo history; } | "$PROGRAM" > out
