@@ -33,6 +33,25 @@ pub fn Dialog.answer(edit self, command: Command) -> Text {
       and (@session.moves.is_empty() or @session.moves.size < (old @session.moves).size)
   }
 
+  // `until` plays just what one decade at a time would. It never passes its year, and if it stops
+  // short with the game still on, that's for a warning.
+  claim if command is :until(decade) and decade > (old @session.game).decade {
+    @session.game == session.played_until(old @session.game, decade)
+      and @session.game.decade <= decade
+      and @session.awaits_answer()
+        == (@session.game.decade < decade and @session.game.ending() is none)
+      and (not @session.awaits_answer() or result.contains("WARNING: "))
+  }
+
+  // A year that has come already is a typing mistake, unless the game is over.
+  claim if command is :until(decade) and decade <= (old @session.game).decade {
+    if (old @session.game).ending() is none {
+      identical(self, old self)
+    } else {
+      @session.game == old @session.game and not @session.awaits_answer()
+    }
+  }
+
   // Going back to a year that's been reached draws a warning, or else returns to its start.
   claim if command is :back(decade) and decade <= (old @session.game).decade {
     if @session.awaits_answer() {
@@ -103,22 +122,42 @@ fn Dialog.give(edit self, order: Order) -> Text {
 // Stops early at a warning, at the end of the game, or, if it can pause, when a planet is running
 // out.
 fn Dialog.pass_time(edit self, decades: Int, can_pause: Bool) -> Text {
+  spec goal = (old @session.game).decade + decades
   claim if @session.awaits_answer() { result.contains("WARNING: ") }
+  claim if decades > 0 and not can_pause {
+    @session.game == session.played_until(old @session.game, goal)
+      and @session.game.decade <= goal
+      and @session.awaits_answer()
+        == (@session.game.decade < goal and @session.game.ending() is none)
+  }
 
   if @session.game.ending() is not none { return @refuse_after_ending() }
   var lines = List<Text>(), cue = Cue.command
   loop {
+    invariant @session.game.decade == (old @session.game).decade + lines.size
+    invariant if decades > 0 {
+      lines.size < decades
+        and session.played_until(@session.game, goal)
+          == session.played_until(old @session.game, goal)
+    }
+
     before = copy @session.game
     outcome = @session.attempt(:next_decade, cue) catch _ { panic("only an order can be refused") }
 
     text = @describe(outcome, before)
     if outcome is :warned(_) {
+      prove session.played_until(before, goal) == before
       if lines.is_empty() { return text }
       return [lines.join("\n"), reports.status(@session.game), text].join("\n\n")
     }
 
+    prove if decades > 0 {
+      session.played_until(before, goal) == session.played_until(@session.game, goal)
+    }
+
     lines.push(text)
     if lines.size == decades or @session.game.ending() is not none {
+      prove session.played_until(@session.game, goal) == @session.game
       return lines.join("\n") + @closing(outcome)
     }
 

@@ -133,6 +133,16 @@ spec fn is_past_stopping(game: Game) -> Bool {
   doom(game) is not none and doom_if_stopped(game) is not none
 }
 
+// The game after its decades are played one at a time, until this one begins, or the game is over,
+// or the next needs a warning.
+pub spec fn played_until(game: Game, decade: Int) -> Game {
+  decreases last_decade - game.decade
+
+  if game.decade >= decade { return game }
+  later = decade_later(game) else return game
+  if is_past_stopping(later) { game } else { played_until(later, decade) }
+}
+
 // The warning names the decades in which home really would freeze, and says truly what would save
 // it.
 spec fn is_true(warning: Warning, before: Game, after: Game) -> Bool {
