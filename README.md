@@ -20,7 +20,7 @@ That starts a ring at 0.3 AU, tilted 90° so that it barely shades home. It give
 
 `help` lists the orders, and `atlas` has all the costs. The other reports are `status`, `light`, `home`, `transit`, `energy` and `mass`.
 
-`ahead` shows where your present orders lead. `undo` takes back a step, and `back 2200` returns to the start of that year, even after the game has ended.
+`ahead` shows where your present orders lead, and `until 2570` plays on to that year, without pausing for planets that run out. `undo` takes back a step, and `back 2200` returns to the start of that year, even after the game has ended.
 
 There's no luck in it, so a file of commands replays a game, and a line that begins with `#` is ignored. The program saves nothing itself. To keep a game, copy what `history` prints into a file, and to go on with it:
 
@@ -45,6 +45,7 @@ Two wins are in test/games/, if you want them spoiled. One takes 32 decades and 
 - **The forecast is right.** It gives the decade in which home would freeze if you gave no more orders, during the game or in its aftermath, and gives none otherwise. The aftermath is the twenty decades in which nothing more is launched or scrapped, and its freeze is the first of them in which home is below 0 °C. That panels wear and collectors land in it just as in play, and that twenty decades are enough, are only tested.
 - **Every dangerous step is held back for a warning, and no other is.** An order, or going back, is dangerous if it brings on a freeze or brings one nearer. A decade is dangerous if, after it, home freezes even with no more launches. A step that's held back leaves the game as it was, and a reply that says WARNING is printed. Nothing but `yes` takes that step, so nothing else freezes home, brings on a freeze or brings one nearer. Reports leave a warning waiting, and `no` drops it. A warning on `next` is right about whether `stop all` would still save home, and if not, whether also scrapping every ring at each turn that's left would. These are only tested: that a new game has no freeze coming, which typed lines count as `yes`, which ring a warning blames, that nothing else but going back saves home once it's said to be too late, and that the year and the advice which are printed are the ones which were worked out.
 - **`ahead` follows the real game.** Its course is the game after each decade, played as `next` plays it with no more orders, to the end. The figures and lines that are printed from that course are only tested.
+- **`until` plays just what one decade at a time would,** with the same planets, rings and home. It reaches its year unless the game ends or a dangerous decade is held back for a warning, and never goes past any of the three. A year that has come already changes nothing, apart from dropping a warning in a finished game. Reading the year, that its decades are one step, and the rest of the reply's text are only tested.
 - **A game is just what its recorded orders and decades give in a new one.** None of them would be refused there, and each is marked with a `yes` just if it would draw a warning. How decades are grouped into steps, and that the lines which `history` prints are read back as the same steps, are only tested.
 - **Going back leaves nothing of what it removes.** Play only adds to that record, and going back only cuts off its end, so the game is exactly the one that you had then, and isn't over. `back` lands at the start of the year that it's given, before any order. Reading that year, that `undo` removes just one step, and the reply's text are only tested.
 - **The game ends by its rules.** It's lost just when home is below 0 °C. It's won just when 90% of the light is caught, and home is unfrozen and would stay so, both in that light and in the aftermath. Otherwise time is up after 50 decades, with an ending of its own just when the aftermath freezes home. The words of each ending are only tested.
@@ -57,7 +58,7 @@ Besides what's named above, that's the reading of commands, the hints and the ne
 
 src/model.tests has a second, plain version of the game with its own numbers. It's played beside the real one under random orders, and the two have to agree on every ton and every shipment, after each order and each decade. It also plays on past a win and past 2600, to check the wins, the last decades' warnings, advice and endings, and the warnings on going back. It shares the climate's formula with the game, so that is tested apart, against the fourth-power law in floats.
 
-src/dialog.tests checks `ahead` against the replies of the game played out, and `undo` and `back` against copies kept from before each step, and then types the `history` into a new game. test/run.sh plays the built program on bad input and on the busiest game, which it also replays and takes back.
+src/dialog.tests checks `ahead` against the replies of the game played out, `until` against its decades played one at a time, and `undo` and `back` against copies kept from before each step, and then types the `history` into a new game. test/run.sh plays the built program on bad input and on the busiest game, which it also replays and takes back.
 
     stet prove --thorough
     stet test --thorough --scripts
