@@ -32,29 +32,62 @@ Two wins are in test/games/, if you want them spoiled. One takes 32 decades and 
 
 ## What's proved
 
-`stet prove` checks these for every game that can be played. Each says where its proof stops.
+`stet prove` checks these rules for every game that can be played. They're about the game's own state and numbers. Reading what you type, and the words and figures that are printed, are only tested. Any other gap is named beside its rule.
 
-- **No sunlight is collected twice.** Light meets the nearer orbits first. A ring takes the fraction that it covers from the light that's left in its band, and what it takes is gone for every later ring. A decade's power is the light that the rings stop as it begins, counted once, plus the reactors' 1 EW. The shape of the bands and the size of a full ring are only tested.
+The proofs don't rule out a crash. They assume that the game's main calculations finish, and some overflows, indexes and ranges are only checked as it runs.
+
+### Light
+- **No sunlight is collected twice.** Light meets the nearer rings first, and each takes the fraction that it covers from what's left in its band of the sky.
 - **Captured plus escaping light equals the sun's output,** to the gigawatt.
-- **Each world is shaded by the rings nearer the sun than it is, and by no others.** No planet gets more power than its factories can use in its own daylight, or has more mined and copied on it than that power would pay for. Each decade home's temperature goes half way to where its daylight would settle it. The formula for where it settles is only tested.
-- **Every ton built comes from a mined body or salvage.** Factories and collectors are made only from ore, and ore only from rock or salvage. No place gives more than it holds, no planet grows back, and the total never changes, counting what's in transit and what's worn to dust. Ore is made into factories on its own planet, and only factories go from one planet to another.
-- **Nothing crosses space at once, and nothing is early or late.** Collectors, salvage and factories are due after the trip that their distance calls for, and land in that decade, where they were sent. Which planet the salvage is sent to is only tested.
-- **An order that's carried out moves just the matter that it names,** and one that's refused changes nothing. Which orders are refused, and what an order does to your split and your plans, are only tested, apart from `stop all`.
-- **No job spends more than its share of the energy that you have.** This is judged by the tons that a decade really mined, copied and launched, at their full cost, so no work can be left off the books. The planets are given all the power that there is, or else all that they can use. Mining and copying stop only when their energy or their material runs out, and launches go only to planned rings. These are only tested: the costs themselves, how the power is shared among the planets, that each job is handed the whole of its share, and how much is launched to each ring, which includes never passing a plan.
-- **Wear takes its orbit's percentage from a ring.** The percentages, that every decade applies them once, and that half of the worn mass is salvaged are only tested.
-- **The forecast is right.** It gives the decade in which home would freeze if you gave no more orders, during the game or in its aftermath, and gives none otherwise. The aftermath is the twenty decades in which nothing more is launched or scrapped, and its freeze is the first of them in which home is below 0 °C. That panels wear and collectors land in it just as in play, and that twenty decades are enough, are only tested.
-- **Every dangerous step is held back for a warning, and no other is.** An order, or going back, is dangerous if it brings on a freeze or brings one nearer. A decade is dangerous if, after it, home freezes even with no more launches. A step that's held back leaves the game as it was, and a reply that says WARNING is printed. Nothing but `yes` takes that step, so nothing else freezes home, brings on a freeze or brings one nearer. Reports leave a warning waiting, and `no` drops it. A warning on `next` is right about whether `stop all` would still save home, and if not, whether also scrapping every ring at each turn that's left would. These are only tested: that a new game has no freeze coming, which typed lines count as `yes`, which ring a warning blames, that nothing else but going back saves home once it's said to be too late, and that the year and the advice which are printed are the ones which were worked out.
-- **`ahead` follows the real game.** Its course is the game after each decade, played as `next` plays it with no more orders, to the end. The figures and lines that are printed from that course are only tested.
-- **`until` plays just what one decade at a time would,** with the same planets, rings and home. It reaches its year unless the game ends or a dangerous decade is held back for a warning, and never goes past any of the three. A year that has come already changes nothing, apart from dropping a warning in a finished game. Reading the year, that its decades are one step, and the rest of the reply's text are only tested.
-- **A game is just what its recorded orders and decades give in a new one.** None of them would be refused there, and each is marked with a `yes` just if it would draw a warning. How decades are grouped into steps, and that the lines which `history` prints are read back as the same steps, are only tested.
-- **Going back leaves nothing of what it removes.** Play only adds to that record, and going back only cuts off its end, so the game is exactly the one that you had then, and isn't over. `back` lands at the start of the year that it's given, before any order. Reading that year, that `undo` removes just one step, and the reply's text are only tested.
-- **The game ends by its rules.** It's lost just when home is below 0 °C. It's won just when 90% of the light is caught, and home is unfrozen and would stay so, both in that light and in the aftermath. Otherwise time is up after 50 decades, with an ending of its own just when the aftermath freezes home. The words of each ending are only tested.
+- **Each world is shaded by the rings nearer the sun than it is, and by no others.**
+- **Each decade, home's temperature goes half way to where its daylight would settle it.**
 
-The proofs speak of calls that return, and the prover assumes that following the light, playing a decade, carrying out an order, following the aftermath and judging the ending all do. So they don't rule out a crash: overflow, indexes and the ranges of numbers are checked at run time, where they aren't proved.
+Only tested: the shape of the bands, the size of a full ring, and the formula for where the temperature settles.
 
-## What's only tested
+### Matter
+- **Every ton built comes from a mined body or salvage.** Factories and collectors are made only from ore, and ore only from rock, salvage or scrapped factories.
+- **No ton appears or goes missing,** counting what's in transit and what's worn to dust. No planet grows back.
+- **Nothing crosses space at once.** Each shipment takes the time that its distance calls for, and lands where it was sent. Only factories go from one planet to another.
+- **An order moves just the matter that it names.** One that's refused leaves the game as it was.
+- **Wear takes its orbit's percentage from a ring.**
 
-Besides what's named above, that's the reading of commands, the hints and the news, when `next` pauses, and the text of the reports and replies.
+Only tested: which orders are refused, and what orders other than `stop all` do to your split and plans. For wear, so are the percentages, that it's taken once a decade, that half of it is salvaged, and which planet gets the salvage.
+
+### Energy
+- **A decade's power is the light that the rings catch as it begins,** plus the reactors' 1 EW.
+- **The planets get all of that power, or else all that they can use.** No planet gets more, or does more work, than its factories can manage in its own daylight.
+- **No job spends more than its share,** counting the full cost of every ton that's really mined, copied or launched.
+- **Mining and copying stop only when their energy or their material runs out.**
+- **Launches go only to rings that you've planned.**
+
+Only tested: the costs themselves, how the power is divided among the planets, that each job is handed its whole share, and how much is launched to each ring, including that it never goes past its plan.
+
+### Forecasts and warnings
+The *aftermath* is the twenty decades after the game ends, in which nothing more is launched or scrapped.
+
+- **The forecast is right.** It gives the decade in which home would freeze if you gave no more orders, during the game or in its aftermath. If home wouldn't freeze, it gives none.
+- **An order, `undo` or `back` draws a warning just when it would bring on a freeze, or bring one nearer.** So once a freeze is coming, an order that would freeze home no sooner draws none.
+- **A decade draws a warning just when, after it, home would freeze both on your present orders and with no more launches.** It says truly what would still save home: `stop all` alone, `stop all` with every ring scrapped at every turn that's left, or neither.
+- **A warning is always printed, and what it holds back happens only if you say `yes`.** Nothing else can freeze home, bring on a freeze or bring one nearer. Reports leave a warning waiting, and `no` drops it.
+
+Only tested: that a new game has no freeze coming, which ring a warning blames, and that no other play saves home once it's said to be too late. So is most of the aftermath, which the endings rely on too: that it starts from the game as you left it, that panels wear and collectors land as in play, and that twenty decades are enough.
+
+### Playing on and going back
+- **`ahead` follows the real game,** decade by decade to the end, with no more orders.
+- **`until` plays just what one decade at a time would.** It reaches its year unless a warning or the end of the game comes first, and never goes past any of the three. Given a year that has come already, it plays nothing.
+- **The moves that are recorded for `history` give exactly this game in a new one.** None would be refused there, and each has a `yes` just if it would draw a warning.
+- **Going back gives exactly a game that you had before,** and you can play on from it. When `back` draws no warning, it lands at the start of its year, before any order.
+
+Only tested: that the order you give is the one that's passed to the game, how many decades `next` plays and when it pauses, and where `back` lands after a `yes`. So are how moves are grouped into steps, that `undo` takes back just one step, and that the lines which `history` prints are read back as the same steps.
+
+### Endings
+- **You lose just when home is below 0 °C.**
+- **You win just when 90% of the light is caught, and home is unfrozen and would stay so,** both in that light and in the aftermath.
+- **Otherwise time is up after 50 decades.** That has an ending of its own just when home freezes in the aftermath.
+
+## How it's tested
+
+The tests cover the gaps named above, and the hints and the news.
 
 src/model.tests has a second, plain version of the game with its own numbers. It's played beside the real one under random orders, and the two have to agree on every ton and every shipment, after each order and each decade. It also plays on past a win and past 2600, to check the wins, the last decades' warnings, advice and endings, and the warnings on going back. It shares the climate's formula with the game, so that is tested apart, against the fourth-power law in floats.
 
