@@ -909,3 +909,42 @@ test "going back into an until leaves its earlier decades as one step" with scen
     ) == "# 2100\nnext 1\n# 2110\nbuild 0.3 90 100\nnext 2\n# 2130\n\n"
   })
 }
+
+// The quick game in 2350, about to launch a ring whose shade is more than home can spare.
+fn one_ring_too_many() -> List<Str> {
+  nearly_won()[..14] + ["until 2340", "build 0.5 0 5", "yes", "next 9"]
+}
+
+test "the advice names the plan to stop, even when another ring is blamed" with scenarios {
+  with_tool(() => {
+    expect play(one_ring_too_many()).ends_with("""
+      WARNING: After this decade, home freezes in 2400 even if you launch no more.
+      The worst shade comes from the ring at 0.3 AU, 60°.
+      To save home, `stop 0.5 0`. Type `yes` to go on anyway.
+
+
+      """)
+    expect reply_to(one_ring_too_many() + ["stop 0.5 0"], "ahead 1")
+      .ends_with("Left to run, time is up in 2600 with 54% caught.\n\n")
+  })
+}
+
+test "if stopping either of two plans would save home, the last in line is named" with scenarios {
+  with_tool(() => {
+    warned: List<Str> = ["build 0.3 0 12", "build 0.2 150 60", "yes", "until 2600"]
+    expect play(warned).ends_with("To save home, `stop 0.2 150`. Type `yes` to go on anyway.\n\n")
+    expect reply_to(warned + [each("stop 0.3 0", "stop 0.2 150")], "home")
+      .ends_with("the game ends with home unfrozen.\n\n")
+  })
+}
+
+test "if stopping no one plan would save home, the advice is to stop all" with scenarios {
+  with_tool(() => {
+    warned: List<Str> = ["build 0.3 0", "yes", "build 0.2 0", "until 2600"]
+    expect play(warned).ends_with("To save home, `stop all`. Type `yes` to go on anyway.\n\n")
+    expect reply_to(warned + ["stop 0.3 0"], "next")
+      .ends_with("To save home, `stop 0.2 0`. Type `yes` to go on anyway.\n\n")
+    expect reply_to(warned + [each("stop all", "stop 0.3 0\nstop 0.2 0")], "home")
+      .ends_with("the game ends with home unfrozen.\n\n")
+  })
+}
