@@ -99,6 +99,39 @@ test "a warning advises stopping just when that saves home, and scrapping always
   expect warnings > 1
 }
 
+// Types what a warning's advice quotes, and nothing else. None of it may be refused or warned of.
+fn Dialog.follow(edit self, advice: Str) {
+  for index, words in advice.split('`').list() {
+    if index % 2 == 1 { @carry_out(words) }
+  }
+}
+
+fn Dialog.carry_out(edit self, line: Str) {
+  moves = @session.moves.size
+  _ = @answer(commands.parse(line))
+  expect @session.moves.size == moves + 1
+}
+
+type Plans = List<Plan> where it.size <= 3
+
+test "doing just what a warning advises saves home, whatever is planned" (
+  plans: Plans,
+  body: solar.Body,
+  orbit: u8,
+) {
+  var dialog = midgame()
+  dialog.insist(:send(:venus, body, 50))
+  for plan in plans { dialog.insist(:build(plan)) }
+  flat = Ring { orbit: solar.Orbit.all[Int(orbit % 4)], tilt: :flat }
+  dialog.insist(:build(Plan { ring: flat, percent: 100 }))
+
+  reply = dialog.answer(:until(50))
+  if reply.contains("To save home, ") {
+    dialog.follow(between(reply, "To save home, ", " Type `yes`"))
+    expect not dialog.answer(:ahead(1)).contains("home freezes")
+  }
+}
+
 fn between(text: Str, start: Str, end: Str) -> Str {
   (text.cut_text(start).1 else panic("there's no {start}")).cut_text(end).0
 }

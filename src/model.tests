@@ -408,12 +408,23 @@ fn World.is_saved_by_scrapping(take self) -> Bool {
   @freeze_in_aftermath() is none
 }
 
+fn World.is_saved_by(take self, orders: [Order]) -> Bool {
+  for order in orders { _ = @obey(order) }
+  @freeze_if_left_to_run() is none
+}
+
+// The last plan in line whose stop is enough, or else all of them.
+fn World.what_to_stop(self) -> Text {
+  plan = @plans.last_where(plan => @is_saved_by([:stop(plan.ring)])) else return "all"
+  "{radius(plan.ring) / 100}.{radius(plan.ring) % 100 / 10} {30 * Int(plan.ring.tilt)}"
+}
+
 fn World.check_advice(self, warning: Str) {
   can_be_saved = @is_saved_by_scrapping()
   expect warning.contains("\nTo save home, ") == can_be_saved
   expect warning.contains("\nIt's too late to save home.") == not can_be_saved
   can_be_stopped = @freeze_in_aftermath() is none
-  expect warning.contains("`stop`") == can_be_stopped
+  expect warning.contains("\nTo save home, `stop {@what_to_stop()}`. ") == can_be_stopped
   expect warning.contains("`stop all` and `scrap`") == (can_be_saved and not can_be_stopped)
 }
 
@@ -485,6 +496,14 @@ test "so they do when other orders follow a dangerous one" (orbit: Orbit, orders
     session.insist(:next_decade)
   }
 
+  session.play_out()
+}
+
+test "so they do when either of two rings may be the one to stop" {
+  var session = nearly_over(:venus, 4)
+  session.insist(:order(build(:au_0_3, :flat, each(10, 100))))
+  session.insist(:order(build(:au_0_2, :by_150, each(10, 40, 100))))
+  session.insist(:order(build(:au_1_2, :flat, 1)))
   session.play_out()
 }
 
