@@ -16,6 +16,7 @@
 10. What `ahead` shows is what happens if I give no more orders.
 11. `until` leaves the planets, the rings and home just as playing those decades one at a time would.
 12. `until` reaches the year that I gave, unless a warning or the end of the game comes first, and it never goes past any of the three.
+13. If I do just what a warning says will save home, and give no other orders, home doesn't freeze, during the game or after it.
 
 ## Other rules
 - The *aftermath* is the twenty decades in which nothing more is launched or scrapped, while collectors in transit land, panels wear and home's temperature follows, all as in play.
@@ -37,7 +38,8 @@
 - Scrapping a ring ends its shade and its plan at once. Collectors that are already in transit still arrive.
 - Moving and scrapping cost no energy. The last factories can't be scrapped.
 - A warning blames the ring that takes the most of home's daylight in the decade that freezes it. For `next`, that supposes no more launches, as its year does.
-- A warning on `next` suggests `stop` only while `stop all` would still save home. After that it suggests `stop all` and `scrap` together. It says that it's too late if home would freeze even with all launches stopped and every ring scrapped at this turn and each one left. The last turn is in 2590.
+- While `stop all` would still save home, a warning on `next` names the last plan in line whose `stop` alone leaves no freeze coming, counting the aftermath. That needn't be the ring that it blames. If no one plan would do, it says `stop all`.
+- Once stopping isn't enough, a warning suggests `stop all` and `scrap` together. It says that it's too late if home would freeze even with all launches stopped and every ring scrapped at this turn and each one left. The last turn is in 2590.
 - A warning waits through reports and typing mistakes. `no`, another order, `next`, `until` or `back` drops it, even one that's refused or has nothing to take back. While it waits, `undo` is just `no`. `yes` to a `next` or an `until` plays one decade.
 - `next N` stops early at a warning, at the end of the game, and when a planet becomes half gone or all gone. One that does both in a decade is only said to be gone.
 - `until YEAR` plays until that year begins. It prints, warns and stops as `next` does, but never pauses for a planet. A year that isn't a decade's start, later than now and no later than 2600, is a typing mistake. In a finished game, though, any decade's start from 2100 to 2600 is refused as `next` is.

@@ -90,8 +90,8 @@ test "a warning advises stopping just when that saves home, and scrapping always
   while dialog.session.game.ending() is none {
     reply = dialog.answer(:next(1))
     if not dialog.session.awaits_answer() { continue }
-    expect reply.contains("`stop`") == is_saved(dialog, [])
-    expect reply.contains("`scrap`") and is_saved(dialog, [ring])
+    expect reply.contains("`scrap`") != is_saved(dialog, [])
+    expect reply.contains("To save home, `stop ") and is_saved(dialog, [ring])
     warnings += 1
     _ = dialog.answer(:yes)
   }

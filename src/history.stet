@@ -71,7 +71,7 @@ fn wait_line(step: [Move], start: Int) -> Text {
   }
 }
 
-fn order_line(order: Order) -> Text {
+pub fn order_line(order: Order) -> Text {
   match order {
     :split(split) => "split {split.mining} {split.copying} {split.launching()}"
     :build(plan) => "build {ring_words(plan.ring)} {plan.percent}"

@@ -126,7 +126,7 @@ test "yes to a long wait plays one decade, and the warning's year comes true" wi
     expect play(opening).ends_with("""
       WARNING: After this decade, home freezes in 2270 even if you launch no more.
       The worst shade comes from the ring at 0.3 AU, 0°.
-      To save home, `stop` or `scrap` what shades it. Type `yes` to go on anyway.
+      To save home, `stop 0.3 0`. Type `yes` to go on anyway.
 
 
       """)
@@ -237,7 +237,7 @@ test "a last warning blames the ring that freezes home, not one that's barely be
     expect output.ends_with("""
       WARNING: After this decade, home freezes in 2280 even if you launch no more.
       The worst shade comes from the ring at 0.5 AU, 0°.
-      To save home, `stop` or `scrap` what shades it. Type `yes` to go on anyway.
+      To save home, `stop all`. Type `yes` to go on anyway.
 
 
       """)
@@ -363,7 +363,7 @@ test "an order that would freeze home after 2600 is warned of, and can still be 
 
       WARNING: After this decade, home freezes in 2610 even if you launch no more.
       The worst shade comes from the ring at 0.3 AU, 0°.
-      To save home, `stop` or `scrap` what shades it. Type `yes` to go on anyway.
+      To save home, `stop 0.3 0`. Type `yes` to go on anyway.
 
       No more launches to 0.3 AU, 0°. What's in transit will still arrive.
 

@@ -76,7 +76,7 @@ pub fn course(game: Game) -> List<Game> {
 pub type Action = order(Order) | next_decade
 
 // What would still save home. Stopping is enough at first, and later it takes scrapping.
-pub type Remedy = stop | scrap | too_late
+pub type Remedy = stop(Ring) | stop_all | scrap | too_late
 
 pub type Warning =
   | brings_freeze(Int)
@@ -118,11 +118,18 @@ spec fn fate_if_scrapped(game: Game) -> Game {
   if decade_later_if_scrapped(game) is some(later) { fate_if_scrapped(later) } else { game }
 }
 
+// Home really doesn't freeze, if launches to just this ring are stopped.
+spec fn is_saved_by_stopping(game: Game, ring: Ring) -> Bool {
+  after_order(game, :stop(ring)) is some(after) and doom(after) is none
+}
+
 // The remedy is the mildest one that really saves home.
 spec fn is_remedy(remedy: Remedy, game: Game) -> Bool {
   is_lost_anyway = doom(fate_if_scrapped(with_no_more_launches(game))) is not none
   match remedy {
-    :stop => doom_if_stopped(game) is none
+    :stop(ring) => doom_if_stopped(game) is none and is_saved_by_stopping(game, ring)
+    :stop_all => doom_if_stopped(game) is none
+      and every plan in game.plans { not is_saved_by_stopping(game, plan.ring) }
     :scrap => doom_if_stopped(game) is not none and not is_lost_anyway
     :too_late => doom_if_stopped(game) is not none and is_lost_anyway
   }
@@ -179,7 +186,10 @@ fn remedy_for(game: Game) -> Remedy {
   claim is_remedy(result, game)
 
   var future = with_no_more_launches(game)
-  if freeze_decade(future) is none { return :stop }
+  if freeze_decade(future) is none {
+    return if ring_to_stop(game) is some(ring) { :stop(ring) } else { :stop_all }
+  }
+
   while future.ending() is none {
     invariant identical(fate_if_scrapped(future), fate_if_scrapped(with_no_more_launches(game)))
 
@@ -188,6 +198,17 @@ fn remedy_for(game: Game) -> Remedy {
   }
 
   if freeze_decade(future) is none { :scrap } else { :too_late }
+}
+
+// The last planned ring in line whose stop is enough to save home.
+fn ring_to_stop(game: Game) -> Ring? {
+  for plan in reverse game.plans {
+    var stopped = copy game
+    stopped.obey(:stop(plan.ring)) catch _ { panic("the ring is planned") }
+    if freeze_decade(stopped) is none { return plan.ring }
+  }
+
+  none
 }
 
 fn with_every_ring_scrapped(take game: Game) -> Game {

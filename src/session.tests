@@ -58,8 +58,9 @@ test "on course to freeze, only an order that hastens it draws another warning" 
 
 test "stopping at the last warning saves home" {
   var session = on_course_to_freeze()
-  expect session.run() is some(:past_stopping(_, :stop))
-  expect session.attempt(:order(:stop_all)) is :obeyed(_)
+  flat = Ring { orbit: :au_0_3, tilt: :flat }
+  expect session.run() is some(:past_stopping(_, remedy)) and remedy == :stop(flat)
+  expect session.attempt(:order(each(Order.stop(flat), :stop_all))) is :obeyed(_)
   expect session.run() is none
   expect session.game.ending() == :out_of_time
 }

@@ -1,5 +1,6 @@
 // What the game says of its own accord: its opening, its replies and its endings.
 import ./game { Ending, Game, Order, Record, catches_enough, year_of }
+import ./history
 import ./news
 import ./session { Remedy, Warning }
 import ./solar { Ring }
@@ -82,10 +83,13 @@ pub fn chronicle(record: Record, before: Game, after: Game) -> Text {
   text
 }
 
-table advice(remedy: Remedy) -> Str {
-  :stop     => "To save home, `stop` or `scrap` what shades it."
-  :scrap    => "To save home, `stop all` and `scrap` what shades it."
-  :too_late => "It's too late to save home."
+fn advice(remedy: Remedy) -> Text {
+  match remedy {
+    :stop(ring) => "To save home, `{history.order_line(:stop(ring))}`."
+    :stop_all => "To save home, `stop all`."
+    :scrap => "To save home, `stop all` and `scrap` what shades it."
+    :too_late => "It's too late to save home."
+  }
 }
 
 pub fn warning(danger: Warning, darkest: Ring) -> Text {
