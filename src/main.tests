@@ -948,3 +948,26 @@ test "if stopping no one plan would save home, the advice is to stop all" with s
       .ends_with("the game ends with home unfrozen.\n\n")
   })
 }
+
+const keep_scrapping = """
+  To save home, `stop all`, and `scrap` what shades it now and every decade,
+  since collectors can't be scrapped until they land. Type `yes` to go on anyway.
+
+
+  """
+
+test "the advice is to keep scrapping while the shade is still in transit" with scenarios {
+  with_tool(() => {
+    warned = nearly_won()[..6] + ["build 0.3 0", "yes", "until 2600", "yes", "next"]
+    expect play(warned).ends_with("from the ring at 0.3 AU, 0°.\n{keep_scrapping}")
+    expect reply_to(warned, "scrap 0.3 0") == "That ring has no collectors to scrap.\n\n"
+    expect reply_to(warned + ["stop all"], "next").ends_with(keep_scrapping)
+
+    landed = warned + ["stop all", "next", "yes", "next"]
+    expect play(landed).ends_with(
+      "To save home, `stop all` and `scrap` what shades it. Type `yes` to go on anyway.\n\n"
+    )
+    expect reply_to(landed + ["scrap 0.3 0"], "ahead 1")
+      .ends_with("Left to run, time is up in 2600 with 0.0139% caught.\n\n")
+  })
+}
