@@ -99,22 +99,41 @@ test "a warning advises stopping just when that saves home, and scrapping always
   expect warnings > 1
 }
 
-// Types what a warning's advice quotes, and nothing else. None of it may be refused or warned of.
-fn Dialog.follow(edit self, advice: Str) {
-  for index, words in advice.split('`').list() {
-    if index % 2 == 1 { @carry_out(words) }
+// Gives an order, which mustn't be refused or warned of.
+fn Dialog.carry_out(edit self, command: Command) {
+  moves = @session.moves.size
+  _ = @answer(command)
+  expect @session.moves.size == moves + 1
+}
+
+// Scraps the rings that `home` lists, until it lists none.
+fn Dialog.scrap_shade(edit self) {
+  while @session.game.ending() is none {
+    sunlight = @session.game.sunlight()
+    ring = solar.rings.first_where(each => sunlight.shade_on_home(each) > 0) else return
+    @carry_out(:order(:scrap_ring(ring)))
   }
 }
 
-fn Dialog.carry_out(edit self, line: Str) {
-  moves = @session.moves.size
-  _ = @answer(commands.parse(line))
-  expect @session.moves.size == moves + 1
+// Gives the orders that a warning's advice quotes, as often as it says, and no others.
+fn Dialog.follow(edit self, advice: Str) {
+  for index, words in advice.split('`').list() {
+    if index % 2 == 0 { continue }
+    if words == "scrap" { @scrap_shade() } else { @carry_out(commands.parse(words)) }
+  }
+
+  if not advice.contains("every decade") { return }
+  while @session.game.ending() is none
+      and @session.game.matter.shipments.any(shipment => shipment.to is :collectors(_)) {
+    _ = @answer(:next(1))
+    _ = @answer(:yes)
+    @scrap_shade()
+  }
 }
 
 type Plans = List<Plan> where it.size <= 3
 
-test "doing just what a warning advises saves home, whatever is planned" (
+test "doing just what any warning advises saves home, whatever is planned" (
   plans: Plans,
   body: solar.Body,
   orbit: u8,
@@ -125,10 +144,15 @@ test "doing just what a warning advises saves home, whatever is planned" (
   flat = Ring { orbit: solar.Orbit.all[Int(orbit % 4)], tilt: :flat }
   dialog.insist(:build(Plan { ring: flat, percent: 100 }))
 
-  reply = dialog.answer(:until(50))
-  if reply.contains("To save home, ") {
-    dialog.follow(between(reply, "To save home, ", " Type `yes`"))
-    expect not dialog.answer(:ahead(1)).contains("home freezes")
+  while dialog.session.game.ending() is none {
+    reply = dialog.answer(:until(50))
+    if reply.contains("To save home, ") {
+      var heedful = copy dialog
+      heedful.follow(between(reply, "To save home, ", " Type `yes`"))
+      expect session.freeze_decade(heedful.session.game) is none
+    }
+
+    _ = dialog.answer(:yes)
   }
 }
 

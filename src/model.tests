@@ -425,7 +425,10 @@ fn World.check_advice(self, warning: Str) {
   expect warning.contains("\nIt's too late to save home.") == not can_be_saved
   can_be_stopped = @freeze_in_aftermath() is none
   expect warning.contains("\nTo save home, `stop {@what_to_stop()}`. ") == can_be_stopped
-  expect warning.contains("`stop all` and `scrap`") == (can_be_saved and not can_be_stopped)
+  needs_scrapping = can_be_saved and not can_be_stopped
+  is_once_enough = @is_saved_by([Order.stop_all] + all_rings.map(ring => Order.scrap_ring(ring)))
+  expect warning.contains("`stop all` and `scrap`") == (needs_scrapping and is_once_enough)
+  expect warning.contains(" now and every decade,") == (needs_scrapping and not is_once_enough)
 }
 
 // The waiting warning names this freeze's year, and the ring that's most to blame for it.
