@@ -39,7 +39,7 @@
 - Moving and scrapping cost no energy. The last factories can't be scrapped.
 - A warning blames the ring that takes the most of home's daylight in the decade that freezes it. For `next`, that supposes no more launches, as its year does.
 - While `stop all` would still save home, a warning on `next` names the last plan in line whose `stop` alone leaves no freeze coming, counting the aftermath. That needn't be the ring that it blames. If no one plan would do, it says `stop all`.
-- Once stopping isn't enough, a warning suggests `stop all` and `scrap` together. It says that it's too late if home would freeze even with all launches stopped and every ring scrapped at this turn and each one left. The last turn is in 2590.
+- Once stopping isn't enough, a warning suggests `stop all` and `scrap` together. It says to scrap now and every decade, unless `stop all` and scrapping every ring now would leave no freeze coming. It says that it's too late if home would freeze even with all launches stopped and every ring scrapped at this turn and each one left. The last turn is in 2590.
 - A warning waits through reports and typing mistakes. `no`, another order, `next`, `until` or `back` drops it, even one that's refused or has nothing to take back. While it waits, `undo` is just `no`. `yes` to a `next` or an `until` plays one decade.
 - `next N` stops early at a warning, at the end of the game, and when a planet becomes half gone or all gone. One that does both in a decade is only said to be gone.
 - `until YEAR` plays until that year begins. It prints, warns and stops as `next` does, but never pauses for a planet. A year that isn't a decade's start, later than now and no later than 2600, is a typing mistake. In a finished game, though, any decade's start from 2100 to 2600 is refused as `next` is.

@@ -262,7 +262,8 @@ test "once it's too late to stop, a warning doesn't say that stopping saves home
 
       WARNING: After this decade, home freezes in 2270 even if you launch no more.
       The worst shade comes from the ring at 0.3 AU, 0°.
-      To save home, `stop all` and `scrap` what shades it. Type `yes` to go on anyway.
+      To save home, `stop all`, and `scrap` what shades it now and every decade,
+      since collectors can't be scrapped until they land. Type `yes` to go on anyway.
 
 
       """)
@@ -427,9 +428,7 @@ test "stopping and scrapping, as a warning advises, saves a home that scrapping 
     with scenarios {
   with_tool(() => {
     warned = nearly_over[..5] + ["next 35", "build 0.2 0", "yes", "next", "yes", "next"]
-    expect play(warned).ends_with(
-      "To save home, `stop all` and `scrap` what shades it. Type `yes` to go on anyway.\n\n"
-    )
+    expect play(warned).ends_with(keep_scrapping)
 
     scrapping = "scrap 0.2 0\nnext\nyes\n".repeat(2)
     expect play(warned + ["stop all", scrapping]).contains("Home is still alive")

@@ -75,8 +75,15 @@ pub fn course(game: Game) -> List<Game> {
 
 pub type Action = order(Order) | next_decade
 
-// What would still save home. Stopping is enough at first, and later it takes scrapping.
-pub type Remedy = stop(Ring) | stop_all | scrap | too_late
+// What would still save home.
+pub type Remedy =
+  | stop(Ring)
+  | stop_all
+  // Stopping all, and scrapping every ring now.
+  | scrap_once
+  // The same, and scrapping again at each turn that's left, as collectors land.
+  | keep_scrapping
+  | too_late
 
 pub type Warning =
   | brings_freeze(Int)
@@ -126,11 +133,14 @@ spec fn is_saved_by_stopping(game: Game, ring: Ring) -> Bool {
 // The remedy is the mildest one that really saves home.
 spec fn is_remedy(remedy: Remedy, game: Game) -> Bool {
   is_lost_anyway = doom(fate_if_scrapped(with_no_more_launches(game))) is not none
+  is_once_enough = doom(with_every_ring_scrapped(with_no_more_launches(game))) is none
   match remedy {
     :stop(ring) => doom_if_stopped(game) is none and is_saved_by_stopping(game, ring)
     :stop_all => doom_if_stopped(game) is none
       and every plan in game.plans { not is_saved_by_stopping(game, plan.ring) }
-    :scrap => doom_if_stopped(game) is not none and not is_lost_anyway
+    :scrap_once => doom_if_stopped(game) is not none and not is_lost_anyway and is_once_enough
+    :keep_scrapping =>
+      doom_if_stopped(game) is not none and not is_lost_anyway and not is_once_enough
     :too_late => doom_if_stopped(game) is not none and is_lost_anyway
   }
 }
@@ -185,19 +195,25 @@ fn decade_warning(before: Game, after: Game) -> Warning? {
 fn remedy_for(game: Game) -> Remedy {
   claim is_remedy(result, game)
 
-  var future = with_no_more_launches(game)
-  if freeze_decade(future) is none {
+  halted = with_no_more_launches(game)
+  if freeze_decade(halted) is none {
     return if ring_to_stop(game) is some(ring) { :stop(ring) } else { :stop_all }
   }
 
+  var future = copy halted
   while future.ending() is none {
-    invariant identical(fate_if_scrapped(future), fate_if_scrapped(with_no_more_launches(game)))
+    invariant identical(fate_if_scrapped(future), fate_if_scrapped(halted))
 
     future = with_every_ring_scrapped(future)
     _ = future.advance()
   }
 
-  if freeze_decade(future) is none { :scrap } else { :too_late }
+  if freeze_decade(future) is not none { return :too_late }
+  if freeze_decade(with_every_ring_scrapped(halted)) is none {
+    :scrap_once
+  } else {
+    :keep_scrapping
+  }
 }
 
 // The last planned ring in line whose stop is enough to save home.

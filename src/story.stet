@@ -87,7 +87,11 @@ fn advice(remedy: Remedy) -> Text {
   match remedy {
     :stop(ring) => "To save home, `{history.order_line(:stop(ring))}`."
     :stop_all => "To save home, `stop all`."
-    :scrap => "To save home, `stop all` and `scrap` what shades it."
+    :scrap_once => "To save home, `stop all` and `scrap` what shades it."
+    :keep_scrapping => """
+      To save home, `stop all`, and `scrap` what shades it now and every decade,
+      since collectors can't be scrapped until they land.
+      """
     :too_late => "It's too late to save home."
   }
 }
