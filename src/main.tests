@@ -970,3 +970,18 @@ test "the advice is to keep scrapping while the shade is still in transit" with 
       .ends_with("Left to run, time is up in 2600 with 0.0139% caught.\n\n")
   })
 }
+
+test "factories that are still working off their ore aren't sent on yet" with scenarios {
+  with_tool(() => {
+    kind = kind_game.utf8() else panic("it's text")
+    opening = kind.lines()[..13] + ["split 32 20 48", "until 2550"]
+    expect play(opening).ends_with("""
+      Hint: Factories on Mercury have nothing left to mine. `send` them on.
+      Hint: Factories on Venus have nothing left to mine. `send` them on.
+      Hint: Factories on Jupiter have only ore left. `send` them on when it runs low.
+
+
+      """)
+    expect reply_to(opening, "ahead").ends_with("Left to run, you win in 2590.\n\n")
+  })
+}
