@@ -227,3 +227,19 @@ test "copying more is advised just when it can be done, on a planet with rock an
   expect news.advice(game).last()
     == "99.9% of your energy went unused for want of factories.{advice}"
 }
+
+test "factories are told to leave now just when they'd have no work if they stayed" {
+  (body, rock, ore) = (each(Body.all), each(0, 1), each(0, 1, 1_000_000_000))
+  var matter = Matter.new()
+  fixtures.add_factories(edit matter, body, 1000)
+  matter.move(:rock(body), :ore(body), matter.at(:rock(body)) - rock)
+  matter.move(:ore(body), :factories(body), matter.at(:ore(body)) - ore)
+
+  var game = Game { matter }
+  hints = news.advice(game)
+  has_work = game.advance().shifts.any(shift => shift.body == body)
+  expect hints.has("Factories on {body.title} have nothing left to mine. `send` them on.")
+    == not has_work
+  expect hints.has("Factories on {body.title} have only ore left. `send` them on when it runs low.")
+    == (has_work and rock == 0)
+}
