@@ -43,6 +43,7 @@
 - A warning waits through reports and typing mistakes. `no`, another order, `next`, `until` or `back` drops it, even one that's refused or has nothing to take back. While it waits, `undo` is just `no`. `yes` to a `next` or an `until` plays one decade.
 - `next N` stops early at a warning, at the end of the game, and when a planet becomes half gone or all gone. One that does both in a decade is only said to be gone.
 - `until YEAR` plays until that year begins. It prints, warns and stops as `next` does, but never pauses for a planet. A year that isn't a decade's start, later than now and no later than 2600, is a typing mistake. In a finished game, though, any decade's start from 2100 to 2600 is refused as `next` is.
+- While some planet has rock, each mined-out one with factories gets a hint to `send` them on. If it has any ore, the hint says to wait until that runs low.
 - A hint on unused energy is about the last decade, and is dropped once the split or the plans change.
 - That hint says "Copy more." only when copying's share is under 100% and, as things now stand, some planet that still has rock has working factories. Those in transit or in total darkness aren't working, and nor are so few that their daylight runs less than a megaton of them. Otherwise it stops at the reason.
 - `ahead` plays the present orders on through any pause or warning, and leaves out a held-back step. It has a row for each decade's end, ten by default, stopping where the game would end. The lines below always look to the end: the planets that would run out, soonest first and then nearest the sun, and then the ending, counting the aftermath.

@@ -69,7 +69,13 @@ pub fn advice(game: Game) -> List<Text> {
   if Body.all.any(body => game.matter.at(:rock(body)) > 0) {
     for body in Body.all {
       if game.matter.at(:rock(body)) == 0 and game.matter.at(:factories(body)) > 0 {
-        lines.push("Factories on {body.title} have nothing left to mine. `send` them on.")
+        lines.push(
+          if game.matter.at(:ore(body)) > 0 {
+            "Factories on {body.title} have only ore left. `send` them on when it runs low."
+          } else {
+            "Factories on {body.title} have nothing left to mine. `send` them on."
+          }
+        )
       }
     }
   }

@@ -53,10 +53,10 @@ test "advice on a bottleneck ends once the split or the plans are gone" {
   expect not advice(game).any(line => line.contains("went unused"))
 }
 
-test "only a planet that still has factories is said to have nothing left to mine" {
+test "only a planet that still has factories gets the hint to send them on" {
   var game = played(balanced, 100, 16)
   game.obey(:send(:mercury, :venus, 100))
-  expect not advice(game).any(line => line.contains("nothing left to mine"))
+  expect not advice(game).any(line => line.contains("`send` them on"))
 }
 
 test "a wait pauses as any planet becomes half gone, and then all gone" {
