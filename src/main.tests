@@ -985,3 +985,21 @@ test "factories that are still working off their ore aren't sent on yet" with sc
     expect reply_to(opening, "ahead").ends_with("Left to run, you win in 2590.\n\n")
   })
 }
+
+test "a hint on unused energy stays dropped for the decade, unless the change is taken back"
+    with scenarios {
+  with_tool(() => {
+    (lines, is_shown) = each(
+      ("split 35 25 40\nbuild 0.3 90 1\nstop 0.5 0", true),
+      ("scrap 0.3 90\nbuild 0.3 90 1", false),
+      ("scrap 0.3 90\nbuild 0.3 90 1\nback 2250", true),
+      ("split 30 30 40\nsplit 35 25 40", false),
+      ("split 30 30 40\nsplit 35 25 40\nundo", false),
+      ("split 30 30 40\nsplit 35 25 40\nundo\nundo", true),
+      ("split 30 30 40\nsplit 35 25 40\nnext", true),
+    )
+
+    status = reply_to(["build 0.3 90 1", "until 2250", lines], "status")
+    expect status.contains("39.3% of your energy went unused as every plan is met.") == is_shown
+  })
+}
