@@ -1,3 +1,4 @@
+import ./commands
 import ./jobs { Plan }
 import ./solar { Percent, Ring }
 import ./works { Split }
@@ -128,6 +129,37 @@ test "after any order, the plans are said to be met only if they're the ones tha
   if advice(after).any(line => line.contains("every plan is met")) {
     expect before.plans == after.plans
   }
+}
+
+// Some of these change nothing, some are refused, and some restore what others changed.
+const tweaks: List<Str> = [
+  "split 26 32 42",
+  "split 30 30 40",
+  "build 0.3 90 1",
+  "build 0.3 90 2",
+  "build 1.2 0",
+  "stop 1.2 0",
+  "stop all",
+  "scrap 0.3 90",
+  "send mercury venus 1",
+  "scrap mercury 1",
+]
+
+// Checks the hint now, and after every series of up to `depth` more orders.
+fn check_hint(game: Game, has_changed: Bool, depth: Int) {
+  expect advice(game).any(line => line.contains("went unused")) == not has_changed
+  if depth == 0 { return }
+  for line in tweaks {
+    :order(order) = commands.parse(line) else panic("it's an order")
+    var after = copy game
+    after.obey(order) catch _ {}
+    is_change = after.split != game.split or after.plans != game.plans
+    check_hint(after, has_changed or is_change, depth - 1)
+  }
+}
+
+test "the hint on unused energy is shown just until an order changes the split or the plans" {
+  check_hint(played(balanced, 1, 15), has_changed: false, depth: 3)
 }
 
 test "the energy that copying can't spend counts as unused for want of ore" {
