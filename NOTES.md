@@ -17,6 +17,7 @@
 11. `until` leaves the planets, the rings and home just as playing those decades one at a time would.
 12. `until` reaches the year that I gave, unless a warning or the end of the game comes first, and it never goes past any of the three.
 13. If I do just what a warning says will save home, and give no other orders, home doesn't freeze, during the game or after it.
+14. A hint on unused energy is never shown if my split or plans have changed since the decade that it's about.
 
 ## Other rules
 - The *aftermath* is the twenty decades in which nothing more is launched or scrapped, while collectors in transit land, panels wear and home's temperature follows, all as in play.
@@ -44,7 +45,7 @@
 - `next N` stops early at a warning, at the end of the game, and when a planet becomes half gone or all gone. One that does both in a decade is only said to be gone.
 - `until YEAR` plays until that year begins. It prints, warns and stops as `next` does, but never pauses for a planet. A year that isn't a decade's start, later than now and no later than 2600, is a typing mistake. In a finished game, though, any decade's start from 2100 to 2600 is refused as `next` is.
 - While some planet has rock, each mined-out one with factories gets a hint to `send` them on. If it has any ore, the hint says to wait until that runs low.
-- A hint on unused energy is about the last decade, and is dropped once the split or the plans change.
+- A hint on unused energy is about the last decade, and is dropped once an order changes the split or the plans. It stays dropped until another decade is played, even if later orders restore them. An order that's refused, or that leaves both as they were, doesn't drop it, and taking the change back by `undo` or `back` brings it back.
 - That hint says "Copy more." only when copying's share is under 100% and, as things now stand, some planet that still has rock has working factories. Those in transit or in total darkness aren't working, and nor are so few that their daylight runs less than a megaton of them. Otherwise it stops at the reason.
 - `ahead` plays the present orders on through any pause or warning, and leaves out a held-back step. It has a row for each decade's end, ten by default, stopping where the game would end. The lines below always look to the end: the planets that would run out, soonest first and then nearest the sun, and then the ending, counting the aftermath.
 - A *step* is an order carried out, the decades that one `next` or `until` played, or a decade played by `yes`. `history` prints each in lower case, without units, with a default 100 written out and the count that `next` really played, and then `yes` if it needed one. The year comes first, and after each step that passes time.

@@ -29,6 +29,8 @@ pub type Game {
   pub readonly split: Split = Split { mining: 35, copying: 25 },
   pub readonly plans: List<Plan> = [],
   pub readonly last_record: Record? = none,
+  // The split or the plans have changed since the last decade, even if they've been restored.
+  pub readonly has_changed_course: Bool = false,
 }
   // Nothing is still in transit after it's due.
   claim every shipment in @matter.shipments { shipment.due > @decade }
@@ -95,7 +97,7 @@ pub fn meets_goal(sunlight: Sunlight) -> Bool {
 }
 
 // What happened in a decade.
-pub data Record { supply: Int, split: Split, plans: List<Plan>, shifts: List<Shift>, worn: Int }
+pub data Record { supply: Int, split: Split, shifts: List<Shift>, worn: Int }
 
 // Plays one decade, under the sunlight that it begins with.
 pub fn Game.advance(edit self) -> Record {
@@ -155,8 +157,9 @@ pub fn Game.advance(edit self) -> Record {
   @decade += 1
   @matter.deliver(@decade)
   @most_captured = max(@most_captured, @sunlight().captured())
-  record = Record { supply, split: @split, plans: @plans, shifts, worn }
+  record = Record { supply, split: @split, shifts, worn }
   @last_record = record
+  @has_changed_course = false
   record
 }
 
@@ -210,8 +213,15 @@ pub fn Game.obey(edit self, order: Order) {
   claim if fails { identical(self, old self) }
   claim @decade == old @decade and @temperature == old @temperature
   claim if succeeds { is_carried_out(order, old @matter, @matter, @decade) }
-  claim if order is :stop_all { succeeds and identical(self, Game { ..old self, plans: [] }) }
+  claim if order is :stop_all {
+    succeeds and identical(self, Game {
+      ..old self,
+      plans: [],
+      has_changed_course: old @has_changed_course or not (old @plans).is_empty(),
+    })
+  }
 
+  (earlier_split, earlier_plans) = (@split, @plans)
   match order {
     :split(split) => @split = split
     :build(plan) => match @plans.find_where(each => each.ring == plan.ring) {
@@ -240,6 +250,8 @@ pub fn Game.obey(edit self, order: Order) {
       transport.send_factories(edit @matter, from, to, mass, @decade)
     }
   }
+
+  if @split != earlier_split or @plans != earlier_plans { @has_changed_course = true }
 }
 
 fn factories_picked(matter: Matter, body: Body, percent: Percent) -> solar.Mass {

@@ -80,10 +80,9 @@ pub fn advice(game: Game) -> List<Text> {
     }
   }
 
-  // The last decade is only a guide if there was work to do, under the same orders as now.
+  // The last decade is only a guide if there was work to do, and its orders have stood since.
   record = game.last_record else return lines
-  has_same_orders = record.split == game.split and record.plans == game.plans
-  if has_same_orders and not game.plans.is_empty() and not record.shifts.is_empty() {
+  if not game.has_changed_course and not game.plans.is_empty() and not record.shifts.is_empty() {
     if bottleneck_advice(record, game) is some(line) { lines.push(line) }
   }
 
