@@ -1003,3 +1003,21 @@ test "a hint on unused energy stays dropped for the decade, unless the change is
     expect status.contains("39.3% of your energy went unused as every plan is met.") == is_shown
   })
 }
+
+test "ahead says why it's no win, when time would be up with enough light caught" with scenarios {
+  with_tool(() => {
+    kind = kind_game.utf8() else panic("it's text")
+    opening = kind.lines()[..12] + ["build 1.2 0 13", "split 28 15 57", "until 2540"]
+    doomed = opening + ["build 0.2 0 18", "yes"]
+    expect not reply_to(doomed, "ahead 1").contains("no win")
+
+    stopped = doomed + ["next", "stop 0.2 0"]
+    expect reply_to(stopped, "ahead").ends_with("""
+      Left to run, time is up in 2600 with 90% caught.
+      That's no win, since home would freeze if that light lasted.
+
+
+      """)
+    expect reply_to(stopped, "until 2600").contains("but that's no win,")
+  })
+}
