@@ -184,7 +184,13 @@ fn words_ahead(take dialog: Dialog) -> List<Text> {
     "time is up in 2600 with {between(reply, "the rings catch ", " ")} caught"
   }
 
-  "{rows}{planets} Left to run, {ending}.".words().map(word => copy word)
+  reason = if reply.contains("that's no win") {
+    "That's no win, since home would freeze if that light lasted."
+  } else {
+    ""
+  }
+
+  "{rows}{planets} Left to run, {ending}. {reason}".words().map(word => copy word)
 }
 
 fn Dialog.check_ahead(edit self) {

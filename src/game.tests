@@ -1,4 +1,5 @@
 import ./fixtures
+import ./matter { Shipment }
 import ./news
 import ./reports
 import ./story
@@ -184,6 +185,22 @@ test "a game that isn't won says so for the right reason, while it runs and when
   expect story.epilogue(ending, over).contains("home would freeze")
     == (is_too_dark and not is_doomed)
   expect reports.status(running).contains("home would freeze") == is_too_dark
+}
+
+test "ahead gives a reason for no win just when the ending will" {
+  ring = Ring { orbit: each(solar.Orbit.au_0_2, :au_0_5), tilt: each(solar.Tilt.flat, :by_90) }
+  mass = Plan { ring, percent: each(30..=40) }.target()
+
+  // The inner ring lands as time is up, so home hasn't felt its shade yet.
+  var game = nearly_a_shell(Plan { ring, percent: 0 }, last_decade - 1)
+  game.matter.move(:rock(:saturn), :ore(:saturn), mass)
+  game.matter.ship(Shipment { from: :ore(:saturn), to: :collectors(ring), mass, due: last_decade })
+
+  forecast = reports.ahead(game, 1)
+  _ = game.advance()
+  epilogue = story.epilogue(game.ending() else panic("it's the last decade"), game)
+  expect forecast.ends_with("\nThat's no win, since home would freeze if that light lasted.")
+    == epilogue.contains("that's no win")
 }
 
 test "shade that's too dark for a win dooms home only if it lasts" {
