@@ -47,7 +47,7 @@
 - While some planet has rock, each mined-out one with factories gets a hint to `send` them on. If it has any ore, the hint says to wait until that runs low.
 - A hint on unused energy is about the last decade, and is dropped once an order changes the split or the plans. It stays dropped until another decade is played, even if later orders restore them. An order that's refused, or that leaves both as they were, doesn't drop it, and taking the change back by `undo` or `back` brings it back.
 - That hint says "Copy more." only when copying's share is under 100% and, as things now stand, some planet that still has rock has working factories. Those in transit or in total darkness aren't working, and nor are so few that their daylight runs less than a megaton of them. Otherwise it stops at the reason.
-- `ahead` plays the present orders on through any pause or warning, and leaves out a held-back step. It has a row for each decade's end, ten by default, stopping where the game would end. The lines below always look to the end: the planets that would run out, soonest first and then nearest the sun, and then the ending, counting the aftermath.
+- `ahead` plays the present orders on through any pause or warning, and leaves out a held-back step. It has a row for each decade's end, ten by default, stopping where the game would end. The lines below always look to the end: the planets that would run out, soonest first and then nearest the sun, and then the ending, counting the aftermath. If time would be up with 90% caught and no freeze coming, one more line says why that's no win.
 - A *step* is an order carried out, the decades that one `next` or `until` played, or a decade played by `yes`. `history` prints each in lower case, without units, with a default 100 written out and the count that `next` really played, and then `yes` if it needed one. The year comes first, and after each step that passes time.
 - `history` and "Taken back" write an `until` as `next` with the count really played, unless that `next` would pause before its last decade. Then they write `until` with the year really reached.
 - A line whose first non-blank character is `#` is ignored, like a blank one.

@@ -1,7 +1,7 @@
 // The reports that the player can ask for.
 import unicode
 import ./climate
-import ./game { Game, Record, goal_percent, last_decade, power_supply, year_of }
+import ./game { Game, Record, catches_enough, goal_percent, last_decade, power_supply, year_of }
 import ./jobs
 import ./light { full_daylight }
 import ./matter { Place, Shipment }
@@ -316,8 +316,11 @@ fn prospect(ended: Game) -> Text {
     :frozen => "Left to run, home freezes in {year}."
     :doomed(freeze) => "Left to run, home freezes in {year_of(freeze)}."
     :out_of_time => {
-      captured = units.share_of_sun(ended.sunlight().captured())
-      "Left to run, time is up in {year} with {captured} caught."
+      sunlight = ended.sunlight()
+      captured = units.share_of_sun(sunlight.captured())
+      line = "Left to run, time is up in {year} with {captured} caught."
+      if not catches_enough(sunlight) { return line }
+      "{line}\nThat's no win, since home would freeze if that light lasted."
     }
   }
 }
