@@ -35,6 +35,11 @@ pub type Game {
   // Nothing is still in transit after it's due.
   claim every shipment in @matter.shipments { shipment.due > @decade }
 
+  // A change of the split or the plans is noted, nothing else is, and only a new decade forgets it.
+  claim every method except [advance] {
+    @has_changed_course == (old @has_changed_course or @split != old @split or @plans != old @plans)
+  }
+
 pub fn Game.new() -> Game {
   var matter = Matter.new()
   matter.move(:rock(:mercury), :ore(:mercury), first_factories)
@@ -103,6 +108,10 @@ pub data Record { supply: Int, split: Split, shifts: List<Shift>, worn: Int }
 pub fn Game.advance(edit self) -> Record {
   proved require @decade < last_decade
   claim @decade == old @decade + 1
+
+  // It leaves the orders as they were, and becomes the decade that they've stood since.
+  claim @split == old @split and @plans == old @plans
+  claim @last_record == result and not @has_changed_course
 
   // The decade has the light that the rings stop as it begins, and the reactors' power.
   claim result.supply

@@ -51,6 +51,9 @@ pub fn calls_for_pause(before: Game, after: Game) -> Bool {
 }
 
 pub fn advice(game: Game) -> List<Text> {
+  // There's no hint on unused energy once the split or the plans have changed.
+  claim if game.has_changed_course { bottleneck_advice never called }
+
   var lines = List<Text>()
   if catches_enough(game.sunlight()) and game.ending() is none {
     lines.push(

@@ -130,12 +130,33 @@ spec fn is_saved_by_stopping(game: Game, ring: Ring) -> Bool {
   after_order(game, :stop(ring)) is some(after) and doom(after) is none
 }
 
+// Stopping this ring saves home, and stopping any that's later in line doesn't.
+spec fn is_last_to_save(game: Game, ring: Ring) -> Bool {
+  is_saved_by_stopping(game, ring) and any place in 0..game.plans.size {
+    game.plans[place].ring == ring and every later in place + 1..game.plans.size {
+      not is_saved_by_stopping(game, game.plans[later].ring)
+    }
+  }
+}
+
+// Home doesn't freeze, during the game or after it, if the player does just what this remedy says.
+spec fn saves_home(remedy: Remedy, game: Game) -> Bool {
+  halted = after_order(game, :stop_all) else return false
+  match remedy {
+    :stop(ring) => is_saved_by_stopping(game, ring)
+    :stop_all => doom(halted) is none
+    :scrap_once => doom(with_every_ring_scrapped(halted)) is none
+    :keep_scrapping => doom(fate_if_scrapped(halted)) is none
+    :too_late => false
+  }
+}
+
 // The remedy is the mildest one that really saves home.
 spec fn is_remedy(remedy: Remedy, game: Game) -> Bool {
   is_lost_anyway = doom(fate_if_scrapped(with_no_more_launches(game))) is not none
   is_once_enough = doom(with_every_ring_scrapped(with_no_more_launches(game))) is none
   match remedy {
-    :stop(ring) => doom_if_stopped(game) is none and is_saved_by_stopping(game, ring)
+    :stop(ring) => doom_if_stopped(game) is none and is_last_to_save(game, ring)
     :stop_all => doom_if_stopped(game) is none
       and every plan in game.plans { not is_saved_by_stopping(game, plan.ring) }
     :scrap_once => doom_if_stopped(game) is not none and not is_lost_anyway and is_once_enough
@@ -218,7 +239,16 @@ fn remedy_for(game: Game) -> Remedy {
 
 // The last planned ring in line whose stop is enough to save home.
 fn ring_to_stop(game: Game) -> Ring? {
-  for plan in reverse game.plans {
+  claim match result {
+    some(ring) => is_last_to_save(game, ring)
+    none => every plan in game.plans { not is_saved_by_stopping(game, plan.ring) }
+  }
+
+  for place, plan in reverse game.plans {
+    invariant every later in place..game.plans.size {
+      not is_saved_by_stopping(game, game.plans[later].ring)
+    }
+
     var stopped = copy game
     stopped.obey(:stop(plan.ring)) catch _ { panic("the ring is planned") }
     if freeze_decade(stopped) is none { return plan.ring }
@@ -417,6 +447,11 @@ pub fn Session.attempt(edit self, action: Action, cue: Cue = :command) -> Outcom
   }
 
   claim if succeeds and result is :warned(warning) { is_true(warning, old @game, @proposed()) }
+
+  // Whatever a warning says will save home does so, from the game as it now stands.
+  claim if succeeds and result is :warned(:past_stopping(_, remedy)) {
+    remedy == :too_late or saves_home(remedy, @game)
+  }
 
   @held_back = none
   var after = copy @game
