@@ -53,6 +53,12 @@ last_status_on() { awk '/^=== / { kept = "" } { kept = kept $0 "\n" } END { prin
 { cat orders; echo 'until 2600'; echo undo; } | "$PROGRAM" | last_status_on > out
 expect_text '=== 2100, with 50 decades left ==='
 
+# With all 30 rings planned, a warning tries stopping each of them, and its advice saves home.
+{ cat orders; printf '%s\n' 'build 0.3 0' yes 'build 0.2 0' yes 'until 2600' 'stop all' 'until 2600'; } |
+  "$PROGRAM" > out
+expect_text 'To save home, `stop all`.'
+expect_text 'Home is still alive'
+
 # A long game is taken back a step at a time.
 for _ in $(seq 1000); do printf '%s\n' 'build 0.3 90' 'stop all'; done > many
 { cat many; sed 's/.*/undo/' many; echo history; } | "$PROGRAM" > out
