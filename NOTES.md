@@ -1,13 +1,13 @@
 # Notes
 
 ## Open questions about the spec
-- Is `until 2270` the right way to write an `until` that played through a pause? The ticket asks for `next` and the count, but after `build 0.3 90`, `next 17` pauses in 2240, so that history would give another game and break rule 9. Several `next` lines would reach the year, but as several steps for `undo`. So just those steps are written as `until`.
+- Should the advice to "`scrap` what shades it" name the rings? It's given in the ticket's words, just when scrapping every ring would do. But `home` doesn't list a ring while another takes its light first, so scrapping only the rings listed at first may not save home. In the quick game, after its first 11 lines, `build 0.8 30`, `yes`, `until 2600`, `yes` and `next`, it lists 0.3 AU, 90° only once 0.3 AU, 60° is down, and that has to go too. So rule 13 takes the words to mean scrapping until `home` lists none. Until it's enough, the DANGER line stays.
 
 ## Rules that must always hold
 1. No share of sunlight is collected twice: a ring only gets what the rings inside it let through.
 2. Captured light plus escaping light equals the sun's output.
 3. Every ton that I build comes from a mined body or from salvage, and no ton goes missing.
-4. An order that would freeze my home, during the game or in its aftermath, draws a warning first, and does nothing until I say yes.
+4. An order that would freeze my home, during the game or in its aftermath, draws a warning first, and does nothing until I say yes. Once I've accepted a freeze, an order that brings it no nearer needs only the DANGER line.
 5. My factories never spend more energy than I have, or more on a job than the share that I gave it.
 6. I'm never told that I've won, or that home is still alive, when what I've already launched will freeze it.
 7. A warning on `next` or `until` tells me how to save home just when home can still be saved by playing on.

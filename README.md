@@ -16,7 +16,7 @@ A first few moves:
     next 2
     light
 
-That starts a ring at 0.3 AU, tilted 90° so that it barely shades home. It gives 26% of the energy to mining, 32% to copying factories and 42% to launching, and sends factories on to Venus before Mercury runs out.
+That starts a ring at 0.3 AU, tilted 90° so that home can live with its shade. It gives 26% of the energy to mining, 32% to copying factories and 42% to launching, and sends factories on to Venus before Mercury runs out.
 
 `help` lists the orders, and `atlas` has all the costs. The other reports are `status`, `light`, `home`, `transit`, `energy` and `mass`.
 
@@ -67,10 +67,12 @@ The *aftermath* is the twenty decades after the game ends, in which nothing more
 
 - **The forecast is right.** It gives the decade in which home would freeze if you gave no more orders, during the game or in its aftermath. If home wouldn't freeze, it gives none.
 - **An order, `undo` or `back` draws a warning just when it would bring on a freeze, or bring one nearer.** So once a freeze is coming, an order that would freeze home no sooner draws none.
-- **A decade draws a warning just when, after it, home would freeze both on your present orders and with no more launches.** It says truly what would still save home: `stop all` alone, `stop all` with every ring scrapped at every turn that's left, or neither.
+- **A decade draws a warning just when, after it, home would freeze both on your present orders and with no more launches.**
+- **What that warning says will save home does so,** during the game and in its aftermath, if you give no other orders. That's stopping one ring, `stop all`, `stop all` with every ring scrapped now, or the same at every turn that's left.
+- **It asks for the first of those that's enough.** The ring that it names is the last in line whose `stop` would do. It says that it's too late just when neither `stop all` nor scrapping at every turn would save home.
 - **A warning is always printed, and what it holds back happens only if you say `yes`.** Nothing else can freeze home, bring on a freeze or bring one nearer. Reports leave a warning waiting, and `no` drops it.
 
-Only tested: that a new game has no freeze coming, which ring a warning blames, and that no other play saves home once it's said to be too late. So is most of the aftermath, which the endings rely on too: that it starts from the game as you left it, that panels wear and collectors land as in play, and that twenty decades are enough.
+Only tested: that a new game has no freeze coming, which ring a warning blames, that scrapping just the rings that `home` lists, until it lists none, does as well as scrapping them all, and that no other play saves home once it's said to be too late. So is most of the aftermath, which the endings rely on too: that it starts from the game as you left it, that panels wear and collectors land as in play, and that twenty decades are enough.
 
 ### Playing on and going back
 - **`ahead` follows the real game,** decade by decade to the end, with no more orders.
@@ -80,6 +82,11 @@ Only tested: that a new game has no freeze coming, which ring a warning blames, 
 
 Only tested: that the order you give is the one that's passed to the game, how many decades `next` plays and when it pauses, and where `back` lands after a `yes`. So are how moves are grouped into steps, that `undo` takes back just one step, and that the lines which `history` prints are read back as the same steps.
 
+### Hints
+- **There's no hint on unused energy once an order has changed your split or plans,** until another decade is played. That holds even if later orders restore them.
+
+Only tested: that the hint is shown when it should be, and all the other hints.
+
 ### Endings
 - **You lose just when home is below 0 °C.**
 - **You win just when 90% of the light is caught, and home is unfrozen and would stay so,** both in that light and in the aftermath.
@@ -87,11 +94,11 @@ Only tested: that the order you give is the one that's passed to the game, how m
 
 ## How it's tested
 
-The tests cover the gaps named above, and the hints and the news.
+The tests cover the gaps named above, and the news.
 
 src/model.tests has a second, plain version of the game with its own numbers. It's played beside the real one under random orders, and the two have to agree on every ton and every shipment, after each order and each decade. It also plays on past a win and past 2600, to check the wins, the last decades' warnings, advice and endings, and the warnings on going back. It shares the climate's formula with the game, so that is tested apart, against the fourth-power law in floats.
 
-src/dialog.tests checks `ahead` against the replies of the game played out, `until` against its decades played one at a time, and `undo` and `back` against copies kept from before each step, and then types the `history` into a new game. test/run.sh plays the built program on bad input and on the busiest game, which it also replays and takes back.
+src/dialog.tests follows each warning's advice by the orders that it quotes. It checks `ahead` against the replies of the game played out, `until` against its decades played one at a time, and `undo` and `back` against copies kept from before each step, and then types the `history` into a new game. test/run.sh plays the built program on bad input and on the busiest game, which it also replays and takes back.
 
     stet prove --thorough
     stet test --thorough --scripts
