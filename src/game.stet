@@ -160,11 +160,14 @@ pub fn Game.advance(edit self) -> Record {
   worn = transport.wear_rings(edit @matter, @decade)
   prove jobs.launching_energy(old @matter, @matter, @decade + 1) == 0
   shifts = works.work(edit @matter, sunlight, supply, @split, @plans, @decade)
+  prove works.account_for(shifts, old @matter, @matter, @decade + 1)
   proof works.totals_keep_to(shifts, @split, supply)
   @temperature = climate.after_decade(@temperature, sunlight.at_home())
   @coldest = min(@coldest, @temperature)
   @decade += 1
+  spec undelivered = @matter
   @matter.deliver(@decade)
+  prove jobs.launching_energy(undelivered, @matter, @decade) == 0
   @most_captured = max(@most_captured, @sunlight().captured())
   record = Record { supply, split: @split, shifts, worn }
   @last_record = record
