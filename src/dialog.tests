@@ -1,4 +1,5 @@
 import ./commands
+import ./forecast
 import ./jobs { Plan }
 import ./solar { Ring }
 import ./works { Split }
@@ -149,7 +150,7 @@ test "doing just what any warning advises saves home, whatever is planned" (
     if reply.contains("To save home, ") {
       var heedful = copy dialog
       heedful.follow(between(reply, "To save home, ", " Type `yes`"))
-      expect session.freeze_decade(heedful.session.game) is none
+      expect forecast.freeze_decade(heedful.session.game) is none
     }
 
     _ = dialog.answer(:yes)

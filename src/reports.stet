@@ -1,12 +1,12 @@
 // The reports that the player can ask for.
 import unicode
 import ./climate
+import ./forecast
 import ./game { Game, Record, catches_enough, goal_percent, last_decade, power_supply, year_of }
 import ./jobs
 import ./light { full_daylight }
 import ./matter { Place, Shipment }
 import ./news
-import ./session
 import ./solar { Body, Orbit, Ring, Tilt, sun_output }
 import ./transport
 import ./units
@@ -52,7 +52,7 @@ fn home_summary(game: Game) -> Text {
 
 pub fn freeze_notice(game: Game) -> Text? {
   if game.is_frozen() { return none }
-  "DANGER: On your present orders, home freezes in {year_of(try session.freeze_decade(game))}."
+  "DANGER: On your present orders, home freezes in {year_of(try forecast.freeze_decade(game))}."
 }
 
 // Lists the planets that have factories or ore, or factories on the way.
@@ -279,9 +279,9 @@ pub fn ahead(game: Game, decades: Int) -> Text {
   require decades >= 1
 
   if game.ending() is not none { return "The game is over, so there's nothing ahead." }
-  course = session.course(game)
+  games = forecast.decade_by_decade(game)
   var rows: List<List<Text>> = [["Year", "Caught", "Spent", "Home"]]
-  for future in course[1..].first_items(decades) {
+  for future in games[1..].first_items(decades) {
     rows.push([
       "{year_of(future.decade)}",
       units.share_of_sun(future.sunlight().captured()),
@@ -290,16 +290,16 @@ pub fn ahead(game: Game, decades: Int) -> Text {
     ])
   }
 
-  lines = planets_running_out(course) + [prospect(course[course.size - 1])]
+  lines = planets_running_out(games) + [prospect(games[games.size - 1])]
   "{grid(rows)}\n\n{lines.join("\n")}"
 }
 
 // Soonest first, and then nearest the sun.
-fn planets_running_out(course: [Game]) -> List<Text> {
+fn planets_running_out(games: [Game]) -> List<Text> {
   var lines = List<Text>()
-  for index in 1..course.size {
+  for index in 1..games.size {
     for body in Body.all {
-      (before, after) = (course[index - 1], course[index])
+      (before, after) = (games[index - 1], games[index])
       if before.matter.at(:rock(body)) > 0 and after.matter.at(:rock(body)) == 0 {
         lines.push("{body.title} runs out in {year_of(after.decade)}.")
       }

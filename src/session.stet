@@ -1,77 +1,8 @@
 // Stands between the player and the game, and holds back whatever would freeze the home world until
 // the player has been warned. The game can't be changed except through this module.
+import ./forecast { decade_later, doom, freeze_decade }
 import ./game { Game, Order, Record, last_decade }
 import ./solar { Ring }
-
-// The game after one more decade, unless it's over. Only claims use this.
-fn decade_later(game: Game) -> Game? {
-  claim if result is some(later) { later.decade == game.decade + 1 }
-
-  if game.ending() is not none { return none }
-  var later = copy game
-  _ = later.advance()
-  later
-}
-
-// How the game really ends, if decades pass with no new orders.
-spec fn fate(game: Game) -> Game {
-  decreases last_decade - game.decade
-
-  if decade_later(game) is some(later) { fate(later) } else { game }
-}
-
-// The decade in which home really freezes then, during the game or in its aftermath.
-spec fn doom(game: Game) -> Int? {
-  if fate(game).temperature < 0 {
-    fate(game).decade
-  } else {
-    fate(game).aftermath().freeze()?.decade
-  }
-}
-
-// The game as it ends, if it's left to run. The forecast plays the real game, so it can't disagree
-// with what then happens.
-fn forecast(game: Game) -> Game {
-  claim identical(result, fate(game))
-
-  var future = copy game
-  while future.ending() is none {
-    invariant identical(fate(future), fate(game))
-
-    _ = future.advance()
-  }
-
-  future
-}
-
-// When home freezes, if the game is left to run. That may be after it has ended.
-pub fn freeze_decade(game: Game) -> Int? {
-  claim if game.is_frozen() { result == game.decade }
-
-  // It sees every freeze that's coming, in the right decade, and none that isn't.
-  claim result == doom(game)
-
-  future = forecast(game)
-  if future.is_frozen() { future.decade } else { future.aftermath().freeze()?.decade }
-}
-
-// The game as it stands, and then at each decade's end until it's over, if it's left to run.
-pub fn course(game: Game) -> List<Game> {
-  claim result.size > 0 and result[0] == game and result[result.size - 1] == fate(game)
-  claim every index in 1..result.size { decade_later(result[index - 1]) == result[index] }
-
-  var future = copy game, games: List<Game> = [game]
-  while future.ending() is none {
-    invariant identical(fate(future), fate(game))
-    invariant games.size > 0 and games[0] == game and games[games.size - 1] == future
-    invariant every index in 1..games.size { decade_later(games[index - 1]) == games[index] }
-
-    _ = future.advance()
-    games.push(future)
-  }
-
-  games
-}
 
 pub type Action = order(Order) | next_decade
 
