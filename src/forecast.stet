@@ -1,6 +1,6 @@
 // What becomes of a game that's left to run. A forecast plays the real game, so it can't disagree
 // with what then happens.
-import ./game { Game, last_decade }
+import ./game { Game, Order, last_decade }
 
 // The game after one more decade, unless it's over. Only claims use this.
 pub fn decade_later(game: Game) -> Game? {
@@ -10,6 +10,13 @@ pub fn decade_later(game: Game) -> Game? {
   var later = copy game
   _ = later.advance()
   later
+}
+
+// The game after an order, unless that's refused. Only claims use this.
+pub fn after_order(game: Game, order: Order) -> Game? {
+  var after = copy game
+  after.obey(order) catch _ { return none }
+  after
 }
 
 // How the game really ends, if decades pass with no new orders.
@@ -26,6 +33,11 @@ pub spec fn doom(game: Game) -> Int? {
   } else {
     fate(game).aftermath().freeze()?.decade
   }
+}
+
+// The decade in which home really freezes, if nothing more is launched.
+pub spec fn doom_if_stopped(game: Game) -> Int? {
+  if after_order(game, :stop_all) is some(halted) { doom(halted) } else { none }
 }
 
 // The game as it ends, if it's left to run.
@@ -69,4 +81,9 @@ pub fn decade_by_decade(game: Game) -> List<Game> {
   }
 
   games
+}
+
+pub fn with_no_more_launches(take game: Game) -> Game {
+  game.obey(:stop_all) catch _ { panic("stopping is never refused") }
+  game
 }

@@ -6,9 +6,10 @@ import ./game { Game, Order }
 import ./jobs { Plan }
 import ./light { Sunlight }
 import ./matter { Place, Shipment }
-import ./session { Action, Session, Warning }
+import ./session { Action, Session }
 import ./solar { Body, Orbit, Ring, Tilt }
 import ./story
+import ./warnings { Warning }
 import ./works { Split }
 
 const planet_distances = [39, 72, 152, 520, 950]

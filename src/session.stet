@@ -1,106 +1,12 @@
 // Stands between the player and the game, and holds back whatever would freeze the home world until
 // the player has been warned. The game can't be changed except through this module.
-import ./forecast { decade_later, doom, freeze_decade }
+import ./forecast { after_order, decade_later, with_no_more_launches }
 import ./game { Game, Order, Record, last_decade }
+import ./remedies { saves_home }
 import ./solar { Ring }
+import ./warnings { Warning, is_past_stopping, is_true, is_worse }
 
 pub type Action = order(Order) | next_decade
-
-// What would still save home.
-pub type Remedy =
-  | stop(Ring)
-  | stop_all
-  // Stopping all, and scrapping every ring now.
-  | scrap_once
-  // The same, and scrapping again at each turn that's left, as collectors land.
-  | keep_scrapping
-  | too_late
-
-pub type Warning =
-  | brings_freeze(Int)
-  | hastens_freeze(from: Int, to: Int)
-  // After this decade, home freezes even if nothing more is launched.
-  | past_stopping(freeze: Int, remedy: Remedy)
-
-// The game after an order, unless that's refused. Only claims use this.
-fn after_order(game: Game, order: Order) -> Game? {
-  var after = copy game
-  after.obey(order) catch _ { return none }
-  after
-}
-
-// The change brings on a freeze, or brings one nearer.
-spec fn is_worse(before: Game, after: Game) -> Bool {
-  doom(after) is some(freeze) and not (doom(before) is some(earlier) and earlier <= freeze)
-}
-
-// The decade in which home really freezes, if nothing more is launched.
-spec fn doom_if_stopped(game: Game) -> Int? {
-  if after_order(game, :stop_all) is some(halted) { doom(halted) } else { none }
-}
-
-// The same as `decade_later`, with every ring scrapped first. Only claims use this.
-fn decade_later_if_scrapped(game: Game) -> Game? {
-  claim if result is some(later) { later.decade == game.decade + 1 }
-
-  if game.ending() is not none { return none }
-  var later = with_every_ring_scrapped(game)
-  _ = later.advance()
-  later
-}
-
-// The game at its end, if every ring is scrapped at this turn and at each one that's left.
-spec fn fate_if_scrapped(game: Game) -> Game {
-  decreases last_decade - game.decade
-
-  if decade_later_if_scrapped(game) is some(later) { fate_if_scrapped(later) } else { game }
-}
-
-// Home really doesn't freeze, if launches to just this ring are stopped.
-spec fn is_saved_by_stopping(game: Game, ring: Ring) -> Bool {
-  after_order(game, :stop(ring)) is some(after) and doom(after) is none
-}
-
-// Stopping this ring saves home, and stopping any that's later in line doesn't.
-spec fn is_last_to_save(game: Game, ring: Ring) -> Bool {
-  is_saved_by_stopping(game, ring) and any place in 0..game.plans.size {
-    game.plans[place].ring == ring and every later in place + 1..game.plans.size {
-      not is_saved_by_stopping(game, game.plans[later].ring)
-    }
-  }
-}
-
-// Home doesn't freeze, during the game or after it, if the player does just what this remedy says.
-spec fn saves_home(remedy: Remedy, game: Game) -> Bool {
-  halted = after_order(game, :stop_all) else return false
-  match remedy {
-    :stop(ring) => is_saved_by_stopping(game, ring)
-    :stop_all => doom(halted) is none
-    :scrap_once => doom(with_every_ring_scrapped(halted)) is none
-    :keep_scrapping => doom(fate_if_scrapped(halted)) is none
-    :too_late => false
-  }
-}
-
-// The remedy is the mildest one that really saves home.
-spec fn is_remedy(remedy: Remedy, game: Game) -> Bool {
-  is_lost_anyway = doom(fate_if_scrapped(with_no_more_launches(game))) is not none
-  is_once_enough = doom(with_every_ring_scrapped(with_no_more_launches(game))) is none
-  match remedy {
-    :stop(ring) => doom_if_stopped(game) is none and is_last_to_save(game, ring)
-    :stop_all => doom_if_stopped(game) is none
-      and every plan in game.plans { not is_saved_by_stopping(game, plan.ring) }
-    :scrap_once => doom_if_stopped(game) is not none and not is_lost_anyway and is_once_enough
-    :keep_scrapping =>
-      doom_if_stopped(game) is not none and not is_lost_anyway and not is_once_enough
-    :too_late => doom_if_stopped(game) is not none and is_lost_anyway
-  }
-}
-
-// Home is going to freeze, and launching nothing more wouldn't save it.
-spec fn is_past_stopping(game: Game) -> Bool {
-  doom(game) is not none and doom_if_stopped(game) is not none
-}
 
 // The game after its decades are played one at a time, until this one begins, or the game is over,
 // or the next needs a warning.
@@ -110,103 +16,6 @@ pub spec fn played_until(game: Game, decade: Int) -> Game {
   if game.decade >= decade { return game }
   later = decade_later(game) else return game
   if is_past_stopping(later) { game } else { played_until(later, decade) }
-}
-
-// The warning names the decades in which home really would freeze, and says truly what would save
-// it.
-spec fn is_true(warning: Warning, before: Game, after: Game) -> Bool {
-  match warning {
-    :brings_freeze(decade) => doom(before) is none and doom(after) == decade
-    :hastens_freeze(from, to) => doom(before) == from and doom(after) == to
-    :past_stopping(decade, remedy) => doom_if_stopped(after) == decade and is_remedy(remedy, before)
-  }
-}
-
-fn order_warning(before: Game, after: Game) -> Warning? {
-  claim (result is not none) == is_worse(before, after)
-  claim if result is some(warning) { is_true(warning, before, after) }
-
-  freeze = try freeze_decade(after)
-  earlier_forecast = freeze_decade(before) else return :brings_freeze(freeze)
-  if freeze < earlier_forecast { :hastens_freeze(earlier_forecast, freeze) } else { none }
-}
-
-// A player may accept a risky order, meaning to stop in time. This marks their last chance to.
-fn decade_warning(before: Game, after: Game) -> Warning? {
-  claim if after.is_frozen() { result is not none }
-  claim (result is not none) == is_past_stopping(after)
-  claim if result is some(warning) {
-    warning is :past_stopping(_, _) and is_true(warning, before, after)
-  }
-
-  if freeze_decade(after) is none { return none }
-  freeze = try freeze_decade(with_no_more_launches(after))
-  :past_stopping(freeze, remedy_for(before))
-}
-
-fn remedy_for(game: Game) -> Remedy {
-  claim is_remedy(result, game)
-
-  halted = with_no_more_launches(game)
-  if freeze_decade(halted) is none {
-    return if ring_to_stop(game) is some(ring) { :stop(ring) } else { :stop_all }
-  }
-
-  var future = copy halted
-  while future.ending() is none {
-    invariant identical(fate_if_scrapped(future), fate_if_scrapped(halted))
-
-    future = with_every_ring_scrapped(future)
-    _ = future.advance()
-  }
-
-  if freeze_decade(future) is not none { return :too_late }
-  if freeze_decade(with_every_ring_scrapped(halted)) is none {
-    :scrap_once
-  } else {
-    :keep_scrapping
-  }
-}
-
-// The last planned ring in line whose stop is enough to save home.
-fn ring_to_stop(game: Game) -> Ring? {
-  claim match result {
-    some(ring) => is_last_to_save(game, ring)
-    none => every plan in game.plans { not is_saved_by_stopping(game, plan.ring) }
-  }
-
-  for place, plan in reverse game.plans {
-    invariant every later in place..game.plans.size {
-      not is_saved_by_stopping(game, game.plans[later].ring)
-    }
-
-    var stopped = copy game
-    stopped.obey(:stop(plan.ring)) catch _ { panic("the ring is planned") }
-    if freeze_decade(stopped) is none { return plan.ring }
-  }
-
-  none
-}
-
-fn with_every_ring_scrapped(take game: Game) -> Game {
-  claim result.decade == (old game).decade and result.temperature == (old game).temperature
-  claim every ring: Ring { result.matter.at(:collectors(ring)) == 0 }
-
-  for done, ring in solar.rings {
-    invariant every each: Ring {
-      if each.index() < done { game.matter.at(:collectors(each)) == 0 }
-    }
-
-    if game.matter.at(:collectors(ring)) == 0 { continue }
-    game.obey(:scrap_ring(ring)) catch _ { panic("only an empty ring can't be scrapped") }
-  }
-
-  game
-}
-
-fn with_no_more_launches(take game: Game) -> Game {
-  game.obey(:stop_all) catch _ { panic("stopping is never refused") }
-  game
 }
 
 pub type Outcome =
@@ -389,11 +198,11 @@ pub fn Session.attempt(edit self, action: Action, cue: Cue = :command) -> Outcom
   (outcome, warning) = match action {
     :order(order) => {
       after.obey(order)
-      (Outcome.obeyed(order), order_warning(@game, after))
+      (Outcome.obeyed(order), warnings.for_order(@game, after))
     }
     :next_decade => {
       record = after.advance()
-      (Outcome.advanced(record), decade_warning(@game, after))
+      (Outcome.advanced(record), warnings.for_decade(@game, after))
     }
   }
 
@@ -429,7 +238,7 @@ pub fn Session.go_back(edit self, kept: Size) -> Outcome {
   @held_back = none
   earlier = replay(@moves[..kept])
   outcome = Outcome.went_back(copy @moves[kept..])
-  if order_warning(@game, earlier) is some(danger) {
+  if warnings.for_order(@game, earlier) is some(danger) {
     @held_back = Preview { game: earlier, moves: copy @moves[..kept], outcome }
     return :warned(danger)
   }

@@ -1,3 +1,4 @@
+import ./forecast { freeze_decade }
 import ./jobs { Plan }
 import ./light
 import ./solar { Orbit, Percent, Tilt }

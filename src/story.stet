@@ -2,10 +2,11 @@
 import ./game { Ending, Game, Order, Record, catches_enough, year_of }
 import ./history
 import ./news
-import ./session { Remedy, Warning }
+import ./remedies { Remedy }
 import ./solar { Ring }
 import ./transport
 import ./units
+import ./warnings { Warning }
 
 pub const opening = """
   A SHELL FOR THE SUN
