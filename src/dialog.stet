@@ -2,9 +2,10 @@
 import ./commands { Command, Mistake, Report }
 import ./game { Game, Order }
 import ./history
+import ./moves { Cue }
 import ./news
 import ./reports
-import ./session { Cue, Outcome, Session }
+import ./session { Outcome, Session }
 import ./story
 
 pub type Dialog { session: Session }

@@ -1,7 +1,7 @@
 // Groups a game's moves into the steps that the player took, and writes them as lines that replay
 // them.
 import ./game { Order, year_of }
-import ./session { Move }
+import ./moves { Move, decades_in }
 import ./solar { Ring }
 
 // The first of the moves was made in the decade numbered `start`.
@@ -28,16 +28,16 @@ pub fn before_last_step(moves: [Move]) -> Size { moves.find_last_where(begins_st
 
 // How many of the moves came before this decade began, which the game has reached.
 pub fn before_decade(moves: [Move], decade: Int) -> Size {
-  proved require 0 <= decade <= session.decades_in(moves)
+  proved require 0 <= decade <= decades_in(moves)
 
   // It keeps every earlier decade, and none of the orders given in this one.
-  claim result <= moves.size and session.decades_in(moves[..result]) == decade
+  claim result <= moves.size and decades_in(moves[..result]) == decade
   claim result == 0 or moves[result - 1].action == :next_decade
 
   var kept = 0, passed = 0
   while passed < decade {
     // `passed` counts the decades among the moves that are kept so far.
-    invariant 0 <= kept <= moves.size and passed == session.decades_in(moves[..kept])
+    invariant 0 <= kept <= moves.size and passed == decades_in(moves[..kept])
     invariant passed < decade
       or (passed == decade and (kept == 0 or moves[kept - 1].action == :next_decade))
 

@@ -6,7 +6,8 @@ import ./game { Game, Order }
 import ./jobs { Plan }
 import ./light { Sunlight }
 import ./matter { Place, Shipment }
-import ./session { Action, Session }
+import ./moves { Action }
+import ./session { Session }
 import ./solar { Body, Orbit, Ring, Tilt }
 import ./story
 import ./warnings { Warning }

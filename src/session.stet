@@ -2,11 +2,10 @@
 // the player has been warned. The game can't be changed except through this module.
 import ./forecast { after_order, decade_later, with_no_more_launches }
 import ./game { Game, Order, Record, last_decade }
+import ./moves { Action, Cue, Move, replay, replayed, replays_as_far_as }
 import ./remedies { saves_home }
 import ./solar { Ring }
 import ./warnings { Warning, is_past_stopping, is_true, is_worse }
-
-pub type Action = order(Order) | next_decade
 
 // The game after its decades are played one at a time, until this one begins, or the game is over,
 // or the next needs a warning.
@@ -23,74 +22,6 @@ pub type Outcome =
   | obeyed(Order)
   | advanced(Record)
   | went_back(removed: List<Move>)
-
-// What set a move off.
-pub type Cue =
-  | command
-  | yes
-  // The `next` or `until` that played the decade before it.
-  | same_wait
-  // An `until` that played the decade before it, after which `next` would have paused.
-  | skipped_pause
-
-// An order that was carried out, or one decade that was played.
-pub data Move { action: Action, cue: Cue }
-
-// The game after a move, unless a player couldn't make it there just so: the game is over, the
-// order is refused, or it has a `yes` that it doesn't need or lacks one that it does.
-spec fn after_move(game: Game, move: Move) -> Game? {
-  if game.ending() is not none { return none }
-  match move.action {
-    :order(order) => {
-      after = try after_order(game, order)
-      if (move.cue == :yes) == is_worse(game, after) { after } else { none }
-    }
-    :next_decade => {
-      after = try decade_later(game)
-      if (move.cue == :yes) == is_past_stopping(after) { after } else { none }
-    }
-  }
-}
-
-// The game that these moves give, if they're made in a new one.
-spec fn replayed(moves: [Move]) -> Game? {
-  claim if result is some(game) { game.decade == decades_in(moves) }
-
-  last = moves.last() else return Game.new()
-  after_move(try replayed(moves[..moves.size - 1]), last)
-}
-
-pub spec fn decades_in(moves: [Move]) -> Int { moves.count(move => move.action == :next_decade) }
-
-// Moves that can be replayed can be as far as any one of them, where the game isn't over yet.
-proof fn replays_as_far_as(moves: [Move], index: Int) {
-  require replayed(moves) is not none, 0 <= index < moves.size
-  claim replayed(moves[..index]) is some(game)
-    and game.ending() is none
-    and after_move(game, moves[index]) is some(after)
-    and replayed(moves[..index + 1]) == after
-
-  if index < moves.size - 1 { replays_as_far_as(moves[..moves.size - 1], index) }
-}
-
-// Playing the moves again is quick, and saves keeping a copy of the game for each.
-fn replay(moves: [Move]) -> Game {
-  proved require replayed(moves) is not none
-  claim replayed(moves) == result
-
-  var game = Game.new()
-  for done, move in moves {
-    invariant replayed(moves[..done]) == game
-
-    proof replays_as_far_as(moves, done)
-    match move.action {
-      :order(order) => game.obey(order) catch _ { panic("it was carried out before") }
-      :next_decade => _ = game.advance()
-    }
-  }
-
-  game
-}
 
 // The game and its moves as an action would leave them.
 data Preview { game: Game, moves: List<Move>, outcome: Outcome }
