@@ -193,7 +193,7 @@ fn Dialog.describe(self, outcome: Outcome, before: Game) -> Text {
   claim if outcome is :warned(_) { result.starts_with("WARNING: ") }
 
   match outcome {
-    :warned(warning) => story.warning(warning, @session.darkest_ring())
+    :warned(warning) => story.warning_text(warning)
     :obeyed(order) => story.acknowledgment(order, @session.game)
     :advanced(record) => story.chronicle(record, before, @session.game)
     :went_back(removed) => "Taken back:\n{history.transcript(removed, @session.game.decade)}"

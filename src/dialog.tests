@@ -150,7 +150,7 @@ test "doing just what any warning advises saves home, whatever is planned" (
     if reply.contains("To save home, ") {
       var heedful = copy dialog
       heedful.follow(between(reply, "To save home, ", " Type `yes`"))
-      expect forecast.freeze_decade(heedful.session.game) is none
+      expect forecast.coming_freeze(heedful.session.game) is none
     }
 
     _ = dialog.answer(:yes)

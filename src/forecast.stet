@@ -1,5 +1,6 @@
 // What becomes of a game that's left to run. A forecast plays the real game, so it can't disagree
 // with what then happens.
+import ./aftermath { Freeze }
 import ./game { Game, Order, last_decade }
 
 // The game after one more decade, unless it's over. Only claims use this.
@@ -54,15 +55,17 @@ fn final_game(game: Game) -> Game {
   future
 }
 
-// When home freezes, if the game is left to run. That may be after it has ended.
-pub fn freeze_decade(game: Game) -> Int? {
-  claim if game.is_frozen() { result == game.decade }
+// How home freezes, if the game is left to run. That may be after it has ended.
+pub fn coming_freeze(game: Game) -> Freeze? {
+  claim if game.is_frozen() { result?.decade == game.decade }
 
   // It sees every freeze that's coming, in the right decade, and none that isn't.
-  claim result == doom(game)
+  claim result?.decade == doom(game)
 
   future = final_game(game)
-  if future.is_frozen() { future.decade } else { future.aftermath().freeze()?.decade }
+  if not future.is_frozen() { return future.aftermath().freeze() }
+  record = future.last_record else panic("it takes a decade to freeze home")
+  Freeze { decade: future.decade, sunlight: record.sunlight }
 }
 
 // The game as it stands, and then at each decade's end until it's over, if it's left to run.

@@ -101,8 +101,8 @@ pub fn meets_goal(sunlight: Sunlight) -> Bool {
   catches_enough(sunlight) and not climate.is_frozen(climate.settles_at(sunlight.at_home()))
 }
 
-// What happened in a decade.
-pub data Record { supply: Int, split: Split, shifts: List<Shift>, worn: Int }
+// What happened in a decade, and the sunlight that it ran under.
+pub data Record { sunlight: Sunlight, supply: Int, split: Split, shifts: List<Shift>, worn: Int }
 
 // Plays one decade, under the sunlight that it begins with.
 pub fn Game.advance(edit self) -> Record {
@@ -169,7 +169,7 @@ pub fn Game.advance(edit self) -> Record {
   @matter.deliver(@decade)
   prove jobs.launching_energy(undelivered, @matter, @decade) == 0
   @most_captured = max(@most_captured, @sunlight().captured())
-  record = Record { supply, split: @split, shifts, worn }
+  record = Record { sunlight, supply, split: @split, shifts, worn }
   @last_record = record
   @has_changed_course = false
   record

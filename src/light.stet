@@ -215,3 +215,8 @@ pub fn Sunlight.shade_on_home(self, ring: Ring) -> Daylight {
   index = ring.index()
   (if index == 0 { full_daylight } else { @daylight[index - 1] }) - @daylight[index]
 }
+
+// The ring that takes the most of home's daylight.
+pub fn Sunlight.darkest_ring(self) -> Ring {
+  solar.rings.max_by(ring => @shade_on_home(ring)) else panic("there are rings")
+}

@@ -433,10 +433,10 @@ fn World.check_advice(self, warning: Str) {
   expect warning.contains(" now and every decade,") == (needs_scrapping and not is_once_enough)
 }
 
-// The waiting warning names this freeze's year, and the ring that's most to blame for it.
-fn Session.checked_text(self, warning: Warning, freeze: Freeze) -> Text {
-  (sunlight, blamed) = (Sunlight.through(freeze.collectors), @darkest_ring())
-  text = story.warning(warning, blamed)
+// The warning names this freeze's year, and the ring that's most to blame for it.
+fn checked_text(warning: Warning, freeze: Freeze) -> Text {
+  (sunlight, blamed) = (Sunlight.through(freeze.collectors), warning.blamed)
+  text = story.warning_text(warning)
   expect text.contains(" in {2100 + 10 * freeze.decade}")
   expect all_rings.all(ring => sunlight.shade_on_home(ring) <= sunlight.shade_on_home(blamed))
   text
@@ -448,7 +448,7 @@ fn Session.insist(edit self, action: Action) {
   outcome = @attempt(action) catch _ { return }
   expect @awaits_answer() == (expected is not none)
   if outcome is :warned(warning) and expected is some(freeze) {
-    text = @checked_text(warning, freeze)
+    text = checked_text(warning, freeze)
     if action == :next_decade { World.of(@game).check_advice(text) }
     _ = @confirm()
   }
@@ -534,7 +534,7 @@ test "going back is warned of just when the plain version has a new or nearer fr
     expected = World.of(session.game).freeze_brought_on_by(World.of(earlier.game))
     expect returned.awaits_answer() == (expected is not none)
     if outcome is :warned(warning) and expected is some(freeze) {
-      _ = returned.checked_text(warning, freeze)
+      _ = checked_text(warning, freeze)
       expect returned.game == session.game
       _ = returned.confirm()
     }

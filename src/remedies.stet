@@ -1,5 +1,5 @@
 // Finds the mildest orders that would still save home from a freeze that's coming.
-import ./forecast { after_order, doom, doom_if_stopped, freeze_decade, with_no_more_launches }
+import ./forecast { after_order, coming_freeze, doom, doom_if_stopped, with_no_more_launches }
 import ./game { Game, last_decade }
 import ./solar { Ring }
 
@@ -75,7 +75,7 @@ pub fn mildest(game: Game) -> Remedy {
   claim is_remedy(result, game)
 
   halted = with_no_more_launches(game)
-  if freeze_decade(halted) is none {
+  if coming_freeze(halted) is none {
     return if ring_to_stop(game) is some(ring) { :stop(ring) } else { :stop_all }
   }
 
@@ -87,8 +87,8 @@ pub fn mildest(game: Game) -> Remedy {
     _ = future.advance()
   }
 
-  if freeze_decade(future) is not none { return :too_late }
-  if freeze_decade(with_every_ring_scrapped(halted)) is none {
+  if coming_freeze(future) is not none { return :too_late }
+  if coming_freeze(with_every_ring_scrapped(halted)) is none {
     :scrap_once
   } else {
     :keep_scrapping
@@ -109,7 +109,7 @@ fn ring_to_stop(game: Game) -> Ring? {
 
     var stopped = copy game
     stopped.obey(:stop(plan.ring)) catch _ { panic("the ring is planned") }
-    if freeze_decade(stopped) is none { return plan.ring }
+    if coming_freeze(stopped) is none { return plan.ring }
   }
 
   none

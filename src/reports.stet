@@ -52,7 +52,8 @@ fn home_summary(game: Game) -> Text {
 
 pub fn freeze_notice(game: Game) -> Text? {
   if game.is_frozen() { return none }
-  "DANGER: On your present orders, home freezes in {year_of(try forecast.freeze_decade(game))}."
+  freeze = try forecast.coming_freeze(game)
+  "DANGER: On your present orders, home freezes in {year_of(freeze.decade)}."
 }
 
 // Lists the planets that have factories or ore, or factories on the way.

@@ -1,10 +1,9 @@
 // Stands between the player and the game, and holds back whatever would freeze the home world until
 // the player has been warned. The game can't be changed except through this module.
-import ./forecast { after_order, decade_later, with_no_more_launches }
+import ./forecast { after_order, decade_later }
 import ./game { Game, Order, Record, last_decade }
 import ./moves { Action, Cue, Move, replay, replayed, replays_as_far_as }
 import ./remedies { saves_home }
-import ./solar { Ring }
 import ./warnings { Warning, is_past_stopping, is_true, is_worse }
 
 // The game after its decades are played one at a time, until this one begins, or the game is over,
@@ -56,28 +55,6 @@ spec fn Session.proposed_moves(self) -> [Move] {
   if @held_back is some(preview) { preview.moves } else { @moves }
 }
 
-// The ring that takes the most of home's light in the decade whose freeze is being warned of.
-pub fn Session.darkest_ring(self) -> Ring {
-  require @awaits_answer()
-
-  preview = @held_back else never
-  var future = preview.game
-  if preview.outcome is :advanced(_) { future = with_no_more_launches(future) }
-
-  // A decade runs under the light that it begins with. The one that's held back may be the last.
-  var sunlight = @game.sunlight()
-  while future.ending() is none {
-    sunlight = future.sunlight()
-    _ = future.advance()
-  }
-
-  if not future.is_frozen() {
-    sunlight = (future.aftermath().freeze() else panic("a freeze was warned of")).sunlight
-  }
-
-  solar.rings.max_by(ring => sunlight.shade_on_home(ring)) else panic("there are rings")
-}
-
 // Takes the action, unless it draws a warning. Either way, it drops one that was held back earlier.
 // allow(slow-guard): the forecast judges the ending of every decade anyway.
 pub fn Session.attempt(edit self, action: Action, cue: Cue = :command) -> Outcome {
@@ -120,13 +97,13 @@ pub fn Session.attempt(edit self, action: Action, cue: Cue = :command) -> Outcom
   claim if succeeds and result is :warned(warning) { is_true(warning, old @game, @proposed()) }
 
   // Whatever a warning says will save home does so, from the game as it now stands.
-  claim if succeeds and result is :warned(:past_stopping(_, remedy)) {
+  claim if succeeds and result is :warned(warning) and warning.danger is :past_stopping(_, remedy) {
     remedy == :too_late or saves_home(remedy, @game)
   }
 
   @held_back = none
   var after = copy @game
-  (outcome, warning) = match action {
+  (outcome, drawn) = match action {
     :order(order) => {
       after.obey(order)
       (Outcome.obeyed(order), warnings.for_order(@game, after))
@@ -137,9 +114,9 @@ pub fn Session.attempt(edit self, action: Action, cue: Cue = :command) -> Outcom
     }
   }
 
-  if warning is some(danger) {
+  if drawn is some(warning) {
     @held_back = Preview { game: after, moves: @moves + [Move { action, cue: :yes }], outcome }
-    return :warned(danger)
+    return :warned(warning)
   }
 
   @game = after
@@ -162,16 +139,16 @@ pub fn Session.go_back(edit self, kept: Size) -> Outcome {
   // It's warned of just as an order is.
   claim (result is :warned(_)) == is_worse(old @game, @proposed())
   claim if result is :warned(warning) {
-    warning is not :past_stopping(_, _) and is_true(warning, old @game, @proposed())
+    warning.danger is not :past_stopping(_, _) and is_true(warning, old @game, @proposed())
   }
 
   proof replays_as_far_as(@moves, kept)
   @held_back = none
   earlier = replay(@moves[..kept])
   outcome = Outcome.went_back(copy @moves[kept..])
-  if warnings.for_order(@game, earlier) is some(danger) {
+  if warnings.for_order(@game, earlier) is some(warning) {
     @held_back = Preview { game: earlier, moves: copy @moves[..kept], outcome }
-    return :warned(danger)
+    return :warned(warning)
   }
 
   @game = earlier

@@ -1,7 +1,8 @@
-import ./forecast { freeze_decade }
+import ./forecast { coming_freeze }
 import ./jobs { Plan }
 import ./light
-import ./solar { Orbit, Percent, Tilt }
+import ./solar { Orbit, Percent, Ring, Tilt }
+import ./warnings { Danger }
 import ./works { Split }
 
 fn build(orbit: Orbit, tilt: Tilt, percent: Percent = 100) -> Action {
@@ -9,9 +10,9 @@ fn build(orbit: Orbit, tilt: Tilt, percent: Percent = 100) -> Action {
 }
 
 // Lets decades pass until one draws a warning, or the game ends.
-fn Session.run(edit self) -> Warning? {
+fn Session.run(edit self) -> Danger? {
   while @game.ending() is none {
-    if @attempt(:next_decade) is :warned(warning) { return warning }
+    if @attempt(:next_decade) is :warned(warning) { return warning.danger }
   }
 
   none
@@ -19,13 +20,14 @@ fn Session.run(edit self) -> Warning? {
 
 fn on_course_to_freeze() -> Session {
   var session = Session.new()
-  expect session.attempt(build(:au_0_3, :flat)) is :warned(:brings_freeze(_))
+  expect session.attempt(build(:au_0_3, :flat))
+    is :warned(Warning { danger: :brings_freeze(_), .. })
   expect session.confirm() is some(:obeyed(_))
   session
 }
 
 // The claims show that only a yes can bring on a freeze. This shows that none is coming at first.
-expect freeze_decade(Game.new()) is none
+expect coming_freeze(Game.new()) is none
 
 test "a ring that home can live with draws no warning" {
   var session = Session.new()
@@ -46,14 +48,15 @@ test "a warning blames the ring that shades home, whichever order brought it on"
   var session = Session.new()
   expect session.attempt(build(:au_0_3, :by_90)) is :obeyed(_)
   expect session.attempt(build(:au_0_2, :flat)) is :obeyed(_)  // Mercury runs out before its turn.
-  expect session.attempt(:order(:send(:mercury, :venus, 50))) is :warned(:brings_freeze(_))
-  expect session.darkest_ring() == Ring { orbit: :au_0_2, tilt: :flat }
+  expect session.attempt(:order(:send(:mercury, :venus, 50)))
+      is :warned(Warning { danger: :brings_freeze(_), blamed })
+    and blamed == Ring { orbit: :au_0_2, tilt: :flat }
 }
 
 test "on course to freeze, only an order that hastens it draws another warning" {
   var session = on_course_to_freeze()
   expect session.attempt(:order(:split(Split { mining: 25, copying: 30 })))
-    is :warned(:hastens_freeze(_, _))
+    is :warned(Warning { danger: :hastens_freeze(_, _), .. })
   expect session.attempt(:order(:split(Split { mining: 40, copying: 20 }))) is :obeyed(_)
 }
 
@@ -68,7 +71,7 @@ test "stopping at the last warning saves home" {
 
 test "overruling every warning freezes home in the decade that was forecast" {
   var session = on_course_to_freeze()
-  forecast = freeze_decade(session.game)
+  forecast = coming_freeze(session.game)?.decade
   while session.run() is not none { _ = session.confirm() }
   expect session.game.ending() == :frozen
   expect forecast == session.game.decade
@@ -96,7 +99,7 @@ test "a player who never says yes can leave the game to run, and home stays warm
 fn fatal_light(take session: Session, warning: Warning) -> light.Sunlight {
   var sunlight = session.game.sunlight()
   _ = session.confirm()
-  if warning is :past_stopping(_, _) and session.game.ending() is none {
+  if warning.danger is :past_stopping(_, _) and session.game.ending() is none {
     _ = session.attempt(:order(:stop_all))
     _ = session.confirm()
   }
@@ -114,7 +117,7 @@ fn fatal_light(take session: Session, warning: Warning) -> light.Sunlight {
 // Says yes to a warning, if the action draws one, after checking which ring it blames.
 fn Session.overrule(edit self, action: Action) {
   :warned(warning) = @attempt(action) else return
-  (sunlight, blamed) = (fatal_light(self, warning), @darkest_ring())
+  (sunlight, blamed) = (fatal_light(self, warning), warning.blamed)
   expect solar.rings.all(ring => sunlight.shade_on_home(ring) <= sunlight.shade_on_home(blamed))
   _ = @confirm()
 }

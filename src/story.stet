@@ -3,7 +3,6 @@ import ./game { Ending, Game, Order, Record, catches_enough, year_of }
 import ./history
 import ./news
 import ./remedies { Remedy }
-import ./solar { Ring }
 import ./transport
 import ./units
 import ./warnings { Warning }
@@ -97,17 +96,17 @@ fn advice(remedy: Remedy) -> Text {
   }
 }
 
-pub fn warning(danger: Warning, darkest: Ring) -> Text {
+pub fn warning_text(warning: Warning) -> Text {
   claim result.starts_with("WARNING: ")
 
   // It names the year of the freeze.
-  claim match danger {
+  claim match warning.danger {
     :brings_freeze(decade) | :hastens_freeze(_, decade) | :past_stopping(decade, _) => {
       result.contains("{2100 + 10 * decade}")
     }
   }
 
-  forecast = match danger {
+  forecast = match warning.danger {
     :brings_freeze(decade) => "Left to run, that order freezes home in {year_of(decade)}."
     :hastens_freeze(from, to) => {
       "Left to run, that order freezes home in {year_of(to)} instead of {year_of(from)}."
@@ -117,13 +116,14 @@ pub fn warning(danger: Warning, darkest: Ring) -> Text {
     }
   }
 
-  choice = if danger is :past_stopping(_, remedy) {
+  choice = if warning.danger is :past_stopping(_, remedy) {
     "{advice(remedy)} Type `yes` to go on anyway."
   } else {
     "Type `yes` to give the order anyway, or `no` to drop it."
   }
 
-  "WARNING: {forecast}\nThe worst shade comes from the ring at {units.ring(darkest)}.\n{choice}"
+  blame = "The worst shade comes from the ring at {units.ring(warning.blamed)}."
+  "WARNING: {forecast}\n{blame}\n{choice}"
 }
 
 pub fn epilogue(ending: Ending, game: Game) -> Text {
