@@ -17,9 +17,6 @@ pub fn Dialog.greeting(self) -> Text { "{story.opening}\n\n{reports.status(@sess
 pub fn Dialog.answer(edit self, command: Command) -> Text {
   // Nothing but `yes` overrules a warning.
   claim if command is not :yes { Session.confirm never called }
-  claim if command is not :yes {
-    @session.has_overruled_warning == old @session.has_overruled_warning
-  }
 
   // An order, a wait or an undo that's held back is answered with a warning.
   claim if command is :order(_) | :next(_) | :undo and @session.awaits_answer() {

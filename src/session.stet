@@ -28,11 +28,12 @@ data Preview { game: Game, moves: List<Move>, outcome: Outcome }
 pub type Session {
   pub readonly game: Game,
   pub readonly moves: List<Move> = [],
-  pub readonly has_overruled_warning: Bool = false,
   held_back: Preview? = none,
 }
-  // Home never freezes unless the player has said yes to a warning.
-  claim if @game.is_frozen() { @has_overruled_warning }
+  // Nothing but a yes freezes home, however many warnings were overruled before.
+  claim every method except [confirm] {
+    if @game.is_frozen() { (old @game).is_frozen() }
+  }
 
   // Nothing but a yes brings on a freeze, or brings one nearer.
   claim every method except [confirm] { not is_worse(old @game, @game) }
@@ -42,7 +43,11 @@ pub type Session {
   claim replayed(@moves) == @game
   claim if @held_back is some(preview) { replayed(preview.moves) == preview.game }
 
-pub fn Session.new() -> Session { Session { game: Game.new() } }
+pub fn Session.new() -> Session {
+  claim not result.game.is_frozen()
+
+  Session { game: Game.new() }
+}
 
 pub fn Session.awaits_answer(self) -> Bool { @held_back is not none }
 
@@ -61,7 +66,6 @@ pub fn Session.attempt(edit self, action: Action, cue: Cue = :command) -> Outcom
   proved require cue != :yes
   proved require @game.decade < last_decade and @game.ending() is none
   require @game.ending() is none  // This one runs, which tells the prover that `ending` returns.
-  claim @has_overruled_warning == old @has_overruled_warning
   claim @awaits_answer() == (succeeds and result is :warned(_))
   claim if fails or result is :warned(_) { identical(@game, old @game) and @moves == old @moves }
 
@@ -72,10 +76,7 @@ pub fn Session.attempt(edit self, action: Action, cue: Cue = :command) -> Outcom
       and @proposed_moves() == old @moves + [move]
   }
 
-  // However many warnings were overruled before, the step that freezes home needs its own yes.
-  claim if @game.is_frozen() { (old @game).is_frozen() }
-
-  // So does the one that ends the game with home doomed.
+  // The step that ends the game with home doomed needs its own yes.
   claim @game.ending() is not some(:doomed(_))
 
   // What's taken or held back is the action that was asked for.
@@ -128,7 +129,6 @@ pub fn Session.attempt(edit self, action: Action, cue: Cue = :command) -> Outcom
 // way, it drops an action that was held back earlier.
 pub fn Session.go_back(edit self, kept: Size) -> Outcome {
   require kept < @moves.size
-  claim @has_overruled_warning == old @has_overruled_warning
   claim @awaits_answer() == (result is :warned(_))
   claim if result is :warned(_) { identical(@game, old @game) and @moves == old @moves }
 
@@ -166,7 +166,6 @@ pub fn Session.confirm(edit self) -> Outcome? {
   Preview { game, moves, outcome } = try @held_back.take()
   @game = game
   @moves = moves
-  @has_overruled_warning = true
   outcome
 }
 
