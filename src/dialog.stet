@@ -1,9 +1,9 @@
 // Answers each of the player's commands with text. It uses no ports.
 import ./commands { Command, Mistake, Report }
+import ./depletion
 import ./game { Game, Order }
 import ./history
 import ./moves { Cue }
-import ./news
 import ./reports
 import ./session { Outcome, Session }
 import ./story
@@ -159,7 +159,7 @@ fn Dialog.pass_time(edit self, decades: Int, can_pause: Bool) -> Text {
       return lines.join("\n") + @closing(outcome)
     }
 
-    calls_for_pause = news.calls_for_pause(before, @session.game)
+    calls_for_pause = depletion.calls_for_pause(before, @session.game)
     if calls_for_pause and can_pause {
       return "{lines.join("\n")}\nPaused early, in case you have new orders.{@closing(outcome)}"
     }

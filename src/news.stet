@@ -1,5 +1,6 @@
 // Notices what a decade changed, and what's holding growth back.
 import ./climate { climate_at }
+import ./depletion
 import ./game { Game, Record, catches_enough, meets_goal }
 import ./matter { Matter }
 import ./solar { Body, sun_output }
@@ -40,14 +41,10 @@ fn has_landing(before: Game, after: Game, body: Body) -> Bool {
 }
 
 fn planet_headline(before: Game, after: Game, body: Body) -> Text? {
-  (had, has) = (before.matter.at(:rock(body)), after.matter.at(:rock(body)))
-  if has == 0 and had > 0 { return "{body.title} is gone." }
-  if has < body.rock / 2 <= had { "More than half of {body.title} is gone." } else { none }
-}
-
-// A planet that's running out needs new orders, so a long wait shouldn't rush past that.
-pub fn calls_for_pause(before: Game, after: Game) -> Bool {
-  Body.all.any(body => planet_headline(before, after, body) is not none)
+  match try depletion.between(before, after, body) {
+    :half_gone => "More than half of {body.title} is gone."
+    :gone => "{body.title} is gone."
+  }
 }
 
 pub fn advice(game: Game) -> List<Text> {

@@ -1,4 +1,5 @@
 import ./commands
+import ./depletion { calls_for_pause }
 import ./jobs { Plan }
 import ./solar { Percent, Ring }
 import ./works { Split }

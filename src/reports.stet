@@ -1,6 +1,7 @@
 // The reports that the player can ask for.
 import unicode
 import ./climate
+import ./depletion
 import ./forecast
 import ./game { Game, Record, catches_enough, goal_percent, last_decade, power_supply, year_of }
 import ./jobs
@@ -301,7 +302,7 @@ fn planets_running_out(games: [Game]) -> List<Text> {
   for index in 1..games.size {
     for body in Body.all {
       (before, after) = (games[index - 1], games[index])
-      if before.matter.at(:rock(body)) > 0 and after.matter.at(:rock(body)) == 0 {
+      if depletion.between(before, after, body) == :gone {
         lines.push("{body.title} runs out in {year_of(after.decade)}.")
       }
     }
