@@ -1,9 +1,7 @@
 // Answers each of the player's commands with text. It uses no ports.
 import ./commands { Command, Mistake, Report }
-import ./depletion
 import ./game { Game, Order }
 import ./history
-import ./moves { Cue }
 import ./reports
 import ./session { Outcome, Session }
 import ./story
@@ -130,7 +128,7 @@ fn Dialog.pass_time(edit self, decades: Int, can_pause: Bool) -> Text {
   }
 
   if @session.game.ending() is not none { return @refuse_after_ending() }
-  var lines = List<Text>(), cue = Cue.command
+  var lines = List<Text>()
   loop {
     invariant @session.game.decade == (old @session.game).decade + lines.size
     invariant if decades > 0 {
@@ -140,7 +138,9 @@ fn Dialog.pass_time(edit self, decades: Int, can_pause: Bool) -> Text {
     }
 
     before = copy @session.game
-    outcome = @session.attempt(:next_decade, cue) catch _ { panic("only an order can be refused") }
+    outcome = @session.attempt(:next_decade, continues_step: not lines.is_empty()) catch _ {
+      panic("only an order can be refused")
+    }
 
     text = @describe(outcome, before)
     if outcome is :warned(_) {
@@ -159,12 +159,9 @@ fn Dialog.pass_time(edit self, decades: Int, can_pause: Bool) -> Text {
       return lines.join("\n") + @closing(outcome)
     }
 
-    calls_for_pause = depletion.calls_for_pause(before, @session.game)
-    if calls_for_pause and can_pause {
+    if can_pause and @session.moves.last()?.calls_for_pause == true {
       return "{lines.join("\n")}\nPaused early, in case you have new orders.{@closing(outcome)}"
     }
-
-    cue = if calls_for_pause { :skipped_pause } else { :same_wait }
   }
 }
 

@@ -13,7 +13,7 @@ pub fn transcript(moves: [Move], start: Int) -> Text {
       :next_decade => wait_line(step, decade)
     })
 
-    if step[0].cue == :yes { lines.push("yes") }
+    if step[0].needed_yes { lines.push("yes") }
     if step[0].action == :next_decade {
       decade += step.size
       lines.push("# {year_of(decade)}")
@@ -48,7 +48,7 @@ pub fn before_decade(moves: [Move], decade: Int) -> Size {
   kept
 }
 
-fn begins_step(move: Move) -> Bool { move.cue is :command | :yes }
+fn begins_step(move: Move) -> Bool { not move.continues_step }
 
 fn steps(moves: [Move]) -> List<[Move]> {
   var found = List<[Move]>(), start = 0
@@ -62,9 +62,9 @@ fn steps(moves: [Move]) -> List<[Move]> {
 }
 
 // `next` would stop short at a pause, so only `until` replays a wait that went through one. A pause
-// before its first decade doesn't count, which is where `back` may have cut it.
+// after its last decade doesn't count, since the wait ends there anyway.
 fn wait_line(step: [Move], start: Int) -> Text {
-  if step[1..].any(move => move.cue == :skipped_pause) {
+  if step[..step.size - 1].any(move => move.calls_for_pause) {
     "until {year_of(start + step.size)}"
   } else {
     "next {step.size}"

@@ -5,17 +5,16 @@ import ./warnings { is_past_stopping, is_worse }
 
 pub type Action = order(Order) | next_decade
 
-// What set a move off.
-pub type Cue =
-  | command
-  | yes
-  // The `next` or `until` that played the decade before it.
-  | same_wait
-  // An `until` that played the decade before it, after which `next` would have paused.
-  | skipped_pause
-
 // An order that was carried out, or one decade that was played.
-pub data Move { action: Action, cue: Cue }
+pub data Move {
+  action: Action,
+  // It drew a warning, which the player overruled.
+  needed_yes: Bool,
+  // It's a later decade of a `next` or an `until`, so it's in the same step as the move before it.
+  continues_step: Bool,
+  // A planet ran low in this decade, so `next` pauses after it.
+  calls_for_pause: Bool,
+}
 
 // The game after a move, unless a player couldn't make it there just so: the game is over, the
 // order is refused, or it has a `yes` that it doesn't need or lacks one that it does.
@@ -24,11 +23,11 @@ spec fn after_move(game: Game, move: Move) -> Game? {
   match move.action {
     :order(order) => {
       after = try after_order(game, order)
-      if (move.cue == :yes) == is_worse(game, after) { after } else { none }
+      if move.needed_yes == is_worse(game, after) { after } else { none }
     }
     :next_decade => {
       after = try decade_later(game)
-      if (move.cue == :yes) == is_past_stopping(after) { after } else { none }
+      if move.needed_yes == is_past_stopping(after) { after } else { none }
     }
   }
 }

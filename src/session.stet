@@ -1,8 +1,9 @@
 // Stands between the player and the game, and holds back whatever would freeze the home world until
 // the player has been warned. The game can't be changed except through this module.
+import ./depletion
 import ./forecast { after_order, decade_later }
 import ./game { Game, Order, Record, last_decade }
-import ./moves { Action, Cue, Move, replay, replayed, replays_as_far_as }
+import ./moves { Action, Move, replay, replayed, replays_as_far_as }
 import ./remedies { saves_home }
 import ./warnings { Warning, is_past_stopping, is_true, is_worse }
 
@@ -62,8 +63,7 @@ spec fn Session.proposed_moves(self) -> [Move] {
 
 // Takes the action, unless it draws a warning. Either way, it drops one that was held back earlier.
 // allow(slow-guard): the forecast judges the ending of every decade anyway.
-pub fn Session.attempt(edit self, action: Action, cue: Cue = :command) -> Outcome {
-  proved require cue != :yes
+pub fn Session.attempt(edit self, action: Action, continues_step: Bool = false) -> Outcome {
   proved require @game.decade < last_decade and @game.ending() is none
   require @game.ending() is none  // This one runs, which tells the prover that `ending` returns.
   claim @awaits_answer() == (succeeds and result is :warned(_))
@@ -115,13 +115,21 @@ pub fn Session.attempt(edit self, action: Action, cue: Cue = :command) -> Outcom
     }
   }
 
+  // A decade that's held back becomes a step of its own.
+  move = Move {
+    action,
+    needed_yes: drawn is not none,
+    continues_step: continues_step and drawn is none,
+    calls_for_pause: depletion.calls_for_pause(@game, after),
+  }
+
   if drawn is some(warning) {
-    @held_back = Preview { game: after, moves: @moves + [Move { action, cue: :yes }], outcome }
+    @held_back = Preview { game: after, moves: @moves + [move], outcome }
     return :warned(warning)
   }
 
   @game = after
-  @moves.push(Move { action, cue })
+  @moves.push(move)
   outcome
 }
 
