@@ -6,12 +6,14 @@ import ./works { Split }
 
 pub type Report = status | light | home | transit | energy | mass | history | atlas | help
 
+pub type Count = Int where it >= 1
+
 pub type Command =
   | order(Order)
-  | next(decades: Int)
+  | next(decades: Count)
   | until(Decade)
   | show(Report)
-  | ahead(decades: Int)
+  | ahead(decades: Count)
   | undo
   | back(Decade)
   | yes

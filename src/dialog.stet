@@ -1,6 +1,6 @@
 // Answers each of the player's commands with text. It uses no ports.
-import ./commands { Command, Mistake, Report }
-import ./game { Game, Order }
+import ./commands { Command, Count, Mistake, Report }
+import ./game { Decade, Game, Order }
 import ./history
 import ./reports
 import ./session { Outcome, Session }
@@ -70,13 +70,10 @@ pub fn Dialog.answer(edit self, command: Command) -> Text {
   }
 
   match command {
+    :order(_) | :next(_) | :until(_) if @session.game.ending() is not none => @refuse_after_ending()
     :order(order) => @give(order)
-    :next(decades) => @pass_time(decades, can_pause: true)
-    :until(decade) => {
-      if @session.game.ending() is not none { return @refuse_after_ending() }
-      if decade <= @session.game.decade { return Mistake.until_usage.message }
-      @pass_time(decade - @session.game.decade, can_pause: false)
-    }
+    :next(decades) => @next(decades)
+    :until(decade) => @until(decade)
     :show(report) => @show(report)
     :ahead(decades) => reports.ahead(@session.game, decades)
     :yes => {
@@ -107,62 +104,69 @@ fn Dialog.refuse_after_ending(edit self) -> Text {
 }
 
 fn Dialog.give(edit self, order: Order) -> Text {
+  proved require @session.game.ending() is none
   claim if @session.awaits_answer() { result.contains("WARNING: ") }
 
-  if @session.game.ending() is not none { return @refuse_after_ending() }
   before = @session.game
   outcome = @session.attempt(:order(order)) catch refusal { return refusal.message }
   @describe(outcome, before) + @closing(outcome)
 }
 
-// Stops early at a warning, at the end of the game, or, if it can pause, when a planet is running
-// out.
-fn Dialog.pass_time(edit self, decades: Int, can_pause: Bool) -> Text {
-  spec goal = (old @session.game).decade + decades
+// Plays this many decades, but pauses when a planet is running out.
+fn Dialog.next(edit self, decades: Count) -> Text {
+  proved require @session.game.ending() is none
   claim if @session.awaits_answer() { result.contains("WARNING: ") }
-  claim if decades > 0 and not can_pause {
-    @session.game == session.played_until(old @session.game, goal)
-      and @session.game.decade <= goal
-      and @session.awaits_answer()
-        == (@session.game.decade < goal and @session.game.ending() is none)
-  }
 
-  if @session.game.ending() is not none { return @refuse_after_ending() }
-  var lines = List<Text>()
+  var chronicle = List<Text>()
   loop {
-    invariant @session.game.decade == (old @session.game).decade + lines.size
-    invariant if decades > 0 {
-      lines.size < decades
-        and session.played_until(@session.game, goal)
-          == session.played_until(old @session.game, goal)
-    }
+    invariant @session.game.ending() is none
 
-    before = copy @session.game
-    outcome = @session.attempt(:next_decade, continues_step: not lines.is_empty()) catch _ {
-      panic("only an order can be refused")
-    }
-
-    text = @describe(outcome, before)
-    if outcome is :warned(_) {
-      prove session.played_until(before, goal) == before
-      if lines.is_empty() { return text }
-      return [lines.join("\n"), reports.status(@session.game), text].join("\n\n")
-    }
-
-    prove if decades > 0 {
-      session.played_until(before, goal) == session.played_until(@session.game, goal)
-    }
-
-    lines.push(text)
-    if lines.size == decades or @session.game.ending() is not none {
-      prove session.played_until(@session.game, goal) == @session.game
-      return lines.join("\n") + @closing(outcome)
-    }
-
-    if can_pause and @session.moves.last()?.calls_for_pause == true {
-      return "{lines.join("\n")}\nPaused early, in case you have new orders.{@closing(outcome)}"
+    if @play_decade(edit chronicle) is some(reply) { return reply }
+    if chronicle.size == decades { return @sum_up(chronicle) }
+    if @session.moves.last() is some(move) and move.calls_for_pause {
+      return @sum_up(chronicle + ["Paused early, in case you have new orders."])
     }
   }
+}
+
+// Plays until this decade begins, with no pauses.
+fn Dialog.until(edit self, decade: Decade) -> Text {
+  proved require @session.game.ending() is none
+
+  if decade <= @session.game.decade { return Mistake.until_usage.message }
+  var chronicle = List<Text>()
+  loop {
+    invariant @session.game.ending() is none and @session.game.decade < decade
+    invariant session.played_until(@session.game, decade)
+      == session.played_until(old @session.game, decade)
+
+    if @play_decade(edit chronicle) is some(reply) { return reply }
+    if @session.game.decade == decade { return @sum_up(chronicle) }
+  }
+}
+
+// Plays one more decade of a wait, and adds it to the wait's chronicle. If a warning or the end of
+// the game stops the wait, this returns the whole reply.
+fn Dialog.play_decade(edit self, edit chronicle: List<Text>) -> Text? {
+  proved require @session.game.ending() is none
+
+  before = copy @session.game
+  outcome = @session.attempt(:next_decade, continues_step: not chronicle.is_empty()) catch _ {
+    panic("only an order can be refused")
+  }
+
+  text = @describe(outcome, before)
+  if outcome is :warned(_) {
+    return if chronicle.is_empty() { text } else { "{@sum_up(chronicle)}\n\n{text}" }
+  }
+
+  chronicle.push(text)
+  ending = try @session.game.ending()
+  "{@sum_up(chronicle)}\n\n{story.epilogue(ending, @session.game)}"
+}
+
+fn Dialog.sum_up(self, chronicle: [Text]) -> Text {
+  "{chronicle.join("\n")}\n\n{reports.status(@session.game)}"
 }
 
 // Takes back all but the first `kept` moves.
