@@ -1,10 +1,12 @@
 // Answers each of the player's commands with text. It uses no ports.
 import ./commands { Command, Count, Mistake, Report }
-import ./game { Decade, Game, Order }
+import ./forecast { decade_later }
+import ./game { Decade, Game, Order, last_decade }
 import ./history
 import ./reports
 import ./session { Outcome, Session }
 import ./story
+import ./warnings { is_past_stopping }
 
 pub type Dialog { session: Session }
 
@@ -16,57 +18,16 @@ pub fn Dialog.answer(edit self, command: Command) -> Text {
   // Nothing but `yes` overrules a warning.
   claim if command is not :yes { Session.confirm never called }
 
-  // An order, a wait or an undo that's held back is answered with a warning.
-  claim if command is :order(_) | :next(_) | :undo and @session.awaits_answer() {
-    result.contains("WARNING: ")
-  }
-
-  // Otherwise an undo returns to an earlier game, if there is one.
-  claim if command is :undo
-      and not (old @session).awaits_answer()
-      and not @session.awaits_answer() {
-    @session.moves.is_prefix_of(old @session.moves)
-      and (@session.moves.is_empty() or @session.moves.size < (old @session.moves).size)
-  }
-
-  // `until` plays just what one decade at a time would. It never passes its year, and if it stops
-  // short with the game still on, that's for a warning.
-  claim if command is :until(decade) and decade > (old @session.game).decade {
-    @session.game == session.played_until(old @session.game, decade)
-      and @session.game.decade <= decade
-      and @session.awaits_answer()
-        == (@session.game.decade < decade and @session.game.ending() is none)
-      and (not @session.awaits_answer() or result.contains("WARNING: "))
-  }
-
-  // A year that has come already is a typing mistake, unless the game is over.
-  claim if command is :until(decade) and decade <= (old @session.game).decade {
-    if (old @session.game).ending() is none {
-      identical(self, old self)
-    } else {
-      @session.game == old @session.game and not @session.awaits_answer()
-    }
-  }
-
-  // Going back to a year that's been reached draws a warning, or else returns to its start.
-  claim if command is :back(decade) and decade <= (old @session.game).decade {
-    if @session.awaits_answer() {
-      result.contains("WARNING: ")
-    } else {
-      @session.game.decade == decade
-        and @session.moves.is_prefix_of(old @session.moves)
-        and @session.moves.last()?.action is not some(:order(_))
-    }
-  }
-
-  // A report changes nothing, so a warning waits through it.
-  claim if command is :show(_) | :ahead(_) { identical(self, old self) }
-  claim if command is :back(decade) and decade > (old @session.game).decade {
-    identical(self, old self)
-  }
-
-  claim if command is :no or (command is :undo and (old @session).awaits_answer()) {
-    identical(@session.game, old @session.game) and not @session.awaits_answer()
+  // Each rule is defined beside the method that carries out its command.
+  claim match command {
+    :order(_) | :next(_) => shows_any_warning(@session, result)
+    :until(decade) => is_until(decade, old @session, @session, result)
+    :no => is_no(old @session, @session)
+    :undo => is_undo(old @session, @session, result)
+    :back(decade) => is_back(decade, old @session, @session, result)
+    // A report changes nothing, so a warning waits through it.
+    :show(_) | :ahead(_) => identical(self, old self)
+    :yes | :quit => true
   }
 
   match command {
@@ -74,28 +35,20 @@ pub fn Dialog.answer(edit self, command: Command) -> Text {
     :order(order) => @give(order)
     :next(decades) => @next(decades)
     :until(decade) => @until(decade)
+    :yes => @yes()
+    :no => @no()
+    :undo => @undo()
+    :back(decade) => @back(decade)
     :show(report) => @show(report)
     :ahead(decades) => reports.ahead(@session.game, decades)
-    :yes => {
-      before = @session.game
-      outcome = @session.confirm() else return nothing_asked
-      @describe(outcome, before) + @closing(outcome)
-    }
-    :back(decade) => {
-      if decade > @session.game.decade { return Mistake.back_usage.message }
-      @go_back(history.before_decade(@session.moves, decade))
-    }
-    :undo if not @session.awaits_answer() => @go_back(history.before_last_step(@session.moves))
-    :no | :undo => {
-      if not @session.awaits_answer() { return nothing_asked }
-      @session.cancel()
-      "Dropped. Nothing has changed."
-    }
     :quit => "Goodbye."
   }
 }
 
-const nothing_asked = "There's no warning to answer."
+// Whatever is held back is answered with a warning.
+spec fn shows_any_warning(after: Session, reply: Str) -> Bool {
+  not after.awaits_answer() or reply.contains("WARNING: ")
+}
 
 // Like any other refusal, this drops a warning. One on going back may be waiting.
 fn Dialog.refuse_after_ending(edit self) -> Text {
@@ -105,7 +58,7 @@ fn Dialog.refuse_after_ending(edit self) -> Text {
 
 fn Dialog.give(edit self, order: Order) -> Text {
   proved require @session.game.ending() is none
-  claim if @session.awaits_answer() { result.contains("WARNING: ") }
+  claim shows_any_warning(@session, result)
 
   before = @session.game
   outcome = @session.attempt(:order(order)) catch refusal { return refusal.message }
@@ -115,7 +68,7 @@ fn Dialog.give(edit self, order: Order) -> Text {
 // Plays this many decades, but pauses when a planet is running out.
 fn Dialog.next(edit self, decades: Count) -> Text {
   proved require @session.game.ending() is none
-  claim if @session.awaits_answer() { result.contains("WARNING: ") }
+  claim shows_any_warning(@session, result)
 
   var chronicle = List<Text>()
   loop {
@@ -129,16 +82,42 @@ fn Dialog.next(edit self, decades: Count) -> Text {
   }
 }
 
+// The game after its decades are played one at a time, until this one begins, or the game is over,
+// or the next needs a warning.
+spec fn played_until(game: Game, decade: Int) -> Game {
+  decreases last_decade - game.decade
+
+  if game.decade >= decade { return game }
+  later = decade_later(game) else return game
+  if is_past_stopping(later) { game } else { played_until(later, decade) }
+}
+
+// `until` plays just what one decade at a time would. It never passes its year, and if it stops
+// short with the game still on, that's for a warning.
+spec fn is_until(decade: Int, before: Session, after: Session, reply: Str) -> Bool {
+  if decade > before.game.decade {
+    after.game == played_until(before.game, decade)
+      and after.game.decade <= decade
+      and after.awaits_answer() == (after.game.decade < decade and after.game.ending() is none)
+      and shows_any_warning(after, reply)
+  } else if before.game.ending() is none {
+    // A year that has come already is a typing mistake, unless the game is over.
+    identical(after, before)
+  } else {
+    after.game == before.game and not after.awaits_answer()
+  }
+}
+
 // Plays until this decade begins, with no pauses.
 fn Dialog.until(edit self, decade: Decade) -> Text {
   proved require @session.game.ending() is none
+  claim is_until(decade, old @session, @session, result)
 
   if decade <= @session.game.decade { return Mistake.until_usage.message }
   var chronicle = List<Text>()
   loop {
     invariant @session.game.ending() is none and @session.game.decade < decade
-    invariant session.played_until(@session.game, decade)
-      == session.played_until(old @session.game, decade)
+    invariant played_until(@session.game, decade) == played_until(old @session.game, decade)
 
     if @play_decade(edit chronicle) is some(reply) { return reply }
     if @session.game.decade == decade { return @sum_up(chronicle) }
@@ -167,6 +146,59 @@ fn Dialog.play_decade(edit self, edit chronicle: List<Text>) -> Text? {
 
 fn Dialog.sum_up(self, chronicle: [Text]) -> Text {
   "{chronicle.join("\n")}\n\n{reports.status(@session.game)}"
+}
+
+const nothing_asked = "There's no warning to answer."
+
+fn Dialog.yes(edit self) -> Text {
+  before = @session.game
+  outcome = @session.confirm() else return nothing_asked
+  @describe(outcome, before) + @closing(outcome)
+}
+
+// `no` drops any warning, and leaves the game as it was.
+spec fn is_no(before: Session, after: Session) -> Bool {
+  identical(after.game, before.game) and not after.awaits_answer()
+}
+
+fn Dialog.no(edit self) -> Text {
+  claim is_no(old @session, @session)
+
+  if not @session.awaits_answer() { return nothing_asked }
+  @session.cancel()
+  "Dropped. Nothing has changed."
+}
+
+// While a warning waits, `undo` is just `no`. Otherwise it draws a warning, or else returns to an
+// earlier game, if there is one.
+spec fn is_undo(before: Session, after: Session, reply: Str) -> Bool {
+  if before.awaits_answer() { return is_no(before, after) }
+  if after.awaits_answer() { return reply.contains("WARNING: ") }
+  after.moves.is_prefix_of(before.moves)
+    and (after.moves.is_empty() or after.moves.size < before.moves.size)
+}
+
+fn Dialog.undo(edit self) -> Text {
+  claim is_undo(old @session, @session, result)
+
+  if @session.awaits_answer() { @no() } else { @go_back(history.before_last_step(@session.moves)) }
+}
+
+// Going back to a year that's been reached draws a warning, or else returns to its start. A later
+// year is a typing mistake.
+spec fn is_back(decade: Int, before: Session, after: Session, reply: Str) -> Bool {
+  if decade > before.game.decade { return identical(after, before) }
+  if after.awaits_answer() { return reply.contains("WARNING: ") }
+  after.game.decade == decade
+    and after.moves.is_prefix_of(before.moves)
+    and after.moves.last()?.action is not some(:order(_))
+}
+
+fn Dialog.back(edit self, decade: Decade) -> Text {
+  claim is_back(decade, old @session, @session, result)
+
+  if decade > @session.game.decade { return Mistake.back_usage.message }
+  @go_back(history.before_decade(@session.moves, decade))
 }
 
 // Takes back all but the first `kept` moves.

@@ -7,16 +7,6 @@ import ./moves { Action, Move, replay, replayed, replays_as_far_as }
 import ./remedies { saves_home }
 import ./warnings { Warning, is_past_stopping, is_true, is_worse }
 
-// The game after its decades are played one at a time, until this one begins, or the game is over,
-// or the next needs a warning.
-pub spec fn played_until(game: Game, decade: Int) -> Game {
-  decreases last_decade - game.decade
-
-  if game.decade >= decade { return game }
-  later = decade_later(game) else return game
-  if is_past_stopping(later) { game } else { played_until(later, decade) }
-}
-
 pub type Outcome =
   | warned(Warning)
   | obeyed(Order)
