@@ -30,14 +30,15 @@ pub type Game {
   pub readonly plans: List<Plan> = [],
   pub readonly last_record: Record? = none,
   // The split or the plans have changed since the last decade, even if they've been restored.
-  pub readonly has_changed_course: Bool = false,
+  pub readonly has_changed_split_or_plans: Bool = false,
 }
   // Nothing is still in transit after it's due.
   claim every shipment in @matter.shipments { shipment.due > @decade }
 
   // A change of the split or the plans is noted, nothing else is, and only a new decade forgets it.
   claim every method except [advance] {
-    @has_changed_course == (old @has_changed_course or @split != old @split or @plans != old @plans)
+    @has_changed_split_or_plans
+      == (old @has_changed_split_or_plans or @split != old @split or @plans != old @plans)
   }
 
 pub fn Game.new() -> Game {
@@ -111,7 +112,7 @@ pub fn Game.advance(edit self) -> Record {
 
   // It leaves the orders as they were, and becomes the decade that they've stood since.
   claim @split == old @split and @plans == old @plans
-  claim @last_record == result and not @has_changed_course
+  claim @last_record == result and not @has_changed_split_or_plans
 
   // The decade has the light that the rings stop as it begins, and the reactors' power.
   claim result.supply
@@ -171,7 +172,7 @@ pub fn Game.advance(edit self) -> Record {
   @most_captured = max(@most_captured, @sunlight().captured())
   record = Record { sunlight, supply, split: @split, shifts, worn }
   @last_record = record
-  @has_changed_course = false
+  @has_changed_split_or_plans = false
   record
 }
 
@@ -229,7 +230,7 @@ pub fn Game.obey(edit self, order: Order) {
     succeeds and identical(self, Game {
       ..old self,
       plans: [],
-      has_changed_course: old @has_changed_course or not (old @plans).is_empty(),
+      has_changed_split_or_plans: old @has_changed_split_or_plans or not (old @plans).is_empty(),
     })
   }
 
@@ -263,7 +264,7 @@ pub fn Game.obey(edit self, order: Order) {
     }
   }
 
-  if @split != earlier_split or @plans != earlier_plans { @has_changed_course = true }
+  if @split != earlier_split or @plans != earlier_plans { @has_changed_split_or_plans = true }
 }
 
 fn factories_picked(matter: Matter, body: Body, percent: Percent) -> solar.Mass {

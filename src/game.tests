@@ -1,6 +1,6 @@
 import ./fixtures
+import ./hints
 import ./matter { Shipment }
-import ./news
 import ./reports
 import ./story
 
@@ -241,7 +241,7 @@ test "copying more is advised just when it can be done, on a planet with rock an
 
   is_dark = dark_ring is not none and shade.distance < body.distance
   advice = if copying < 100 and site == :working and not is_dark { " Copy more." } else { "" }
-  expect news.advice(game).last()
+  expect hints.for_game(game).last()
     == "99.9% of your energy went unused for want of factories.{advice}"
 }
 
@@ -253,10 +253,10 @@ test "factories are told to leave now just when they'd have no work if they stay
   matter.move(:ore(body), :factories(body), matter.at(:ore(body)) - ore)
 
   var game = Game { matter }
-  hints = news.advice(game)
+  lines = hints.for_game(game)
   has_work = game.advance().shifts.any(shift => shift.body == body)
-  expect hints.has("Factories on {body.title} have nothing left to mine. `send` them on.")
+  expect lines.has("Factories on {body.title} have nothing left to mine. `send` them on.")
     == not has_work
-  expect hints.has("Factories on {body.title} have only ore left. `send` them on when it runs low.")
+  expect lines.has("Factories on {body.title} have only ore left. `send` them on when it runs low.")
     == (has_work and rock == 0)
 }

@@ -4,10 +4,10 @@ import ./climate
 import ./depletion
 import ./forecast
 import ./game { Game, Record, catches_enough, goal_percent, last_decade, power_supply, year_of }
+import ./hints
 import ./jobs
 import ./light { full_daylight }
 import ./matter { Place, Shipment }
-import ./news
 import ./solar { Body, Orbit, Ring, Tilt, sun_output }
 import ./transport
 import ./units
@@ -38,7 +38,7 @@ pub fn status(game: Game) -> Text {
   if planet_table(game) is some(planets) { sections.push(planets) }
   if ring_table(game) is some(rings) { sections.push(rings) }
   if game.ending() is none {
-    var notices = news.advice(game).map(line => "Hint: {line}")
+    var notices = hints.for_game(game).map(line => "Hint: {line}")
     if freeze_notice(game) is some(notice) { notices.push(notice) }
     if not notices.is_empty() { sections.push(notices.join("\n")) }
   }

@@ -83,7 +83,7 @@ pub fn chronicle(record: Record, before: Game, after: Game) -> Text {
   text
 }
 
-fn advice(remedy: Remedy) -> Text {
+fn remedy_text(remedy: Remedy) -> Text {
   match remedy {
     :stop(ring) => "To save home, `{history.order_line(:stop(ring))}`."
     :stop_all => "To save home, `stop all`."
@@ -117,7 +117,7 @@ pub fn warning_text(warning: Warning) -> Text {
   }
 
   choice = if warning.danger is :past_stopping(_, remedy) {
-    "{advice(remedy)} Type `yes` to go on anyway."
+    "{remedy_text(remedy)} Type `yes` to go on anyway."
   } else {
     "Type `yes` to give the order anyway, or `no` to drop it."
   }
