@@ -66,17 +66,20 @@ pub fn Game.aftermath(self) -> Aftermath {
 pub type Ending =
   | won
   | frozen
-  | out_of_time
+  // Time is up, with too little of the light caught.
+  | short_of_goal
+  // Time is up with enough caught, but home would freeze if that light lasted.
+  | too_dark
   // Time is up, and home freezes in this decade of the aftermath.
   | doomed(Int)
 
 pub fn Game.ending(self) -> Ending? {
   claim (result == :frozen) == @is_frozen()
   claim if @decade == last_decade { result is not none }
-  claim if result is some(:out_of_time | :doomed(_)) { @decade == 50 }
+  claim if result is some(:short_of_goal | :too_dark | :doomed(_)) { @decade == 50 }
 
   // No ending leaves out a freeze that's still to come, or makes one up.
-  claim if result is some(:won | :out_of_time) { @aftermath().freeze() is none }
+  claim if result is some(:won | :short_of_goal | :too_dark) { @aftermath().freeze() is none }
   claim if result is some(:doomed(decade)) { @aftermath().freeze()?.decade == decade }
 
   // It's won just when no more than a tenth of the light escapes, and home is and stays unfrozen,
@@ -88,9 +91,11 @@ pub fn Game.ending(self) -> Ending? {
       and @aftermath().freeze() is none)
 
   if @is_frozen() { return :frozen }
-  if meets_goal(@sunlight()) and @aftermath().freeze() is none { return :won }
+  sunlight = @sunlight()
+  if meets_goal(sunlight) and @aftermath().freeze() is none { return :won }
   if @decade < last_decade { return none }
-  if @aftermath().freeze() is some(freeze) { :doomed(freeze.decade) } else { :out_of_time }
+  if @aftermath().freeze() is some(freeze) { return :doomed(freeze.decade) }
+  if catches_enough(sunlight) { :too_dark } else { :short_of_goal }
 }
 
 pub fn catches_enough(sunlight: Sunlight) -> Bool {

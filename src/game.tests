@@ -28,7 +28,7 @@ test "collectors spend a decade in transit, and then growth runs away" {
 
 test "a flat ring inside home's orbit freezes it, and a polar one doesn't" {
   expect played([build(flat)], last_decade).ending() == :frozen
-  expect played([build(polar)], last_decade).ending() == :out_of_time
+  expect played([build(polar)], last_decade).ending() == :short_of_goal
 }
 
 test "a new target keeps a plan's place in line" {
@@ -205,8 +205,8 @@ test "ahead gives a reason for no win just when the ending will" {
 
 test "shade that's too dark for a win dooms home only if it lasts" {
   over = nearly_a_shell(Plan { ring: Ring { orbit: :au_0_2, tilt: :flat }, percent: 29 }, 50)
-  expect over.ending() == :out_of_time
-  expect story.epilogue(:out_of_time, over) == """
+  expect over.ending() == :too_dark
+  expect story.epilogue(:too_dark, over) == """
     TIME IS UP. In 2600 the rings catch 90% of the sun's light, but that's no win,
     since home would freeze in their shade.
     """

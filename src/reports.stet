@@ -3,7 +3,7 @@ import unicode
 import ./climate
 import ./depletion
 import ./forecast
-import ./game { Game, Record, catches_enough, goal_percent, last_decade, power_supply, year_of }
+import ./game { Game, Record, goal_percent, last_decade, power_supply, year_of }
 import ./hints
 import ./jobs
 import ./light { full_daylight }
@@ -313,17 +313,14 @@ fn planets_running_out(games: [Game]) -> List<Text> {
 
 fn prospect(ended: Game) -> Text {
   year = year_of(ended.decade)
+  captured = units.share_of_sun(ended.sunlight().captured())
+  time_is_up = "Left to run, time is up in {year} with {captured} caught."
   match ended.ending() else panic("a game that's left to run ends") {
     :won => "Left to run, you win in {year}."
     :frozen => "Left to run, home freezes in {year}."
     :doomed(freeze) => "Left to run, home freezes in {year_of(freeze)}."
-    :out_of_time => {
-      sunlight = ended.sunlight()
-      captured = units.share_of_sun(sunlight.captured())
-      line = "Left to run, time is up in {year} with {captured} caught."
-      if not catches_enough(sunlight) { return line }
-      "{line}\nThat's no win, since home would freeze if that light lasted."
-    }
+    :short_of_goal => time_is_up
+    :too_dark => "{time_is_up}\nThat's no win, since home would freeze if that light lasted."
   }
 }
 

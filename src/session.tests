@@ -66,7 +66,7 @@ test "stopping at the last warning saves home" {
   expect session.run() is some(:past_stopping(_, remedy)) and remedy == :stop(flat)
   expect session.attempt(:order(each(Order.stop(flat), :stop_all))) is :obeyed(_)
   expect session.run() is none
-  expect session.game.ending() == :out_of_time
+  expect session.game.ending() == :short_of_goal
 }
 
 test "overruling every warning freezes home in the decade that was forecast" {

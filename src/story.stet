@@ -1,5 +1,5 @@
 // What the game says of its own accord: its opening, its replies and its endings.
-import ./game { Ending, Game, Order, Record, catches_enough, year_of }
+import ./game { Ending, Game, Order, Record, year_of }
 import ./history
 import ./news
 import ./remedies { Remedy }
@@ -143,11 +143,11 @@ pub fn epilogue(ending: Ending, game: Game) -> Text {
       TIME IS UP. In {year} the rings catch {captured} of the sun's light.
       Home freezes in {year_of(freeze)}, in the shade that you left behind.
       """
-    :out_of_time if catches_enough(game.sunlight()) => """
+    :too_dark => """
       TIME IS UP. In {year} the rings catch {captured} of the sun's light, but that's no win,
       since home would freeze in their shade.
       """
-    :out_of_time => """
+    :short_of_goal => """
       TIME IS UP. In {year} the rings catch {captured} of the sun's light, short of the goal.
       Home is still alive, and somebody else will finish the shell.
       """
