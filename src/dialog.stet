@@ -57,7 +57,7 @@ fn Dialog.refuse_after_ending(edit self) -> Text {
 }
 
 fn Dialog.give(edit self, order: Order) -> Text {
-  proved require @session.game.ending() is none
+  proved require @session.game.is_in_play()
   claim shows_any_warning(@session, result)
 
   before = @session.game
@@ -67,12 +67,12 @@ fn Dialog.give(edit self, order: Order) -> Text {
 
 // Plays this many decades, but pauses when a planet is running out.
 fn Dialog.next(edit self, decades: Count) -> Text {
-  proved require @session.game.ending() is none
+  proved require @session.game.is_in_play()
   claim shows_any_warning(@session, result)
 
   var chronicle = List<Text>()
   loop {
-    invariant @session.game.ending() is none
+    invariant @session.game.is_in_play()
 
     if @play_decade(edit chronicle) is some(reply) { return reply }
     if chronicle.size == decades { return @sum_up(chronicle) }
@@ -110,16 +110,23 @@ spec fn is_until(decade: Int, before: Session, after: Session, reply: Str) -> Bo
 
 // Plays until this decade begins, with no pauses.
 fn Dialog.until(edit self, decade: Decade) -> Text {
-  proved require @session.game.ending() is none
+  proved require @session.game.is_in_play()
   claim is_until(decade, old @session, @session, result)
 
   if decade <= @session.game.decade { return Mistake.until_usage.message }
   var chronicle = List<Text>()
   loop {
-    invariant @session.game.ending() is none and @session.game.decade < decade
+    invariant @session.game.is_in_play() and @session.game.decade < decade
     invariant played_until(@session.game, decade) == played_until(old @session.game, decade)
 
-    if @play_decade(edit chronicle) is some(reply) { return reply }
+    spec before = @session.game
+    last_reply = @play_decade(edit chronicle)
+    prove played_until(before, decade) == played_until(@session.game, decade)
+    prove if last_reply is not none or @session.game.decade == decade {
+      played_until(@session.game, decade) == @session.game
+    }
+
+    if last_reply is some(reply) { return reply }
     if @session.game.decade == decade { return @sum_up(chronicle) }
   }
 }
@@ -127,7 +134,17 @@ fn Dialog.until(edit self, decade: Decade) -> Text {
 // Plays one more decade of a wait, and adds it to the wait's chronicle. If a warning or the end of
 // the game stops the wait, this returns the whole reply.
 fn Dialog.play_decade(edit self, edit chronicle: List<Text>) -> Text? {
-  proved require @session.game.ending() is none
+  proved require @session.game.is_in_play()
+  claim @session.awaits_answer()
+    == (decade_later(old @session.game) is some(later) and is_past_stopping(later))
+  claim if @session.awaits_answer() {
+    identical(@session.game, old @session.game)
+      and result is some(reply)
+      and reply.contains("WARNING: ")
+  } else {
+    decade_later(old @session.game) == @session.game
+      and (result is none) == @session.game.is_in_play()
+  }
 
   before = copy @session.game
   outcome = @session.attempt(:next_decade, continues_step: not chronicle.is_empty()) catch _ {

@@ -90,6 +90,12 @@ pub fn Game.ending(self) -> Ending? {
       and climate.settles_at(light.daylight_at(@matter.collectors(), solar.home_distance)) >= 0
       and @aftermath().freeze() is none)
 
+  // Time is up short of the goal just when more than a tenth escapes.
+  claim if result is some(:short_of_goal | :too_dark) {
+    (result == :short_of_goal)
+      == (light.light_past(@matter.collectors(), solar.ring_count) > solar.sun_output / 10)
+  }
+
   if @is_frozen() { return :frozen }
   sunlight = @sunlight()
   if meets_goal(sunlight) and @aftermath().freeze() is none { return :won }
@@ -97,6 +103,8 @@ pub fn Game.ending(self) -> Ending? {
   if @aftermath().freeze() is some(freeze) { return :doomed(freeze.decade) }
   if catches_enough(sunlight) { :too_dark } else { :short_of_goal }
 }
+
+pub spec fn Game.is_in_play(self) -> Bool { @decade < last_decade and @ending() is none }
 
 pub fn catches_enough(sunlight: Sunlight) -> Bool {
   sunlight.captured() >= solar.sun_output / 100 * goal_percent

@@ -2,7 +2,7 @@
 // the player has been warned. The game can't be changed except through this module.
 import ./depletion
 import ./forecast { after_order, decade_later }
-import ./game { Game, Order, Record, last_decade }
+import ./game { Game, Order, Record }
 import ./moves { Action, Move, replay, replayed, replays_as_far_as }
 import ./remedies { saves_home }
 import ./warnings { Warning, is_past_stopping, is_true, is_worse }
@@ -54,7 +54,7 @@ spec fn Session.proposed_moves(self) -> [Move] {
 // Takes the action, unless it draws a warning. Either way, it drops one that was held back earlier.
 // allow(slow-guard): the forecast judges the ending of every decade anyway.
 pub fn Session.attempt(edit self, action: Action, continues_step: Bool = false) -> Outcome {
-  proved require @game.decade < last_decade and @game.ending() is none
+  proved require @game.is_in_play()
   require @game.ending() is none  // This one runs, which tells the prover that `ending` returns.
   claim @awaits_answer() == (succeeds and result is :warned(_))
   claim if fails or result is :warned(_) { identical(@game, old @game) and @moves == old @moves }
