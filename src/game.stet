@@ -116,7 +116,13 @@ pub fn meets_goal(sunlight: Sunlight) -> Bool {
 }
 
 // What happened in a decade, and the sunlight that it ran under.
-pub data Record { sunlight: Sunlight, supply: Int, split: Split, shifts: List<Shift>, worn: Int }
+pub data Record {
+  sunlight: Frozen<Sunlight>,
+  supply: Int,
+  split: Split,
+  shifts: List<Shift>,
+  worn: Int,
+}
 
 // Plays one decade, under the sunlight that it begins with.
 pub fn Game.advance(edit self) -> Record {
@@ -183,7 +189,7 @@ pub fn Game.advance(edit self) -> Record {
   @matter.deliver(@decade)
   prove jobs.launching_energy(undelivered, @matter, @decade) == 0
   @most_captured = max(@most_captured, @sunlight().captured())
-  record = Record { sunlight, supply, split: @split, shifts, worn }
+  record = Record { sunlight: Frozen.of(sunlight), supply, split: @split, shifts, worn }
   @last_record = record
   @has_changed_split_or_plans = false
   record
