@@ -1,4 +1,4 @@
-const polar = Ring { orbit: :au_0_3, tilt: :by_90 }
+import ./fixtures { polar }
 
 test is_ignored {
   ""                => true

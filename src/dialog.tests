@@ -1,8 +1,8 @@
 import ./commands
+import ./fixtures { balanced, build, flat, polar, ring_at }
 import ./forecast
 import ./jobs { Plan }
 import ./solar { Ring }
-import ./works { Split }
 
 type Step = order(Order) | wait(u8) | until(u8) | yes | no
 type Steps = List<Step> where it.size <= 10
@@ -10,12 +10,8 @@ type Steps = List<Step> where it.size <= 10
 // Most of what can go wrong needs a large swarm, so this begins where Mercury is running out.
 fn midgame() -> Dialog {
   var dialog = Dialog.new()
-  _ = dialog.answer(:order(:split(Split { mining: 26, copying: 32 })))
-  _ = dialog.answer(:order(:build(Plan {
-    ring: Ring { orbit: :au_0_3, tilt: :by_90 },
-    percent: 30,
-  })))
-
+  _ = dialog.answer(:order(:split(balanced)))
+  _ = dialog.answer(:order(build(polar, 30)))
   _ = dialog.answer(:order(:send(:mercury, :venus, 50)))
   _ = dialog.answer(:next(14))
   dialog
@@ -51,8 +47,7 @@ test "in any game, a freeze follows a warning, and reports change nothing" (
   }
 
   if is_reckless {
-    flat = Plan { ring: Ring { orbit: :au_0_3, tilt: :flat }, percent: 100 }
-    dialog.check_answer(:order(:build(flat)), edit last_reply)
+    dialog.check_answer(:order(build(flat)), edit last_reply)
     while dialog.session.game.ending() is none {
       dialog.check_answer(:yes, edit last_reply)
       dialog.check_answer(:next(50), edit last_reply)
@@ -87,7 +82,7 @@ test "a warning advises stopping just when that saves home, and scrapping always
   ring = Ring { orbit: each(solar.Orbit.all[..4]), tilt: each(solar.Tilt.flat, :by_30) }
   var dialog = midgame(), warnings = 0
   dialog.insist(:send(:venus, each(solar.Body.mars, :saturn), 50))
-  dialog.insist(:build(Plan { ring, percent: 100 }))
+  dialog.insist(build(ring))
   while dialog.session.game.ending() is none {
     reply = dialog.answer(:next(1))
     if not dialog.session.awaits_answer() { continue }
@@ -142,8 +137,7 @@ test "doing just what any warning advises saves home, whatever is planned" (
   var dialog = midgame()
   dialog.insist(:send(:venus, body, 50))
   for plan in plans { dialog.insist(:build(plan)) }
-  flat = Ring { orbit: solar.Orbit.all[Int(orbit % 4)], tilt: :flat }
-  dialog.insist(:build(Plan { ring: flat, percent: 100 }))
+  dialog.insist(build(ring_at(solar.Orbit.all[Int(orbit % 4)], :flat)))
 
   while dialog.session.game.ending() is none {
     reply = dialog.answer(:until(50))

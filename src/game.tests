@@ -1,23 +1,10 @@
-import ./fixtures
+import ./fixtures {
+  add_collectors, add_factories, balanced, build, flat, play, play_to_the_end, played, polar,
+}
 import ./hints
 import ./matter { Shipment }
 import ./reports
 import ./story
-
-const polar = Ring { orbit: :au_0_3, tilt: :by_90 }
-const flat = Ring { orbit: :au_0_3, tilt: :flat }
-
-fn build(ring: Ring, percent: Percent = 100) -> Order { :build(Plan { ring, percent }) }
-
-fn played(orders: [Order], decades: Int) -> Game {
-  var game = Game.new()
-  for order in orders { game.obey(order) }
-  for _ in 0..decades {
-    if game.ending() is none { _ = game.advance() }
-  }
-
-  game
-}
 
 test "collectors spend a decade in transit, and then growth runs away" {
   expect played([build(polar)], 1).sunlight().captured() == 0
@@ -27,8 +14,10 @@ test "collectors spend a decade in transit, and then growth runs away" {
 }
 
 test "a flat ring inside home's orbit freezes it, and a polar one doesn't" {
-  expect played([build(flat)], last_decade).ending() == :frozen
-  expect played([build(polar)], last_decade).ending() == :short_of_goal
+  (ring, ending) = each((flat, Ending.frozen), (polar, Ending.short_of_goal))
+  var game = played([build(ring)], 0)
+  play_to_the_end(edit game)
+  expect game.ending() == ending
 }
 
 test "a new target keeps a plan's place in line" {
@@ -88,8 +77,7 @@ test "factories in transit count, when the last ones on a planet are scrapped" {
 test "the coldest that home has been is remembered after it warms again" {
   var game = played([build(polar)], 18)
   chill = game.coldest
-  game.obey(:scrap_ring(polar))
-  for _ in 0..3 { _ = game.advance() }
+  play(edit game, [:scrap_ring(polar)], 3)
   expect game.coldest == chill and chill < game.temperature
 }
 
@@ -145,11 +133,9 @@ test "the goal takes 90% of the light, and a home that can stay warm" {
 
 test "launches from Saturn don't stop the near planets from replacing worn panels" {
   plan = Plan { ring: Ring { orbit: :au_0_2, tilt: :by_90 }, percent: 2 }
-  var game = played([:split(Split { mining: 26, copying: 32 }), :build(plan)], 10)
-  game.obey(:send(:mercury, :venus, 60))
-  for _ in 0..2 { _ = game.advance() }
-  game.obey(:split(Split { mining: 26, copying: 5 }))
-  for _ in 0..3 { _ = game.advance() }
+  var game = played([:split(balanced), :build(plan)], 10)
+  play(edit game, [:send(:mercury, :venus, 60)], 2)
+  play(edit game, [:split(Split { mining: 26, copying: 5 })], 3)
   game.obey(:send(:venus, :saturn, 30))
   for _ in 0..14 {
     _ = game.advance()
@@ -164,10 +150,10 @@ fn nearly_a_shell(inner: Plan, decade: Decade) -> Game {
   var matter = Game.new().matter
   for tilt in solar.Tilt.all {
     ring = Ring { orbit: :au_1_2, tilt }
-    if tilt != inner.ring.tilt { fixtures.add_collectors(edit matter, ring, ring.capacity()) }
+    if tilt != inner.ring.tilt { add_collectors(edit matter, ring, ring.capacity()) }
   }
 
-  fixtures.add_collectors(edit matter, inner.ring, inner.target())
+  add_collectors(edit matter, inner.ring, inner.target())
   Game { matter, decade }
 }
 
@@ -221,8 +207,8 @@ type Site = empty | arriving | working | mined_out
 fn short_of_factories(body: Body, site: Site, dark_ring: Ring?, split: Split) -> Game {
   var matter = Game.new().matter
   matter.move(:rock(:mercury), :ore(:mercury), matter.at(:rock(:mercury)))
-  if dark_ring is some(ring) { fixtures.add_collectors(edit matter, ring, ring.capacity()) }
-  if site is :working | :mined_out { fixtures.add_factories(edit matter, body, 1000) }
+  if dark_ring is some(ring) { add_collectors(edit matter, ring, ring.capacity()) }
+  if site is :working | :mined_out { add_factories(edit matter, body, 1000) }
   if site == :mined_out { matter.move(:rock(body), :ore(body), matter.at(:rock(body))) }
   if site == :arriving {
     transport.send_factories(edit matter, :mercury, body, 1000, 0)
@@ -248,7 +234,7 @@ test "copying more is advised just when it can be done, on a planet with rock an
 test "factories are told to leave now just when they'd have no work if they stayed" {
   (body, rock, ore) = (each(Body.all), each(0, 1), each(0, 1, 1_000_000_000))
   var matter = Matter.new()
-  fixtures.add_factories(edit matter, body, 1000)
+  add_factories(edit matter, body, 1000)
   matter.move(:rock(body), :ore(body), matter.at(:rock(body)) - rock)
   matter.move(:ore(body), :factories(body), matter.at(:ore(body)) - ore)
 

@@ -1,17 +1,7 @@
 import ./commands
-import ./jobs { Plan }
-import ./solar { Percent, Ring }
+import ./fixtures { balanced, build, play, played, polar }
+import ./solar { Percent }
 import ./works { Split }
-
-fn played(split: Split, percent: Percent, decades: Int) -> Game {
-  var game = Game.new()
-  game.obey(:split(split))
-  game.obey(:build(Plan { ring: Ring { orbit: :au_0_3, tilt: :by_90 }, percent }))
-  for _ in 0..decades { _ = game.advance() }
-  game
-}
-
-const balanced = Split { mining: 26, copying: 32 }
 
 fn only_hint(game: Game) -> Text {
   lines = for_game(game)
@@ -20,16 +10,17 @@ fn only_hint(game: Game) -> Text {
 }
 
 test "a hint names the bottleneck, if there is one" {
-  expect for_game(played(balanced, 100, 8)).is_empty()
-  expect only_hint(played(Split { mining: 40, copying: 5 }, 100, 8)).ends_with("Copy more.")
-  expect only_hint(played(Split { mining: 10, copying: 20 }, 100, 8)).ends_with("Mine more.")
-  expect only_hint(played(balanced, 1, 15)).ends_with("`build` another.")
+  expect for_game(played([:split(balanced), build(polar)], 8)).is_empty()
+  expect only_hint(played([:split(Split { mining: 40, copying: 5 }), build(polar)], 8))
+    .ends_with("Copy more.")
+  expect only_hint(played([:split(Split { mining: 10, copying: 20 }), build(polar)], 8))
+    .ends_with("Mine more.")
+  expect only_hint(played([:split(balanced), build(polar, 1)], 15)).ends_with("`build` another.")
 }
 
 test "idle factories don't hide a bottleneck elsewhere" {
-  var game = played(balanced, 100, 16)
-  game.obey(:send(:mercury, :venus, 1))
-  for _ in 0..2 { _ = game.advance() }
+  var game = played([:split(balanced), build(polar)], 16)
+  play(edit game, [:send(:mercury, :venus, 1)], 2)
 
   // Mercury is still working off its last salvage, which is no reason to mine more.
   expect only_hint(game).starts_with("Factories on Mercury")
@@ -49,13 +40,13 @@ test "a new game gets no hint, but one that goes on without a ring does" {
 }
 
 test "the hint on unused energy ends once the split or the plans are gone" {
-  var game = played(Split { mining: 40, copying: 5 }, 100, 8)
+  var game = played([:split(Split { mining: 40, copying: 5 }), build(polar)], 8)
   if each(true, false) { game.obey(:split(balanced)) } else { game.obey(:stop_all) }
   expect not for_game(game).any(line => line.contains("went unused"))
 }
 
 test "only a planet that still has factories gets the hint to send them on" {
-  var game = played(balanced, 100, 16)
+  var game = played([:split(balanced), build(polar)], 16)
   game.obey(:send(:mercury, :venus, 100))
   expect not for_game(game).any(line => line.contains("`send` them on"))
 }
@@ -63,14 +54,14 @@ test "only a planet that still has factories gets the hint to send them on" {
 test "a ring that's only just been planned isn't said to be met" {
   var game = Game.new()
   _ = game.advance()
-  game.obey(:build(Plan { ring: Ring { orbit: :au_0_3, tilt: :by_90 }, percent: 100 }))
+  game.obey(build(polar))
   expect for_game(game).is_empty()
 }
 
 test "after any order, the plans are said to be met only if they're the ones that were" (
   order: game.Order,
 ) {
-  before = played(balanced, 1, 15)
+  before = played([:split(balanced), build(polar, 1)], 15)
   expect only_hint(before).contains("every plan is met")
 
   var after = copy before
@@ -108,11 +99,11 @@ fn check_hint(game: Game, has_changed: Bool, depth: Int) {
 }
 
 test "the hint on unused energy is shown just until an order changes the split or the plans" {
-  check_hint(played(balanced, 1, 15), has_changed: false, depth: 3)
+  check_hint(played([:split(balanced), build(polar, 1)], 15), has_changed: false, depth: 3)
 }
 
 test "the energy that copying can't spend counts as unused for want of ore" {
-  expect only_hint(played(Split { mining: 0, copying: each(50, 100) }, 100, 1))
+  expect only_hint(played([:split(Split { mining: 0, copying: each(50, 100) }), build(polar)], 1))
     == "100% of your energy went unused for want of ore. Mine more."
 }
 
@@ -121,7 +112,7 @@ test "while there's rock, the bottlenecks account for all the energy that wasn't
   percent: Percent,
   wait: u8,
 ) {
-  game = played(split, percent, Int(wait % 10) + 1)
+  game = played([:split(split), build(polar, percent)], Int(wait % 10) + 1)
   record = game.last_record else panic("a decade has passed")
   expect game.matter.at(:rock(:mercury)) > 0
 

@@ -1,6 +1,6 @@
-const percent_of_sun = sun_output / 100
+import ./fixtures { polar, ring_at }
 
-fn ring_at(orbit: Orbit, tilt: Tilt) -> Ring { Ring { orbit, tilt } }
+const percent_of_sun = sun_output / 100
 
 // The sunlight when each of these rings is filled to a percentage.
 fn sunlight(fills: [(Ring, solar.Percent)]) -> Sunlight {
@@ -27,10 +27,9 @@ test "an inner ring shades an outer one at the same tilt" {
 }
 
 test "rings at different tilts share only the sky where they cross" {
-  inner = ring_at(:au_0_3, :by_90)
   (neighbor, across) = (ring_at(:au_0_5, :by_60), ring_at(:au_0_5, :flat))
-  expect sunlight([(inner, 100), (neighbor, 100)]).caught_by(neighbor) == 16 * percent_of_sun
-  expect sunlight([(inner, 100), (across, 100)]).caught_by(across) == 18 * percent_of_sun
+  expect sunlight([(polar, 100), (neighbor, 100)]).caught_by(neighbor) == 16 * percent_of_sun
+  expect sunlight([(polar, 100), (across, 100)]).caught_by(across) == 18 * percent_of_sun
 }
 
 test "six full rings make a shell" {

@@ -1,4 +1,4 @@
-const polar = Ring { orbit: :au_0_3, tilt: :by_90 }
+import ./fixtures { polar }
 
 test "no two places share an account" (first: Place, second: Place) {
   expect (first.index() == second.index()) == (first == second)

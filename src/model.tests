@@ -2,6 +2,7 @@
 // and calls none of the game's rules, apart from the climate's, so that a slip in one shows up
 // here.
 import ./climate
+import ./fixtures { balanced, build, flat, play, played, polar, ring_at }
 import ./game { Game, Order }
 import ./jobs { Plan }
 import ./light { Sunlight }
@@ -265,17 +266,13 @@ fn Pair.wait(edit self, decades: Int) {
   }
 }
 
-fn build(orbit: Orbit, tilt: Tilt, percent: solar.Percent) -> Order {
-  :build(Plan { ring: Ring { orbit, tilt }, percent })
-}
-
 // Factories on every planet, and a ring in every orbit, so that random orders have work to do.
 fn busy_pair(decades: Int) -> Pair {
   var pair = Pair {}
   pair.obey(:split(Split { mining: 28, copying: 28 }))
-  pair.obey(build(:au_0_3, :by_90, 20))
+  pair.obey(build(polar, 20))
   for body in Body.all[1..] { pair.obey(:send(:mercury, body, 15)) }
-  for orbit in Orbit.all { pair.obey(build(orbit, :by_30, 5)) }
+  for orbit in Orbit.all { pair.obey(build(ring_at(orbit, :by_30), 5)) }
   pair.wait(decades)
   pair
 }
@@ -298,7 +295,7 @@ test "the game agrees with a plain version, when any ring is scrapped and built 
   ring = Ring { orbit, tilt: :by_30 }
   expect pair.world.at(:collectors(ring)) > 0
   pair.obey(:scrap_ring(ring))
-  pair.obey(build(orbit, :by_30, 100))
+  pair.obey(build(ring))
   pair.obey(:scrap_factories(Body.all[Int(orbit)], 40))
   pair.wait(22)
 }
@@ -344,21 +341,15 @@ fn World.is_won(self) -> Bool {
     and @freeze_in_aftermath() is none
 }
 
-fn Game.play(edit self, orders: [Order], decades: Int) {
-  for order in orders { @obey(order) }
-  for _ in 0..decades { _ = @advance() }
-}
-
 // The quick game, two decades before it's won. Its launches take from three to five to land.
 fn nearly_won() -> Game {
-  var game = Game.new()
-  game.play([:split(Split { mining: 26, copying: 32 }), build(:au_0_3, :by_90, 100)], 10)
-  game.play([:send(:mercury, :venus, 30)], 2)
-  game.play([:send(:mercury, :venus, 100)], 0)
-  game.play([build(:au_0_3, :by_60, 100), build(:au_0_3, :by_120, 100)], 3)
-  game.play([:send(:venus, :jupiter, 30), :send(:venus, :saturn, 30)], 2)
-  game.play([:split(Split { mining: 26, copying: 9 })], 2)
-  game.play([Tilt.by_30, :by_150, :flat].map(tilt => build(:au_1_2, tilt, 100)), 11)
+  var game = played([:split(balanced), build(polar)], 10)
+  play(edit game, [:send(:mercury, :venus, 30)], 2)
+  play(edit game, [:send(:mercury, :venus, 100)], 0)
+  play(edit game, [build(ring_at(:au_0_3, :by_60)), build(ring_at(:au_0_3, :by_120))], 3)
+  play(edit game, [:send(:venus, :jupiter, 30), :send(:venus, :saturn, 30)], 2)
+  play(edit game, [:split(Split { mining: 26, copying: 9 })], 2)
+  play(edit game, [Tilt.by_30, :by_150, :flat].map(tilt => build(ring_at(:au_1_2, tilt))), 11)
   game
 }
 
@@ -368,10 +359,10 @@ test "a game is won just when the goal is met and what's been launched won't fre
 ) {
   var game = nearly_won()
   game.obey(:build(late_plan))
-  game.play([], 1)
+  _ = game.advance()
   game.obey(order) catch _ {}
   for _ in 0..5 {
-    game.play([], 1)
+    _ = game.advance()
     expect (game.ending() == :won) == World.of(game).is_won()
   }
 }
@@ -455,11 +446,11 @@ fn Session.insist(edit self, action: Action) {
 }
 
 // A game with a few decades left, and enough factories on one planet to fill a close ring in each.
-fn nearly_over(body: Body, decades_left: Int) -> Session {
+fn late_session(body: Body, decades_left: Int) -> Session {
   var session = Session.new()
   for decade in 0..50 - decades_left {
     orders: List<Order> = match decade {
-      0 => [build(:au_0_3, :by_90, 10)]
+      0 => [build(polar, 10)]
       10 => [:send(:mercury, body, 100)]
       17 => [:split(Split { mining: 15, copying: 5 })]
       else => []
@@ -486,16 +477,19 @@ fn Session.play_out(edit self) {
 
 test "late in a game, each warning and the ending agree with what becomes of home" {
   (body, decades_left) = each((Body.venus, 1), (:venus, 2), (:venus, 3), (:saturn, 1), (:saturn, 6))
-  var session = nearly_over(body, decades_left)
-  session.insist(:order(build(each(Orbit.all[..3]), :flat, each(20, 25, 100))))
+  var session = late_session(body, decades_left)
+  session.insist(:order(build(ring_at(each(Orbit.all[..3]), :flat), each(20, 25, 100))))
   session.play_out()
 }
 
 type LateOrders = List<Order> where it.size <= 2
 
-test "so they do when other orders follow a dangerous one" (orbit: Orbit, orders: LateOrders) {
-  var session = nearly_over(:venus, 2)
-  session.insist(:order(build(orbit, :flat, 100)))
+test "late warnings and the ending come true when other orders follow a dangerous one" (
+  orbit: Orbit,
+  orders: LateOrders,
+) {
+  var session = late_session(:venus, 2)
+  session.insist(:order(build(ring_at(orbit, :flat))))
   for order in orders {
     session.insist(:order(order))
     session.insist(:next_decade)
@@ -504,22 +498,22 @@ test "so they do when other orders follow a dangerous one" (orbit: Orbit, orders
   session.play_out()
 }
 
-test "so they do when either of two rings may be the one to stop" {
-  var session = nearly_over(:venus, 4)
-  session.insist(:order(build(:au_0_3, :flat, each(10, 100))))
-  session.insist(:order(build(:au_0_2, :by_150, each(10, 40, 100))))
-  session.insist(:order(build(:au_1_2, :flat, 1)))
+test "late warnings and the ending come true when either of two rings may be the one to stop" {
+  var session = late_session(:venus, 4)
+  session.insist(:order(build(flat, each(10, 100))))
+  session.insist(:order(build(ring_at(:au_0_2, :by_150), each(10, 40, 100))))
+  session.insist(:order(build(ring_at(:au_1_2, :flat), 1)))
   session.play_out()
 }
 
 test "going back is warned of just when the plain version has a new or nearer freeze there" {
-  var session = nearly_over(:venus, 3), past = List<Session>()
+  var session = late_session(:venus, 3), past = List<Session>()
   actions: List<Action> = [
-    :order(build(:au_0_3, :flat, 100)),
-    :order(build(:au_0_3, :flat, 25)),
+    :order(build(flat)),
+    :order(build(flat, 25)),
     :order(:stop_all),
     :next_decade,
-    :order(build(:au_0_2, :flat, 100)),
+    :order(build(ring_at(:au_0_2, :flat))),
     :next_decade,
     :next_decade,
   ]

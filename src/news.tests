@@ -1,22 +1,10 @@
 import ./depletion { calls_for_pause }
-import ./jobs { Plan }
-import ./solar { Percent, Ring }
-import ./works { Split }
-
-fn played(split: Split, percent: Percent, decades: Int) -> Game {
-  var game = Game.new()
-  game.obey(:split(split))
-  game.obey(:build(Plan { ring: Ring { orbit: :au_0_3, tilt: :by_90 }, percent }))
-  for _ in 0..decades { _ = game.advance() }
-  game
-}
-
-const balanced = Split { mining: 26, copying: 32 }
+import ./fixtures { balanced, build, play, played, polar }
 
 test "a wait pauses as any planet becomes half gone, and then all gone" {
   // The ring is kept small, so that the planet doesn't pass both marks in one decade.
   (body, percent) = each((Body.venus, 10), (:mars, 2))
-  var game = played(balanced, percent, 10), pauses = List<Text>()
+  var game = played([:split(balanced), build(polar, percent)], 10), pauses = List<Text>()
   game.obey(:send(:mercury, body, 100))
   for _ in 0..30 {
     before = game
@@ -30,9 +18,8 @@ test "a wait pauses as any planet becomes half gone, and then all gone" {
 }
 
 test "a planet that goes from over half to nothing in one decade is just said to be gone" {
-  var game = played(balanced, 100, 10)
-  game.obey(:send(:mercury, :venus, 100))
-  for _ in 0..7 { _ = game.advance() }
+  var game = played([:split(balanced), build(polar)], 10)
+  play(edit game, [:send(:mercury, :venus, 100)], 7)
   before = game
   _ = game.advance()
   expect before.matter.at(:rock(:venus)) > Body.venus.rock / 2
@@ -40,7 +27,7 @@ test "a planet that goes from over half to nothing in one decade is just said to
 }
 
 test "a milestone that's lost and regained isn't news" {
-  var game = played(balanced, 100, 3)
+  var game = played([:split(balanced), build(polar)], 3)
   game.obey(:scrap_ring(game.plans[0].ring))
   before = game
   _ = game.advance()
@@ -48,7 +35,7 @@ test "a milestone that's lost and regained isn't news" {
 }
 
 test "each piece of news is told once" {
-  var game = played(balanced, 100, 0), told = List<Text>(), pauses = 0
+  var game = played([:split(balanced), build(polar)], 0), told = List<Text>(), pauses = 0
   game.obey(:send(:mercury, :venus, 1))
   for _ in 0..16 {
     before = game

@@ -1,19 +1,17 @@
-import ./jobs { Plan }
-import ./works
-
-fn Game.wait(edit self, decades: Int) {
-  for _ in 0..decades { _ = @advance() }
-}
+import ./fixtures { balanced, build, flat, play, play_to_the_end, played, polar, ring_at }
+import ./works { Split }
 
 // Half of a polar ring at 0.3 AU, and a tenth of another behind it, both held steady.
 fn settled_game() -> Game {
-  var game = Game.new()
-  game.obey(:build(Plan { ring: Ring { orbit: :au_0_3, tilt: :by_90 }, percent: 50 }))
-  game.obey(:build(Plan { ring: Ring { orbit: :au_0_8, tilt: :by_90 }, percent: 10 }))
-  game.obey(:send(:mercury, :venus, 50))
-  game.obey(:split(works.Split { mining: 35, copying: 15 }))
-  game.wait(28)
-  game
+  played(
+    [
+      build(polar, 50),
+      build(ring_at(:au_0_8, :by_90), 10),
+      :send(:mercury, :venus, 50),
+      :split(Split { mining: 35, copying: 15 }),
+    ],
+    28,
+  )
 }
 
 test "the light report accounts for the sun's whole output" {
@@ -60,9 +58,7 @@ test "the transit report lists shipments as they'll arrive" {
   var game = Game.new()
   expect transit(game) == "Nothing is in transit."
 
-  game.obey(:send(:mercury, :saturn, 50))
-  game.obey(:build(Plan { ring: Ring { orbit: :au_0_3, tilt: :by_90 }, percent: 50 }))
-  game.wait(1)
+  play(edit game, [:send(:mercury, :saturn, 50), build(polar, 50)], 1)
   expect transit(game) == """
     Cargo                                     Mass  Arrives
     Collectors from Mercury to 0.3 AU, 90°   40 Tt     2120
@@ -74,7 +70,7 @@ test "the energy report shows a share that went unspent" {
   var game = Game.new()
   expect energy(game) == "No decade has passed yet."
 
-  game.wait(1)
+  play(edit game, decades: 1)
   expect energy(game) == """
     In the 2100s you had 1 EW. Factories could take 100%, and spent 59.9%.
     Collectors that wore out: 0. Half of their mass is salvaged.
@@ -88,9 +84,7 @@ test "the energy report shows a share that went unspent" {
 }
 
 test "the energy report's total counts all three jobs" {
-  var game = Game.new()
-  game.obey(:build(Plan { ring: Ring { orbit: :au_0_3, tilt: :by_90 }, percent: 50 }))
-  game.wait(1)
+  var game = played([build(polar, 50)], 1)
   expect energy(game).contains("Factories could take 100%, and spent 99.9%.")
 }
 
@@ -101,9 +95,7 @@ test "a new game's reports leave out their empty tables" {
 }
 
 test "a ring that was stopped is listed while its first collectors are on their way" {
-  var game = Game.new()
-  game.obey(:build(Plan { ring: Ring { orbit: :au_0_3, tilt: :by_90 }, percent: 50 }))
-  game.wait(1)
+  var game = played([build(polar, 50)], 1)
   game.obey(:stop_all)
   expect status(game).contains("0.3 AU, 90°  stopped    0%        0     80 Tt")
 }
@@ -118,15 +110,8 @@ test "the mass report's two totals agree" {
 
 // One ring stopped, another begun, and salvage, collectors and factories all in transit.
 fn unsettled_game() -> Game {
-  polar = Ring { orbit: :au_0_3, tilt: :by_90 }
-  var game = Game.new()
-  game.obey(:split(works.Split { mining: 26, copying: 32 }))
-  game.obey(:build(Plan { ring: polar, percent: 100 }))
-  game.obey(:build(Plan { ring: Ring { orbit: :au_0_5, tilt: :by_60 }, percent: 10 }))
-  game.wait(4)
-  game.obey(:stop(polar))
-  game.obey(:send(:mercury, :saturn, 25))
-  game.wait(1)
+  var game = played([:split(balanced), build(polar), build(ring_at(:au_0_5, :by_60), 10)], 4)
+  play(edit game, [:stop(polar), :send(:mercury, :saturn, 25)], 1)
   game
 }
 
@@ -197,10 +182,10 @@ test "the atlas shows that close orbits yield more and wear faster" {
 
 test "the home report forecasts just what happens to home, however late a ring is begun" {
   var game = Game.new()
-  game.wait(each(0..last_decade))
-  game.obey(:build(Plan { ring: Ring { orbit: :au_0_3, tilt: :flat }, percent: each(15, 100) }))
+  play(edit game, decades: each(0..last_decade))
+  game.obey(build(flat, each(15, 100)))
   report = home(game)
-  while game.ending() is none { game.wait(1) }
+  play_to_the_end(edit game)
 
   if game.is_frozen() {
     expect report.ends_with("home freezes in {2100 + 10 * game.decade}.")

@@ -1,13 +1,9 @@
+import ./fixtures { balanced, build, flat, polar, ring_at }
 import ./forecast { coming_freeze }
-import ./jobs { Plan }
 import ./light
 import ./solar { Orbit, Percent, Ring, Tilt }
 import ./warnings { Danger }
 import ./works { Split }
-
-fn build(orbit: Orbit, tilt: Tilt, percent: Percent = 100) -> Action {
-  :order(:build(Plan { ring: Ring { orbit, tilt }, percent }))
-}
 
 // Lets decades pass until one draws a warning, or the game ends.
 fn Session.run(edit self) -> Danger? {
@@ -18,10 +14,9 @@ fn Session.run(edit self) -> Danger? {
   none
 }
 
-fn on_course_to_freeze() -> Session {
+fn with_a_freeze_coming() -> Session {
   var session = Session.new()
-  expect session.attempt(build(:au_0_3, :flat))
-    is :warned(Warning { danger: :brings_freeze(_), .. })
+  expect session.attempt(:order(build(flat))) is :warned(Warning { danger: :brings_freeze(_), .. })
   expect session.confirm() is some(:obeyed(_))
   session
 }
@@ -31,14 +26,14 @@ expect coming_freeze(Game.new()) is none
 
 test "a ring that home can live with draws no warning" {
   var session = Session.new()
-  action = each(build(:au_0_3, :by_90), build(:au_0_3, :flat, 15), build(:au_1_2, :flat))
-  expect session.attempt(action) is :obeyed(_)
+  order = each(build(polar), build(flat, 15), build(ring_at(:au_1_2, :flat)))
+  expect session.attempt(:order(order)) is :obeyed(_)
   expect session.run() is none
 }
 
 test "an order that's canceled or replaced can't be confirmed later" {
   var session = Session.new()
-  expect session.attempt(build(:au_0_3, :flat)) is :warned(_)
+  expect session.attempt(:order(build(flat))) is :warned(_)
   if each(true, false) { session.cancel() } else { _ = session.attempt(:next_decade) }
   expect session.confirm() is none
   expect session.game.plans.is_empty()
@@ -46,23 +41,24 @@ test "an order that's canceled or replaced can't be confirmed later" {
 
 test "a warning blames the ring that shades home, whichever order brought it on" {
   var session = Session.new()
-  expect session.attempt(build(:au_0_3, :by_90)) is :obeyed(_)
-  expect session.attempt(build(:au_0_2, :flat)) is :obeyed(_)  // Mercury runs out before its turn.
+  expect session.attempt(:order(build(polar))) is :obeyed(_)
+
+  // Mercury runs out before its turn.
+  expect session.attempt(:order(build(ring_at(:au_0_2, :flat)))) is :obeyed(_)
   expect session.attempt(:order(:send(:mercury, :venus, 50)))
       is :warned(Warning { danger: :brings_freeze(_), blamed })
     and blamed == Ring { orbit: :au_0_2, tilt: :flat }
 }
 
-test "on course to freeze, only an order that hastens it draws another warning" {
-  var session = on_course_to_freeze()
+test "with a freeze coming, only an order that hastens it draws another warning" {
+  var session = with_a_freeze_coming()
   expect session.attempt(:order(:split(Split { mining: 25, copying: 30 })))
     is :warned(Warning { danger: :hastens_freeze(_, _), .. })
   expect session.attempt(:order(:split(Split { mining: 40, copying: 20 }))) is :obeyed(_)
 }
 
 test "stopping at the last warning saves home" {
-  var session = on_course_to_freeze()
-  flat = Ring { orbit: :au_0_3, tilt: :flat }
+  var session = with_a_freeze_coming()
   expect session.run() is some(:past_stopping(_, remedy)) and remedy == :stop(flat)
   expect session.attempt(:order(each(Order.stop(flat), :stop_all))) is :obeyed(_)
   expect session.run() is none
@@ -70,7 +66,7 @@ test "stopping at the last warning saves home" {
 }
 
 test "overruling every warning freezes home in the decade that was forecast" {
-  var session = on_course_to_freeze()
+  var session = with_a_freeze_coming()
   forecast = coming_freeze(session.game)?.decade
   while session.run() is not none { _ = session.confirm() }
   expect session.game.ending() == :frozen
@@ -81,7 +77,7 @@ type Turns = List<(Order, u8)> where it.size <= 6
 
 test "a player who never says yes can leave the game to run, and home stays warm" (turns: Turns) {
   var session = Session.new()
-  _ = session.attempt(build(:au_0_3, :flat, 15))
+  _ = session.attempt(:order(build(flat, 15)))
   _ = session.attempt(:order(:send(:mercury, :venus, 50)))
   for (order, wait) in turns {
     if session.game.ending() is not none { break }
@@ -127,10 +123,10 @@ test "every warning blames the darkest ring of the decade that freezes home" {
   inside_home = Orbit.all[..4]
   (tilt, percent) = each((Tilt.flat, 10), (:flat, 20), (:flat, 25), (:by_30, 50), (:by_30, 75))
   var session = Session.new()
-  session.overrule(:order(:split(Split { mining: 26, copying: 32 })))
+  session.overrule(:order(:split(balanced)))
   session.overrule(:order(:send(:mercury, :venus, 50)))
-  session.overrule(build(:au_0_3, :by_90, 10))
-  session.overrule(build(each(inside_home), tilt, percent))
-  session.overrule(build(each(inside_home), :flat))
+  session.overrule(:order(build(polar, 10)))
+  session.overrule(:order(build(ring_at(each(inside_home), tilt), percent)))
+  session.overrule(:order(build(ring_at(each(inside_home), :flat))))
   while session.game.ending() is none { session.overrule(:next_decade) }
 }

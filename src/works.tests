@@ -1,12 +1,11 @@
-import ./fixtures { add_collectors, add_factories }
+import ./fixtures { add_collectors, add_factories, polar }
 import ./solar { Ring }
 
 const thirds = Split { mining: 30, copying: 30 }
-const polar = Plan { ring: Ring { orbit: :au_0_3, tilt: :by_90 }, percent: 100 }
 
 fn work_once(edit matter: Matter, supply: Int) -> List<Shift> {
   sunlight = Sunlight.through(matter.collectors())
-  work(edit matter, sunlight, supply, thirds, [polar], 0)
+  work(edit matter, sunlight, supply, thirds, [Plan { ring: polar, percent: 100 }], 0)
 }
 
 fn powers(shifts: [Shift]) -> List<(Body, Int)> { shifts.map(shift => (shift.body, shift.power)) }
