@@ -4,8 +4,25 @@ import ./forecast
 import ./jobs { Plan }
 import ./solar { Ring }
 
-type Step = order(Order) | wait(u8) | until(u8) | yes | no
-type Steps = List<Step> where it.size <= 10
+fn Dialog.decade(self) -> Int { @session.game.decade }
+
+// What a player might type next.
+type Whim = order(Order) | shade_home | stop_all | wait(u8) | until(u8) | yes | no | undo | back(u8)
+
+// `now` is the game's decade. Some of the years are out of reach, which is a typing mistake.
+fn Whim.command(self, now: Int) -> Command {
+  match self {
+    :order(order) => :order(order)
+    :shade_home => :order(build(flat))
+    :stop_all => :order(:stop_all)
+    :wait(decades) => :next(Int(decades % 50) + 1)
+    :until(decades) => :until((now + Int(decades)) % 51)
+    :yes => :yes
+    :no => :no
+    :undo => :undo
+    :back(decades) => :back(Int(decades) % min(now + 2, 51))
+  }
+}
 
 // Most of what can go wrong needs a large swarm, so this begins where Mercury is running out.
 fn midgame() -> Dialog {
@@ -19,31 +36,30 @@ fn midgame() -> Dialog {
 
 // Answers a command, and checks that warnings are shown and that a freeze comes only through one.
 fn Dialog.check_answer(edit self, command: Command, edit last_reply: Text) {
-  was_frozen = @session.game.is_frozen()
+  before = copy self
   reply = @answer(command)
+  if reply == Mistake.until_usage.message or reply == Mistake.back_usage.message {
+    expect self == before
+    return
+  }
+
   expect reply.contains("WARNING") == @session.awaits_answer()
-  if @session.game.is_frozen() and not was_frozen {
+  if @session.game.is_frozen() and not before.session.game.is_frozen() {
     expect command == :yes and last_reply.contains("even if you launch no more")
   }
 
   last_reply = reply
 }
 
+type Whims = List<Whim> where it.size <= 14
+
 test "in any game, a freeze follows a warning, and reports change nothing" (
-  steps: Steps,
+  whims: Whims,
   is_reckless: Bool,
 ) {
   var dialog = midgame(), last_reply = ""
-  for step in steps {
-    command: Command = match step {
-      :order(order) => :order(order)
-      :wait(decades) => :next(Int(decades % 8) + 1)
-      :until(decades) => :until(min(dialog.decade() + Int(decades % 8) + 1, 50))
-      :yes => :yes
-      :no => :no
-    }
-
-    dialog.check_answer(command, edit last_reply)
+  for whim in whims {
+    dialog.check_answer(whim.command(dialog.decade()), edit last_reply)
   }
 
   if is_reckless {
@@ -235,7 +251,7 @@ test "until says and does what its decades would one at a time, whatever the ord
   dialog.check_until(50 - Int(decades) % (50 - dialog.decade()))
 }
 
-test "so it does for every year, through pauses and up to a warning, and its history replays" {
+test "until matches single decades for every year, through pauses and warnings, and replays" {
   opening = each("", "build 0.3 0\nyes")
   var dialog = typed_into_a_new_game("build 0.3 90\nnext 10\nsend mercury venus 30\n{opening}")
   dialog.check_until(each(11..=50))
@@ -244,8 +260,6 @@ test "so it does for every year, through pauses and up to a warning, and its his
 
 // A plain way to go back: a copy of the whole dialog from before each step, and one from now.
 type Diary { pages: List<Dialog> = [Dialog.new()] }
-
-fn Dialog.decade(self) -> Int { @session.game.decade }
 
 fn Diary.at_start_of(take self, decade: Int) -> Diary {
   reached = @pages.find_where(page => page.decade() >= decade) else panic("it was reached")
@@ -308,28 +322,18 @@ fn can_be_typed(order: Order) -> Bool {
   order is not :build(Plan { percent: 0, .. }) | :scrap_factories(_, 0) | :send(_, _, 0)
 }
 
-type Whim = order(Order) | shade_home | stop_all | wait(u8) | until(u8) | yes | no | undo | back(u8)
-type Whims = List<(Whim, Bool)> where it.size <= 8
+// Each says whether a `yes` follows it.
+type InsistentWhims = List<(Whim, Bool)> where it.size <= 8
 
-test "going back restores the game as it was, and its history replays it" (whims: Whims) {
+test "going back restores the game as it was, and its history replays it" (whims: InsistentWhims) {
   var diarist = Diarist {}
   for line in ["build 0.3 90 30", "send mercury venus 50", "next 14"] {
     diarist.answer(commands.parse(line))
   }
 
   for (whim, insists) in whims {
-    diarist.answer(match whim {
-      :order(order) => if can_be_typed(order) { :order(order) } else { continue }
-      :shade_home => commands.parse("build 0.3 0")
-      :stop_all => :order(:stop_all)
-      :wait(decades) => :next(Int(decades % 50) + 1)
-      :until(decades) => :until((diarist.dialog.decade() + Int(decades)) % 51)
-      :yes => :yes
-      :no => :no
-      :undo => :undo
-      :back(decades) => :back(Int(decades) % min(diarist.dialog.decade() + 2, 51))
-    })
-
+    if whim is :order(order) and not can_be_typed(order) { continue }
+    diarist.answer(whim.command(diarist.dialog.decade()))
     if insists { diarist.answer(:yes) }
   }
 
