@@ -43,3 +43,15 @@ pub fn add_collectors(edit matter: Matter, ring: Ring, mass: Mass) {
   matter.ship(Shipment { from: :ore(:saturn), to: :collectors(ring), mass, due: 0 })
   matter.deliver(0)
 }
+
+// Five full rings outside home's orbit catch 86% of the light, and one inside it closes the gap.
+pub fn nearly_a_shell(inner: Plan) -> Matter {
+  var matter = Game.new().matter
+  for tilt in Tilt.all {
+    ring = ring_at(:au_1_2, tilt)
+    if tilt != inner.ring.tilt { add_collectors(edit matter, ring, ring.capacity()) }
+  }
+
+  add_collectors(edit matter, inner.ring, inner.target())
+  matter
+}

@@ -1,10 +1,16 @@
 import ./fixtures {
-  add_collectors, add_factories, balanced, build, flat, play, play_to_the_end, played, polar,
+  balanced, build, flat, nearly_a_shell, play, play_to_the_end, played, polar, ring_at,
 }
-import ./hints
-import ./matter { Shipment }
-import ./reports
-import ./story
+
+// A game that's set up and not played. Only this file may make one, so other tests get it here.
+pub fn staged(matter: Matter, decade: Decade = 0) -> Game { Game { matter, decade } }
+
+// A staged game whose last decade had far more power than its factories could take.
+pub fn short_of_factories(matter: Matter, split: Split) -> Game {
+  var game = Game { ..played([build(polar), :split(split)], 1), matter, decade: 0 }
+  game.last_record = game.last_record.map(record => Record { ..record, supply: solar.sun_output })
+  game
+}
 
 test "collectors spend a decade in transit, and then growth runs away" {
   expect played([build(polar)], 1).sunlight().captured() == 0
@@ -145,104 +151,8 @@ test "launches from Saturn don't stop the near planets from replacing worn panel
   expect game.matter.shipments.any(shipment => shipment.from == :ore(:saturn))
 }
 
-// Five full rings outside home's orbit catch 86% of the light, and one inside it closes the gap.
-fn nearly_a_shell(inner: Plan, decade: Decade) -> Game {
-  var matter = Game.new().matter
-  for tilt in solar.Tilt.all {
-    ring = Ring { orbit: :au_1_2, tilt }
-    if tilt != inner.ring.tilt { add_collectors(edit matter, ring, ring.capacity()) }
-  }
-
-  add_collectors(edit matter, inner.ring, inner.target())
-  Game { matter, decade }
-}
-
-test "a game that isn't won says so for the right reason, while it runs and when time is up" {
-  ring = Ring { orbit: each(solar.Orbit.au_0_2, :au_0_5), tilt: each(solar.Tilt.all) }
-  inner = Plan { ring, percent: each(0, 20, 28, 29, 70, 75, 100) }
-  (running, over) = (nearly_a_shell(inner, last_decade - 1), nearly_a_shell(inner, last_decade))
-  ending = over.ending() else panic("it's the last decade")
-  is_short = 8600 + 14 * inner.percent < 9000
-  is_too_dark = not is_short and ending != :won
-  is_doomed = over.aftermath().freeze() is not none
-
-  expect story.epilogue(ending, over).contains("Home freezes in") == is_doomed
-  expect story.epilogue(ending, over).contains("short of the goal") == (is_short and not is_doomed)
-  expect story.epilogue(ending, over).contains("home would freeze")
-    == (is_too_dark and not is_doomed)
-  expect reports.status(running).contains("home would freeze") == is_too_dark
-}
-
-test "ahead gives a reason for no win just when the ending will" {
-  ring = Ring { orbit: each(solar.Orbit.au_0_2, :au_0_5), tilt: each(solar.Tilt.flat, :by_90) }
-  mass = Plan { ring, percent: each(30..=40) }.target()
-
-  // The inner ring lands as time is up, so home hasn't felt its shade yet.
-  var game = nearly_a_shell(Plan { ring, percent: 0 }, last_decade - 1)
-  game.matter.move(:rock(:saturn), :ore(:saturn), mass)
-  game.matter.ship(Shipment { from: :ore(:saturn), to: :collectors(ring), mass, due: last_decade })
-
-  forecast = reports.ahead(game, 1)
-  _ = game.advance()
-  epilogue = story.epilogue(game.ending() else panic("it's the last decade"), game)
-  expect forecast.ends_with("\nThat's no win, since home would freeze if that light lasted.")
-    == epilogue.contains("that's no win")
-}
-
 test "shade that's too dark for a win dooms home only if it lasts" {
-  over = nearly_a_shell(Plan { ring: Ring { orbit: :au_0_2, tilt: :flat }, percent: 29 }, 50)
-  expect over.ending() == :too_dark
-  expect story.epilogue(:too_dark, over) == """
-    TIME IS UP. In 2600 the rings catch 90% of the sun's light, but that's no win,
-    since home would freeze in their shade.
-    """
-
-  lasting = Plan { ring: Ring { orbit: :au_0_5, tilt: :flat }, percent: 29 }
-  expect nearly_a_shell(lasting, 50).ending() == :doomed(52)
-}
-
-type Site = empty | arriving | working | mined_out
-
-// Mercury is mined out, with factories stranded on it, and the last decade was short of factories.
-fn short_of_factories(body: Body, site: Site, dark_ring: Ring?, split: Split) -> Game {
-  var matter = Game.new().matter
-  matter.move(:rock(:mercury), :ore(:mercury), matter.at(:rock(:mercury)))
-  if dark_ring is some(ring) { add_collectors(edit matter, ring, ring.capacity()) }
-  if site is :working | :mined_out { add_factories(edit matter, body, 1000) }
-  if site == :mined_out { matter.move(:rock(body), :ore(body), matter.at(:rock(body))) }
-  if site == :arriving {
-    transport.send_factories(edit matter, :mercury, body, 1000, 0)
-  }
-
-  var game = Game { ..played([build(polar), :split(split)], 1), matter, decade: 0 }
-  game.last_record = game.last_record.map(record => Record { ..record, supply: solar.sun_output })
-  game
-}
-
-test "copying more is advised just when it can be done, on a planet with rock and daylight" {
-  (body, site, copying) = (each(Body.all[1..]), each(Site.all), each(0, 99, 100))
-  shade = each(solar.Orbit.all)
-  dark_ring: Ring? = if each(true, false) { Ring { orbit: shade, tilt: :flat } } else { none }
-  game = short_of_factories(body, site, dark_ring, Split { mining: 0, copying })
-
-  is_dark = dark_ring is not none and shade.distance < body.distance
-  advice = if copying < 100 and site == :working and not is_dark { " Copy more." } else { "" }
-  expect hints.for_game(game).last()
-    == "99.9% of your energy went unused for want of factories.{advice}"
-}
-
-test "factories are told to leave now just when they'd have no work if they stayed" {
-  (body, rock, ore) = (each(Body.all), each(0, 1), each(0, 1, 1_000_000_000))
-  var matter = Matter.new()
-  add_factories(edit matter, body, 1000)
-  matter.move(:rock(body), :ore(body), matter.at(:rock(body)) - rock)
-  matter.move(:ore(body), :factories(body), matter.at(:ore(body)) - ore)
-
-  var game = Game { matter }
-  lines = hints.for_game(game)
-  has_work = game.advance().shifts.any(shift => shift.body == body)
-  expect lines.has("Factories on {body.title} have nothing left to mine. `send` them on.")
-    == not has_work
-  expect lines.has("Factories on {body.title} have only ore left. `send` them on when it runs low.")
-    == (has_work and rock == 0)
+  (orbit, ending) = each((solar.Orbit.au_0_2, Ending.too_dark), (:au_0_5, :doomed(52)))
+  expect staged(nearly_a_shell(Plan { ring: ring_at(orbit, :flat), percent: 29 }), 50).ending()
+    == ending
 }

@@ -1,6 +1,8 @@
 import ./commands
-import ./fixtures { balanced, build, play, played, polar }
-import ./solar { Percent }
+import ./fixtures { add_collectors, add_factories, balanced, build, play, played, polar }
+import ./game { short_of_factories, staged }
+import ./solar { Percent, Ring }
+import ./transport
 import ./works { Split }
 
 fn only_hint(game: Game) -> Text {
@@ -120,4 +122,48 @@ test "while there's rock, the bottlenecks account for all the energy that wasn't
   unspent = record.supply - record.shifts.sum(shift => shift.spent())
   explained = Bottleneck.all.sum(bottleneck => wasted(record, game.matter, bottleneck))
   expect 0 <= unspent - explained < 3 + 120 + 5
+}
+
+type Site = empty | arriving | working | mined_out
+
+// Mercury is mined out, with factories stranded on it, and `site` is how things are on this planet.
+fn after_mercury(body: Body, site: Site, dark_ring: Ring?) -> Matter {
+  var matter = Game.new().matter
+  matter.move(:rock(:mercury), :ore(:mercury), matter.at(:rock(:mercury)))
+  if dark_ring is some(ring) { add_collectors(edit matter, ring, ring.capacity()) }
+  if site is :working | :mined_out { add_factories(edit matter, body, 1000) }
+  if site == :mined_out { matter.move(:rock(body), :ore(body), matter.at(:rock(body))) }
+  if site == :arriving {
+    transport.send_factories(edit matter, :mercury, body, 1000, 0)
+  }
+
+  matter
+}
+
+test "copying more is suggested just when it can be done, on a planet with rock and daylight" {
+  (body, site, copying) = (each(Body.all[1..]), each(Site.all), each(0, 99, 100))
+  shade = each(solar.Orbit.all)
+  dark_ring: Ring? = if each(true, false) { Ring { orbit: shade, tilt: :flat } } else { none }
+  game = short_of_factories(after_mercury(body, site, dark_ring), Split { mining: 0, copying })
+
+  is_dark = dark_ring is not none and shade.distance < body.distance
+  suggestion = if copying < 100 and site == :working and not is_dark { " Copy more." } else { "" }
+  expect for_game(game).last()
+    == "99.9% of your energy went unused for want of factories.{suggestion}"
+}
+
+test "factories are told to leave now just when they'd have no work if they stayed" {
+  (body, rock, ore) = (each(Body.all), each(0, 1), each(0, 1, 1_000_000_000))
+  var matter = Matter.new()
+  add_factories(edit matter, body, 1000)
+  matter.move(:rock(body), :ore(body), matter.at(:rock(body)) - rock)
+  matter.move(:ore(body), :factories(body), matter.at(:ore(body)) - ore)
+
+  var game = staged(matter)
+  lines = for_game(game)
+  has_work = game.advance().shifts.any(shift => shift.body == body)
+  expect lines.has("Factories on {body.title} have nothing left to mine. `send` them on.")
+    == not has_work
+  expect lines.has("Factories on {body.title} have only ore left. `send` them on when it runs low.")
+    == (has_work and rock == 0)
 }

@@ -1,4 +1,9 @@
-import ./fixtures { balanced, build, flat, play, play_to_the_end, played, polar, ring_at }
+import ./fixtures {
+  balanced, build, flat, nearly_a_shell, play, play_to_the_end, played, polar, ring_at,
+}
+import ./game { staged }
+import ./jobs { Plan }
+import ./story
 import ./works { Split }
 
 // Half of a polar ring at 0.3 AU, and a tenth of another behind it, both held steady.
@@ -194,4 +199,21 @@ test "the home report forecasts just what happens to home, however late a ring i
   } else {
     expect report.ends_with("the game ends with home unfrozen.")
   }
+}
+
+test "ahead gives a reason for no win just when the ending will" {
+  ring = Ring { orbit: each(Orbit.au_0_2, :au_0_5), tilt: each(Tilt.flat, :by_90) }
+  mass = Plan { ring, percent: each(30..=40) }.target()
+
+  // The inner ring lands as time is up, so home hasn't felt its shade yet.
+  var matter = nearly_a_shell(Plan { ring, percent: 0 })
+  matter.move(:rock(:saturn), :ore(:saturn), mass)
+  matter.ship(Shipment { from: :ore(:saturn), to: :collectors(ring), mass, due: last_decade })
+
+  var game = staged(matter, last_decade - 1)
+  report = ahead(game, 1)
+  _ = game.advance()
+  epilogue = story.epilogue(game.ending() else panic("it's the last decade"), game)
+  expect report.ends_with("\nThat's no win, since home would freeze if that light lasted.")
+    == epilogue.contains("that's no win")
 }
