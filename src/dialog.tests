@@ -51,7 +51,7 @@ fn Dialog.check_answer(edit self, command: Command, edit last_reply: Text) {
   last_reply = reply
 }
 
-type Whims = List<Whim> where it.size <= 14
+type Whims = List<Whim> where it.size <= 18
 
 test "in any game, a freeze follows a warning, and reports change nothing" (
   whims: Whims,
