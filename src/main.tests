@@ -1,13 +1,23 @@
 // These tests run the real main on a simulated machine.
 import server/scenarios { becomes_true, run_command, start_command }
+import ./end_to_end/openings {
+  about_to_freeze, five_outer_rings, freeze_accepted, frozen_in_2270, kind_win, last_kind_orders,
+  leaving_mercury, nearly_won, one_ring_too_many, quick_win, ready_to_launch, six_outer_rings,
+  two_decades_left, win_put_off,
+}
 
-fn with_tool(scene: fn()) { scenarios.run(main, autostart: false, scene) }
+pub fn with_tool(scene: fn()) { scenarios.run(main, autostart: false, scene) }
 
 // All that's printed after the greeting.
-fn play(lines: [Str]) -> Text {
+pub fn play(lines: [Str]) -> Text {
   run = run_command("", input: lines.join("\n"))
   expect run.exit_code == 0 and run.stderr == ""
   run.stdout.strip_prefix("{Dialog.new().greeting()}\n\n") else panic("it begins by greeting")
+}
+
+// What the last of these lines gets, after the others.
+pub fn reply_to(opening: [Str], line: Str) -> Text {
+  play(opening + [line]).strip_prefix(play(opening)) else panic("it begins the same")
 }
 
 test "it answers each line as it's typed, until quit" with scenarios {
@@ -160,16 +170,13 @@ test "after the game ends, reports work and orders don't" with scenarios {
   })
 }
 
-const quick_game: [u8] = embed "../test/games/quick.txt"
-const kind_game: [u8] = embed "../test/games/kind.txt"
-
 test "the game can be won quickly at home's expense, or slowly and kindly" with scenarios {
   with_tool(() => {
-    quick = play([quick_game.utf8_lossy()])
+    quick = play([quick_win])
     expect quick.contains("YOU WIN") and not quick.contains("WARNING")
     expect quick.contains("It took 32 decades, and at its coldest\nhome was 0.9 °C.")
 
-    kind = play([kind_game.utf8_lossy()])
+    kind = play([kind_win])
     expect kind.contains("YOU WIN") and not kind.contains("WARNING")
     expect kind.contains("It took 47 decades, and at its coldest\nhome was 11.6 °C.")
   })
@@ -244,7 +251,7 @@ test "a last warning blames the ring that freezes home, not one that's barely be
   })
 }
 
-test "home isn't said never to freeze, when it's only the game that ends first" with scenarios {
+test "home gives the year of a freeze that would come after the game has ended" with scenarios {
   with_tool(() => {
     output = play(["next 35", "build 0.3 0", "yes", "next 13", "next", "yes", "home"])
     expect output.contains("In this light it settles at -2.1 °C")
@@ -273,7 +280,7 @@ test "once it's too late to stop, a warning doesn't say that stopping saves home
 test "rings that catch over 90% aren't said to be short of the goal" with scenarios {
   with_tool(() => {
     // The quick win, begun late and with one more ring in front of home.
-    orders = quick_game.utf8_lossy().replace("build 1.2 0", "build 0.3 30\nyes\nbuild 1.2 0")
+    orders = quick_win.replace("build 1.2 0", "build 0.3 30\nyes\nbuild 1.2 0")
     expect play(["next 18", orders, "next\nyes\n".repeat(6)]).ends_with("""
       TIME IS UP. In 2600 the rings catch 97.5% of the sun's light.
       Home freezes in 2610, in the shade that you left behind.
@@ -283,15 +290,10 @@ test "rings that catch over 90% aren't said to be short of the goal" with scenar
   })
 }
 
-// The quick game as far as 2400, two decades before it's won.
-fn nearly_won() -> List<Str> {
-  quick_game.utf8().map(text => text.lines()[..20] + ["next 3"]) else panic("it's text")
-}
-
 test "an order whose collectors would land after the win, and freeze home, is warned of"
     with scenarios {
   with_tool(() => {
-    output = play(nearly_won() + ["build 0.5 0", "no", "next 5"])
+    output = play(nearly_won + ["build 0.5 0", "no", "next 5"])
     expect output.contains("""
       WARNING: Left to run, that order freezes home in 2450.
       The worst shade comes from the ring at 0.5 AU, 0°.
@@ -303,15 +305,9 @@ test "an order whose collectors would land after the win, and freeze home, is wa
   })
 }
 
-// The shade of this ring is on its way in 2420, when the game would have been won.
-fn win_put_off() -> List<Str> {
-  nearly_won() + ["build 0.5 0", "yes", "next", "yes", "stop 0.5 0", "next", "yes"]
-}
-
 test "a win waits until the collectors that would freeze home are scrapped" with scenarios {
   with_tool(() => {
-    launched = win_put_off()
-    expect play(launched).ends_with("""
+    expect play(win_put_off).ends_with("""
       0.5 AU, 0°    stopped     0%        0    1.7 Zt
 
       Hint: You catch enough, but collectors in transit would freeze home.
@@ -323,7 +319,7 @@ test "a win waits until the collectors that would freeze home are scrapped" with
       """)
 
     two_decades: List<Str> = ["next", "yes", "next", "yes"]
-    expect play(launched + two_decades + ["scrap 0.5 0"] + two_decades + ["scrap 0.5 0"])
+    expect play(win_put_off + two_decades + ["scrap 0.5 0"] + two_decades + ["scrap 0.5 0"])
       .ends_with("""
         Hint: You catch enough, but it's no win while home would freeze in this light.
         Hint: Factories on Venus have nothing left to mine. `send` them on.
@@ -340,15 +336,10 @@ test "a win waits until the collectors that would freeze home are scrapped" with
   })
 }
 
-// A game in 2580, whose factories can fill a close ring in one decade.
-const nearly_over: List<Str> = [
-  "build 0.3 90 10", "next 10", "send mercury venus", "next 2", "split 5 5 90", "next 36",
-]
-
 test "an order that would freeze home after 2600 is warned of, and can still be stopped"
     with scenarios {
   with_tool(() => {
-    output = play(nearly_over + ["build 0.3 0", "yes", "home", "next", "stop 0.3 0", "next 2"])
+    output = play(two_decades_left + ["build 0.3 0", "yes", "home", "next", "stop 0.3 0", "next 2"])
     expect output.contains("""
       WARNING: Left to run, that order freezes home in 2610.
       The worst shade comes from the ring at 0.3 AU, 0°.
@@ -381,21 +372,22 @@ test "an order that would freeze home after 2600 is warned of, and can still be 
 
 test "when time is up, a home that's left to freeze isn't said to be alive" with scenarios {
   with_tool(() => {
-    expect play(nearly_over + ["build 0.3 0", "yes", "next", "yes", "next", "yes"]).ends_with("""
-      TIME IS UP. In 2600 the rings catch 23.8% of the sun's light.
-      Home freezes in 2610, in the shade that you left behind.
+    expect play(two_decades_left + ["build 0.3 0", "yes", "next", "yes", "next", "yes"])
+      .ends_with("""
+        TIME IS UP. In 2600 the rings catch 23.8% of the sun's light.
+        Home freezes in 2610, in the shade that you left behind.
 
 
-      """)
+        """)
   })
 }
 
 test "shade that wears away before home freezes draws no warning" with scenarios {
   with_tool(() => {
-    expect play(nearly_over + ["build 0.2 0 25"])
+    expect play(two_decades_left + ["build 0.2 0 25"])
       .contains("WARNING: Left to run, that order freezes home in 2620.")
 
-    output = play(nearly_over + ["build 0.2 0 22", "home", "next 2", "home"])
+    output = play(two_decades_left + ["build 0.2 0 22", "home", "next 2", "home"])
     expect not output.contains("WARNING") and not output.contains("DANGER")
     expect output.contains("On your present orders, the game ends with home unfrozen.")
     expect output.contains("Home is still alive") and output.contains("it settles at -3.6 °C")
@@ -405,7 +397,7 @@ test "shade that wears away before home freezes draws no warning" with scenarios
 test "it's too late to save home once the shade would land when nothing can be scrapped"
     with scenarios {
   with_tool(() => {
-    expect play(nearly_over + ["build 0.3 0", "yes", "next", "yes", "next"]).ends_with("""
+    expect play(two_decades_left + ["build 0.3 0", "yes", "next", "yes", "next"]).ends_with("""
       WARNING: After this decade, home freezes in 2610 even if you launch no more.
       The worst shade comes from the ring at 0.3 AU, 0°.
       It's too late to save home. Type `yes` to go on anyway.
@@ -427,7 +419,7 @@ test "copying more isn't advised when the factories are stranded, or it's at 100
 test "stopping and scrapping, as a warning advises, saves a home that scrapping alone would lose"
     with scenarios {
   with_tool(() => {
-    warned = nearly_over[..5] + ["next 35", "build 0.2 0", "yes", "next", "yes", "next"]
+    warned = ready_to_launch + ["next 35", "build 0.2 0", "yes", "next", "yes", "next"]
     expect play(warned).ends_with(keep_scrapping)
 
     scrapping = "scrap 0.2 0\nnext\nyes\n".repeat(2)
@@ -480,7 +472,7 @@ test "ahead shows ten decades, or as many as are asked for, and then looks to th
 
 test "ahead stops at a win, and after it there's nothing ahead" with scenarios {
   with_tool(() => {
-    expect play(nearly_won() + [each("ahead", "ahead 9223372036854775807")]).ends_with("""
+    expect play(nearly_won + [each("ahead", "ahead 9223372036854775807")]).ends_with("""
       Year  Caught  Spent    Home
       2410   86.6%  39.9%  0.9 °C
       2420   94.8%  39.5%  0.9 °C
@@ -489,7 +481,7 @@ test "ahead stops at a win, and after it there's nothing ahead" with scenarios {
 
 
       """)
-    expect play(nearly_won() + ["next 5", "ahead"])
+    expect play(nearly_won + ["next 5", "ahead"])
       .ends_with("or kinder.\n\nThe game is over, so there's nothing ahead.\n\n")
   })
 }
@@ -507,7 +499,7 @@ test "ahead leaves out a held-back order, and looks through warnings to a freeze
 
 
         """)
-    expect play(nearly_over + ["build 0.3 0", "yes", "ahead"]).ends_with("""
+    expect play(two_decades_left + ["build 0.3 0", "yes", "ahead"]).ends_with("""
       Year  Caught  Spent     Home
       2590    2.2%  97.8%  13.6 °C
       2600   23.8%  28.9%  13.6 °C
@@ -564,14 +556,9 @@ test "history has the steps that were taken, in plain form" with scenarios {
   })
 }
 
-// A game that's lost in 2270.
-const reckless: List<Str> = [
-  "build 0.3 0", "yes", "next 50", "next 50", "yes", "next", "yes", "next", "yes",
-]
-
 test "history has the decades really played, and each yes that was needed" with scenarios {
   with_tool(() => {
-    expect play(reckless + ["next", "yes", "history"]).ends_with("""
+    expect play(frozen_in_2270 + ["next", "yes", "history"]).ends_with("""
       There's no warning to answer.
 
       # 2100
@@ -606,15 +593,10 @@ test "a decade that's held back in the middle of a wait is a step of its own" wi
 test "a history, typed into a new game, gives the same game" with scenarios {
   with_tool(() => {
     reports = ["history", "status", "light", "home", "transit", "energy", "mass"].join("\n")
-    game = each(quick_game.utf8_lossy(), kind_game.utf8_lossy(), reckless.join("\n"))
+    game = each(quick_win, kind_win, frozen_in_2270.join("\n"))
     kept = play([game, reports]).strip_prefix(play([game])) else panic("it begins the same")
     expect play([kept.cut_text("\n\n").0, reports]).ends_with(kept)
   })
-}
-
-// What the last of these lines gets, after the others.
-fn reply_to(opening: [Str], line: Str) -> Text {
-  play(opening + [line]).strip_prefix(play(opening)) else panic("it begins the same")
 }
 
 test "undo takes back one step at a time, and shows the status as it was" with scenarios {
@@ -677,16 +659,16 @@ test "an undo that brings a freeze nearer waits for yes, which isn't a step" wit
 test "a lost game can be undone with no warning, and its last decade needs a new yes"
     with scenarios {
   with_tool(() => {
-    expect reply_to(reckless, "undo")
-      == "Taken back:\n# 2260\nnext 1\nyes\n# 2270\n\n{reply_to(reckless[..7], "status")}"
-    expect reply_to(reckless + ["undo"], "next").starts_with("WARNING: After this decade, ")
+    expect reply_to(frozen_in_2270, "undo")
+      == "Taken back:\n# 2260\nnext 1\nyes\n# 2270\n\n{reply_to(about_to_freeze, "status")}"
+    expect reply_to(frozen_in_2270 + ["undo"], "next").starts_with("WARNING: After this decade, ")
   })
 }
 
 test "undoing the order that won a game is warned of, and a refused order drops that warning"
     with scenarios {
   with_tool(() => {
-    won = win_put_off() + ["next\nyes\nnext\nyes\nscrap 0.5 0\n".repeat(2)]
+    won = win_put_off + ["next\nyes\nnext\nyes\nscrap 0.5 0\n".repeat(2)]
     expect reply_to(won, "undo") == """
       WARNING: Left to run, that order freezes home in 2470.
       The worst shade comes from the ring at 0.3 AU, 60°.
@@ -749,8 +731,9 @@ test "back returns to a year's start, before its orders, and only to one that's 
 test "back is warned of like an order, and drops a warning that's waiting" with scenarios {
   with_tool(() => {
     opening: List<Str> = ["build 0.3 0", "yes", "next 5"]
-    warned = opening + ["stop 0.3 0", "undo", "back 2150"]
-    expect reply_to(warned[..5], "back 2150") == reply_to([], "build 0.3 0")
+    waiting = opening + ["stop 0.3 0", "undo"]
+    warned = waiting + ["back 2150"]
+    expect reply_to(waiting, "back 2150") == reply_to([], "build 0.3 0")
     expect reply_to(warned, "yes")
       == "Taken back:\n# 2150\nstop 0.3 0\n\n{reply_to(opening, "status")}"
     expect reply_to(warned + ["back 2100"], "yes") == "There's no warning to answer.\n\n"
@@ -760,11 +743,11 @@ test "back is warned of like an order, and drops a warning that's waiting" with 
 test "a frozen home counts with its year, so going back to an earlier freeze is warned of"
     with scenarios {
   with_tool(() => {
-    expect reply_to(reckless, "back 2200").starts_with(
+    expect reply_to(frozen_in_2270, "back 2200").starts_with(
       "Taken back:\n# 2200\nnext 4\n# 2240\nnext 1\nyes\n# 2250\nnext 1\nyes\n# 2260\nnext 1\nyes\n"
     )
 
-    lost = reckless[..2] + ["next 5", "split 30 20 50", "next 50\nyes\n".repeat(6)]
+    lost = freeze_accepted + ["next 5", "split 30 20 50", "next 50\nyes\n".repeat(6)]
     expect play(lost).contains("YOU LOSE. In 2280 ")
     expect reply_to(lost, "back 2150") == """
       WARNING: Left to run, that order freezes home in 2270 instead of 2280.
@@ -778,14 +761,14 @@ test "a frozen home counts with its year, so going back to an earlier freeze is 
 
 test "play resumes after a win, or when time was up" with scenarios {
   with_tool(() => {
-    won = nearly_won() + ["next 5"]
+    won = nearly_won + ["next 5"]
     expect reply_to(won, "back 2410").starts_with("Taken back:\n# 2410\nnext 1\n# 2420\n\n===")
-    expect reply_to(won + ["back 2410"], "next") == reply_to(nearly_won() + ["next"], "next")
+    expect reply_to(won + ["back 2410"], "next") == reply_to(nearly_won + ["next"], "next")
 
-    doomed = nearly_over + ["build 0.3 0", "yes", "next", "yes", "next", "yes"]
+    doomed = two_decades_left + ["build 0.3 0", "yes", "next", "yes", "next", "yes"]
     expect reply_to(doomed, "back 2590").starts_with("Taken back:\n# 2590\nnext 1\nyes\n# 2600\n")
     expect reply_to(doomed + ["back 2590", "back 2580"], "next 2")
-      == reply_to(nearly_over, "next 2")
+      == reply_to(two_decades_left, "next 2")
     expect reply_to(["next 50", "back 2590"], "next").contains("TIME IS UP. In 2600 ")
   })
 }
@@ -853,8 +836,7 @@ test "until stops at a warning as next does, and yes plays one decade" with scen
 
 test "until stops at a win, and then refuses any year of the game" with scenarios {
   with_tool(() => {
-    kind = kind_game.utf8() else panic("it's text")
-    won: List<Str> = [kind.cut_text("next 50").0, "until 2600"]
+    won = last_kind_orders + ["until 2600"]
     expect play(won).contains("  * Jupiter is gone.\n\n=== 2570, ")
     expect play(won).ends_with("home was 11.6 °C. A better game is quicker, or kinder.\n\n")
     expect reply_to(won, each("until 2100", "until 2200", "until 2570", "until 2600"))
@@ -894,7 +876,7 @@ test "an until that went through pauses is taken back whole, or from any year in
   with_tool(() => {
     waited: List<Str> = ["build 0.3 90", "until 2270"]
     expect reply_to(waited, "undo")
-      == "Taken back:\n# 2100\nuntil 2270\n# 2270\n\n{reply_to(waited[..1], "status")}"
+      == "Taken back:\n# 2100\nuntil 2270\n# 2270\n\n{reply_to(["build 0.3 90"], "status")}"
     expect reply_to(waited, "back 2240").starts_with("Taken back:\n# 2240\nuntil 2270\n# 2270\n\n")
     expect reply_to(waited, "back 2250").starts_with("Taken back:\n# 2250\nnext 2\n# 2270\n\n")
   })
@@ -909,21 +891,16 @@ test "going back into an until leaves its earlier decades as one step" with scen
   })
 }
 
-// The quick game in 2350, about to launch a ring whose shade is more than home can spare.
-fn one_ring_too_many() -> List<Str> {
-  nearly_won()[..14] + ["until 2340", "build 0.5 0 5", "yes", "next 9"]
-}
-
 test "the advice names the plan to stop, even when another ring is blamed" with scenarios {
   with_tool(() => {
-    expect play(one_ring_too_many()).ends_with("""
+    expect play(one_ring_too_many).ends_with("""
       WARNING: After this decade, home freezes in 2400 even if you launch no more.
       The worst shade comes from the ring at 0.3 AU, 60°.
       To save home, `stop 0.5 0`. Type `yes` to go on anyway.
 
 
       """)
-    expect reply_to(one_ring_too_many() + ["stop 0.5 0"], "ahead 1")
+    expect reply_to(one_ring_too_many + ["stop 0.5 0"], "ahead 1")
       .ends_with("Left to run, time is up in 2600 with 54% caught.\n\n")
   })
 }
@@ -957,7 +934,7 @@ const keep_scrapping = """
 
 test "the advice is to keep scrapping while the shade is still in transit" with scenarios {
   with_tool(() => {
-    warned = nearly_won()[..6] + ["build 0.3 0", "yes", "until 2600", "yes", "next"]
+    warned = leaving_mercury + ["build 0.3 0", "yes", "until 2600", "yes", "next"]
     expect play(warned).ends_with("from the ring at 0.3 AU, 0°.\n{keep_scrapping}")
     expect reply_to(warned, "scrap 0.3 0") == "That ring has no collectors to scrap.\n\n"
     expect reply_to(warned + ["stop all"], "next").ends_with(keep_scrapping)
@@ -973,8 +950,7 @@ test "the advice is to keep scrapping while the shade is still in transit" with 
 
 test "factories that are still working off their ore aren't sent on yet" with scenarios {
   with_tool(() => {
-    kind = kind_game.utf8() else panic("it's text")
-    opening = kind.lines()[..13] + ["split 32 20 48", "until 2550"]
+    opening = six_outer_rings + ["split 32 20 48", "until 2550"]
     expect play(opening).ends_with("""
       Hint: Factories on Mercury have nothing left to mine. `send` them on.
       Hint: Factories on Venus have nothing left to mine. `send` them on.
@@ -1006,8 +982,7 @@ test "a hint on unused energy stays dropped for the decade, unless the change is
 
 test "ahead says why it's no win, when time would be up with enough light caught" with scenarios {
   with_tool(() => {
-    kind = kind_game.utf8() else panic("it's text")
-    opening = kind.lines()[..12] + ["build 1.2 0 13", "split 28 15 57", "until 2540"]
+    opening = five_outer_rings + ["build 1.2 0 13", "split 28 15 57", "until 2540"]
     doomed = opening + ["build 0.2 0 18", "yes"]
     expect not reply_to(doomed, "ahead 1").contains("no win")
 
