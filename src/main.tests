@@ -9,7 +9,7 @@ import ./end_to_end/openings {
 pub fn with_tool(scene: fn()) { scenarios.run(main, autostart: false, scene) }
 
 // All that's printed after the greeting.
-pub fn play(lines: [Str]) -> Text {
+pub fn output_of(lines: [Str]) -> Text {
   run = run_command("", input: lines.join("\n"))
   expect run.exit_code == 0 and run.stderr == ""
   run.stdout.strip_prefix("{Dialog.new().greeting()}\n\n") else panic("it begins by greeting")
@@ -17,7 +17,7 @@ pub fn play(lines: [Str]) -> Text {
 
 // What the last of these lines gets, after the others.
 pub fn reply_to(opening: [Str], line: Str) -> Text {
-  play(opening + [line]).strip_prefix(play(opening)) else panic("it begins the same")
+  output_of(opening + [line]).strip_prefix(output_of(opening)) else panic("it begins the same")
 }
 
 test "it answers each line as it's typed, until quit" with scenarios {
@@ -32,7 +32,7 @@ test "it answers each line as it's typed, until quit" with scenarios {
 
 test "a mistake gets a reply, and play goes on" with scenarios {
   with_tool(() => {
-    expect play(["fly", "", "stop 0.3 90", "yes", "split 20 30 50", "quit", "next"]) == """
+    expect output_of(["fly", "", "stop 0.3 90", "yes", "split 20 30 50", "quit", "next"]) == """
       That isn't a command. Type `help` to see them.
 
       You aren't building that ring.
@@ -50,13 +50,13 @@ test "a mistake gets a reply, and play goes on" with scenarios {
 
 test "a comment is ignored, like a blank line" with scenarios {
   with_tool(() => {
-    expect play(["# 2100", "  # quit", "#next", "transit"]) == "Nothing is in transit.\n\n"
+    expect output_of(["# 2100", "  # quit", "#next", "transit"]) == "Nothing is in transit.\n\n"
   })
 }
 
 test "an order that would freeze home is warned of, and no drops it" with scenarios {
   with_tool(() => {
-    output = play(["build 0.3 0", "no", "yes", "next 50"])
+    output = output_of(["build 0.3 0", "no", "yes", "next 50"])
     expect output.starts_with("WARNING: Left to run, that order freezes home in ")
     expect output.contains("Dropped. Nothing has changed.\n\nThere's no warning to answer.")
     expect output.contains("TIME IS UP. In 2600 the rings catch 0% ")
@@ -65,7 +65,7 @@ test "an order that would freeze home is warned of, and no drops it" with scenar
 
 test "an order that brings a freeze nearer says by how much" with scenarios {
   with_tool(() => {
-    expect play(["build 0.3 0", "yes", "split 26 32 42"]).ends_with("""
+    expect output_of(["build 0.3 0", "yes", "split 26 32 42"]).ends_with("""
       WARNING: Left to run, that order freezes home in 2250 instead of 2270.
       The worst shade comes from the ring at 0.3 AU, 0°.
       Type `yes` to give the order anyway, or `no` to drop it.
@@ -78,13 +78,13 @@ test "an order that brings a freeze nearer says by how much" with scenarios {
 test "a long wait stops for news and for warnings, and home freezes only after yes" with scenarios {
   with_tool(() => {
     opening: List<Str> = ["build 0.3 0", "status", "yes", "next 50", "next 50"]
-    warned = play(opening)
+    warned = output_of(opening)
     expect warned.contains("More than half of Mercury is gone.\nPaused early")
     expect warned.contains("DANGER: On your present orders")
     expect warned.ends_with("Type `yes` to go on anyway.\n\n")
     expect not warned.contains("YOU LOSE")
 
-    lost = play(opening + ["yes", "next", "yes", "next", "yes", "next"])
+    lost = output_of(opening + ["yes", "next", "yes", "next", "yes", "next"])
     expect lost.contains("YOU LOSE")
     expect lost.ends_with(
       "The game is over. You can still read the reports, go `back`, or `quit`.\n\n"
@@ -112,7 +112,7 @@ test "a warning waits through reports and typing mistakes" with scenarios {
       "until 2100",
       "until 2115",
     )
-    expect play(["build 0.3 0", between, "yes"]).ends_with("""
+    expect output_of(["build 0.3 0", between, "yes"]).ends_with("""
       Building 0.3 AU, 0° to 100% full, which takes 558 Et. It's number 1 in line.
       DANGER: On your present orders, home freezes in 2270.
 
@@ -125,7 +125,7 @@ test "another order drops a warning, even if it's refused, and so do next, until
     with scenarios {
   with_tool(() => {
     between = each("split 20 30 50", "stop 0.3 90", "next", "until 2110", "back 2100")
-    output = play(["build 0.3 0", between, "yes"])
+    output = output_of(["build 0.3 0", between, "yes"])
     expect output.ends_with("There's no warning to answer.\n\n") and not output.contains("Building")
   })
 }
@@ -133,7 +133,7 @@ test "another order drops a warning, even if it's refused, and so do next, until
 test "yes to a long wait plays one decade, and the warning's year comes true" with scenarios {
   with_tool(() => {
     opening: List<Str> = ["build 0.3 0", "yes", "next 50", "next 50"]
-    expect play(opening).ends_with("""
+    expect output_of(opening).ends_with("""
       WARNING: After this decade, home freezes in 2270 even if you launch no more.
       The worst shade comes from the ring at 0.3 AU, 0°.
       To save home, `stop 0.3 0`. Type `yes` to go on anyway.
@@ -141,17 +141,17 @@ test "yes to a long wait plays one decade, and the warning's year comes true" wi
 
       """)
 
-    confirmed = play(opening + ["yes"])
+    confirmed = output_of(opening + ["yes"])
     expect confirmed.contains("=== 2250, ") and not confirmed.contains("2250s: ")
 
-    lost = play(opening + ["yes", "next", "yes", "next", "yes"])
+    lost = output_of(opening + ["yes", "next", "yes", "next", "yes"])
     expect lost.contains("YOU LOSE. In 2270 ")
   })
 }
 
 test "a warning in the middle of a wait comes last, after how things stand" with scenarios {
   with_tool(() => {
-    output = play(["build 0.3 0", "yes", "split 26 32 42", "yes", "next 50"])
+    output = output_of(["build 0.3 0", "yes", "split 26 32 42", "yes", "next 50"])
     expect output.contains("launched 62.8 Et.\n\n=== 2220, ")
     expect output.contains("home freezes in 2250.\n\nWARNING: After this decade, ")
     expect output.ends_with("Type `yes` to go on anyway.\n\n")
@@ -160,7 +160,7 @@ test "a warning in the middle of a wait comes last, after how things stand" with
 
 test "after the game ends, reports work and orders don't" with scenarios {
   with_tool(() => {
-    expect play(["next 50", "build 0.3 90", "transit"]).ends_with("""
+    expect output_of(["next 50", "build 0.3 90", "transit"]).ends_with("""
       The game is over. You can still read the reports, go `back`, or `quit`.
 
       Nothing is in transit.
@@ -172,11 +172,11 @@ test "after the game ends, reports work and orders don't" with scenarios {
 
 test "the game can be won quickly at home's expense, or slowly and kindly" with scenarios {
   with_tool(() => {
-    quick = play([quick_win])
+    quick = output_of([quick_win])
     expect quick.contains("YOU WIN") and not quick.contains("WARNING")
     expect quick.contains("It took 32 decades, and at its coldest\nhome was 0.9 °C.")
 
-    kind = play([kind_win])
+    kind = output_of([kind_win])
     expect kind.contains("YOU WIN") and not kind.contains("WARNING")
     expect kind.contains("It took 47 decades, and at its coldest\nhome was 11.6 °C.")
   })
@@ -184,7 +184,7 @@ test "the game can be won quickly at home's expense, or slowly and kindly" with 
 
 test "each order is answered with what it did" with scenarios {
   with_tool(() => {
-    output = play([
+    output = output_of([
       "split 26 32 42",
       "build 0.3 90",
       "build 0.5 60 10",
@@ -228,7 +228,7 @@ test "each order is answered with what it did" with scenarios {
 test "a last warning blames the ring that freezes home, not one that's barely begun"
     with scenarios {
   with_tool(() => {
-    output = play([
+    output = output_of([
       "split 26 32 42",
       "send mercury venus 50",
       "build 0.3 90 10",
@@ -253,7 +253,7 @@ test "a last warning blames the ring that freezes home, not one that's barely be
 
 test "home gives the year of a freeze that would come after the game has ended" with scenarios {
   with_tool(() => {
-    output = play(["next 35", "build 0.3 0", "yes", "next 13", "next", "yes", "home"])
+    output = output_of(["next 35", "build 0.3 0", "yes", "next 13", "next", "yes", "home"])
     expect output.contains("In this light it settles at -2.1 °C")
     expect not output.contains("never freezes")
     expect output.ends_with("DANGER: On your present orders, home freezes in 2610.\n\n")
@@ -262,7 +262,7 @@ test "home gives the year of a freeze that would come after the game has ended" 
 
 test "once it's too late to stop, a warning doesn't say that stopping saves home" with scenarios {
   with_tool(() => {
-    output = play(["build 0.3 0", "yes", "next 50", "next 50", "yes", "stop all", "next"])
+    output = output_of(["build 0.3 0", "yes", "next 50", "next 50", "yes", "stop all", "next"])
     expect output.ends_with("""
       No more launches. What's in transit will still arrive.
       DANGER: On your present orders, home freezes in 2270.
@@ -281,7 +281,7 @@ test "rings that catch over 90% aren't said to be short of the goal" with scenar
   with_tool(() => {
     // The quick win, begun late and with one more ring in front of home.
     orders = quick_win.replace("build 1.2 0", "build 0.3 30\nyes\nbuild 1.2 0")
-    expect play(["next 18", orders, "next\nyes\n".repeat(6)]).ends_with("""
+    expect output_of(["next 18", orders, "next\nyes\n".repeat(6)]).ends_with("""
       TIME IS UP. In 2600 the rings catch 97.5% of the sun's light.
       Home freezes in 2610, in the shade that you left behind.
 
@@ -293,7 +293,7 @@ test "rings that catch over 90% aren't said to be short of the goal" with scenar
 test "an order whose collectors would land after the win, and freeze home, is warned of"
     with scenarios {
   with_tool(() => {
-    output = play(nearly_won + ["build 0.5 0", "no", "next 5"])
+    output = output_of(nearly_won + ["build 0.5 0", "no", "next 5"])
     expect output.contains("""
       WARNING: Left to run, that order freezes home in 2450.
       The worst shade comes from the ring at 0.5 AU, 0°.
@@ -307,7 +307,7 @@ test "an order whose collectors would land after the win, and freeze home, is wa
 
 test "a win waits until the collectors that would freeze home are scrapped" with scenarios {
   with_tool(() => {
-    expect play(win_put_off).ends_with("""
+    expect output_of(win_put_off).ends_with("""
       0.5 AU, 0°    stopped     0%        0    1.7 Zt
 
       Hint: You catch enough, but collectors in transit would freeze home.
@@ -319,7 +319,7 @@ test "a win waits until the collectors that would freeze home are scrapped" with
       """)
 
     two_decades: List<Str> = ["next", "yes", "next", "yes"]
-    expect play(win_put_off + two_decades + ["scrap 0.5 0"] + two_decades + ["scrap 0.5 0"])
+    expect output_of(win_put_off + two_decades + ["scrap 0.5 0"] + two_decades + ["scrap 0.5 0"])
       .ends_with("""
         Hint: You catch enough, but it's no win while home would freeze in this light.
         Hint: Factories on Venus have nothing left to mine. `send` them on.
@@ -339,7 +339,8 @@ test "a win waits until the collectors that would freeze home are scrapped" with
 test "an order that would freeze home after 2600 is warned of, and can still be stopped"
     with scenarios {
   with_tool(() => {
-    output = play(two_decades_left + ["build 0.3 0", "yes", "home", "next", "stop 0.3 0", "next 2"])
+    output =
+      output_of(two_decades_left + ["build 0.3 0", "yes", "home", "next", "stop 0.3 0", "next 2"])
     expect output.contains("""
       WARNING: Left to run, that order freezes home in 2610.
       The worst shade comes from the ring at 0.3 AU, 0°.
@@ -372,7 +373,7 @@ test "an order that would freeze home after 2600 is warned of, and can still be 
 
 test "when time is up, a home that's left to freeze isn't said to be alive" with scenarios {
   with_tool(() => {
-    expect play(two_decades_left + ["build 0.3 0", "yes", "next", "yes", "next", "yes"])
+    expect output_of(two_decades_left + ["build 0.3 0", "yes", "next", "yes", "next", "yes"])
       .ends_with("""
         TIME IS UP. In 2600 the rings catch 23.8% of the sun's light.
         Home freezes in 2610, in the shade that you left behind.
@@ -384,10 +385,10 @@ test "when time is up, a home that's left to freeze isn't said to be alive" with
 
 test "shade that wears away before home freezes draws no warning" with scenarios {
   with_tool(() => {
-    expect play(two_decades_left + ["build 0.2 0 25"])
+    expect output_of(two_decades_left + ["build 0.2 0 25"])
       .contains("WARNING: Left to run, that order freezes home in 2620.")
 
-    output = play(two_decades_left + ["build 0.2 0 22", "home", "next 2", "home"])
+    output = output_of(two_decades_left + ["build 0.2 0 22", "home", "next 2", "home"])
     expect not output.contains("WARNING") and not output.contains("DANGER")
     expect output.contains("On your present orders, the game ends with home unfrozen.")
     expect output.contains("Home is still alive") and output.contains("it settles at -3.6 °C")
@@ -397,7 +398,7 @@ test "shade that wears away before home freezes draws no warning" with scenarios
 test "it's too late to save home once the shade would land when nothing can be scrapped"
     with scenarios {
   with_tool(() => {
-    expect play(two_decades_left + ["build 0.3 0", "yes", "next", "yes", "next"]).ends_with("""
+    expect output_of(two_decades_left + ["build 0.3 0", "yes", "next", "yes", "next"]).ends_with("""
       WARNING: After this decade, home freezes in 2610 even if you launch no more.
       The worst shade comes from the ring at 0.3 AU, 0°.
       It's too late to save home. Type `yes` to go on anyway.
@@ -409,9 +410,9 @@ test "it's too late to save home once the shade would land when nothing can be s
 
 test "copying more isn't advised when the factories are stranded, or it's at 100%" with scenarios {
   with_tool(() => {
-    expect play(["build 0.3 90", "next 50", "next 50"])
+    expect output_of(["build 0.3 90", "next 50", "next 50"])
       .ends_with("Hint: 42.6% of your energy went unused for want of factories.\n\n")
-    expect play(["build 0.3 90", "next 5", "split 0 100 0", "next"])
+    expect output_of(["build 0.3 90", "next 5", "split 0 100 0", "next"])
       .ends_with("Hint: 41.1% of your energy went unused for want of factories.\n\n")
   })
 }
@@ -420,18 +421,18 @@ test "stopping and scrapping, as a warning advises, saves a home that scrapping 
     with scenarios {
   with_tool(() => {
     warned = ready_to_launch + ["next 35", "build 0.2 0", "yes", "next", "yes", "next"]
-    expect play(warned).ends_with(keep_scrapping)
+    expect output_of(warned).ends_with(keep_scrapping)
 
     scrapping = "scrap 0.2 0\nnext\nyes\n".repeat(2)
-    expect play(warned + ["stop all", scrapping]).contains("Home is still alive")
-    expect play(warned + [scrapping]).contains("Home freezes in 2610, ")
+    expect output_of(warned + ["stop all", scrapping]).contains("Home is still alive")
+    expect output_of(warned + [scrapping]).contains("Home freezes in 2610, ")
   })
 }
 
 test "ahead shows ten decades, or as many as are asked for, and then looks to the end"
     with scenarios {
   with_tool(() => {
-    expect play(["ahead 2", "build 0.3 90", "ahead", "ahead 0", "ahead 3"]) == """
+    expect output_of(["ahead 2", "build 0.3 90", "ahead", "ahead 0", "ahead 3"]) == """
       Year  Caught  Spent     Home
       2110      0%  59.9%  15.0 °C
       2120      0%  59.9%  15.0 °C
@@ -472,7 +473,7 @@ test "ahead shows ten decades, or as many as are asked for, and then looks to th
 
 test "ahead stops at a win, and after it there's nothing ahead" with scenarios {
   with_tool(() => {
-    expect play(nearly_won + [each("ahead", "ahead 9223372036854775807")]).ends_with("""
+    expect output_of(nearly_won + [each("ahead", "ahead 9223372036854775807")]).ends_with("""
       Year  Caught  Spent    Home
       2410   86.6%  39.9%  0.9 °C
       2420   94.8%  39.5%  0.9 °C
@@ -481,16 +482,16 @@ test "ahead stops at a win, and after it there's nothing ahead" with scenarios {
 
 
       """)
-    expect play(nearly_won + ["next 5", "ahead"])
+    expect output_of(nearly_won + ["next 5", "ahead"])
       .ends_with("or kinder.\n\nThe game is over, so there's nothing ahead.\n\n")
   })
 }
 
 test "ahead leaves out a held-back order, and looks through warnings to a freeze" with scenarios {
   with_tool(() => {
-    expect play(["build 0.3 0", "ahead 1"])
+    expect output_of(["build 0.3 0", "ahead 1"])
       .ends_with("15.0 °C\n\nLeft to run, time is up in 2600 with 0% caught.\n\n")
-    expect play(["build 0.3 0", "yes", "next 50", "next\nyes\n".repeat(2), "next", "ahead"])
+    expect output_of(["build 0.3 0", "yes", "next 50", "next\nyes\n".repeat(2), "next", "ahead"])
       .ends_with("""
         Year  Caught  Spent      Home
         2270   8.86%  1.21%  -13.7 °C
@@ -499,7 +500,7 @@ test "ahead leaves out a held-back order, and looks through warnings to a freeze
 
 
         """)
-    expect play(two_decades_left + ["build 0.3 0", "yes", "ahead"]).ends_with("""
+    expect output_of(two_decades_left + ["build 0.3 0", "yes", "ahead"]).ends_with("""
       Year  Caught  Spent     Home
       2590    2.2%  97.8%  13.6 °C
       2600   23.8%  28.9%  13.6 °C
@@ -514,18 +515,20 @@ test "ahead leaves out a held-back order, and looks through warnings to a freeze
 test "planets run out soonest first, and then nearest the sun" with scenarios {
   with_tool(() => {
     opening: List<Str> = ["split 26 32 42", "build 0.3 90 30"]
-    expect play(opening + ["send mercury venus 30", "send mercury mars 90", "ahead 1"]).contains(
-      "\n\nMars runs out in 2270.\nMercury runs out in 2280.\nVenus runs out in 2420.\nLeft"
-    )
-    expect play(opening + ["send mercury venus 10", "send mercury mars 90", "ahead 1"]).contains(
-      "\n\nMercury runs out in 2270.\nMars runs out in 2270.\nVenus runs out in 2420.\nLeft"
-    )
+    expect output_of(opening + ["send mercury venus 30", "send mercury mars 90", "ahead 1"])
+      .contains(
+        "\n\nMars runs out in 2270.\nMercury runs out in 2280.\nVenus runs out in 2420.\nLeft"
+      )
+    expect output_of(opening + ["send mercury venus 10", "send mercury mars 90", "ahead 1"])
+      .contains(
+        "\n\nMercury runs out in 2270.\nMars runs out in 2270.\nVenus runs out in 2420.\nLeft"
+      )
   })
 }
 
 test "history has the steps that were taken, in plain form" with scenarios {
   with_tool(() => {
-    output = play([
+    output = output_of([
       "history",
       "  # an opening",
       "BUILD 0.3 AU, 90°",
@@ -558,7 +561,7 @@ test "history has the steps that were taken, in plain form" with scenarios {
 
 test "history has the decades really played, and each yes that was needed" with scenarios {
   with_tool(() => {
-    expect play(frozen_in_2270 + ["next", "yes", "history"]).ends_with("""
+    expect output_of(frozen_in_2270 + ["next", "yes", "history"]).ends_with("""
       There's no warning to answer.
 
       # 2100
@@ -584,8 +587,8 @@ test "history has the decades really played, and each yes that was needed" with 
 test "a decade that's held back in the middle of a wait is a step of its own" with scenarios {
   with_tool(() => {
     warned: List<Str> = ["build 0.3 0", "yes", "split 26 32 42", "yes", "next 50"]
-    expect play(warned + ["history"]).ends_with("\nyes\nnext 12\n# 2220\n\n")
-    expect play(warned + ["yes", "history"])
+    expect output_of(warned + ["history"]).ends_with("\nyes\nnext 12\n# 2220\n\n")
+    expect output_of(warned + ["yes", "history"])
       .ends_with("\nyes\nnext 12\n# 2220\nnext 1\nyes\n# 2230\n\n")
   })
 }
@@ -594,8 +597,9 @@ test "a history, typed into a new game, gives the same game" with scenarios {
   with_tool(() => {
     reports = ["history", "status", "light", "home", "transit", "energy", "mass"].join("\n")
     game = each(quick_win, kind_win, frozen_in_2270.join("\n"))
-    kept = play([game, reports]).strip_prefix(play([game])) else panic("it begins the same")
-    expect play([kept.cut_text("\n\n").0, reports]).ends_with(kept)
+    kept =
+      output_of([game, reports]).strip_prefix(output_of([game])) else panic("it begins the same")
+    expect output_of([kept.cut_text("\n\n").0, reports]).ends_with(kept)
   })
 }
 
@@ -623,7 +627,9 @@ test "there's nothing to undo in a new game, and an undo isn't undone" with scen
 
 test "an undo that brings a freeze back is warned of, and another undo is no" with scenarios {
   with_tool(() => {
-    expect play(["build 0.3 0", "yes", "next 5", "stop 0.3 0", "undo", "undo", "yes", "history"])
+    expect output_of([
+      "build 0.3 0", "yes", "next 5", "stop 0.3 0", "undo", "undo", "yes", "history",
+    ])
       .ends_with("""
         WARNING: Left to run, that order freezes home in 2270.
         The worst shade comes from the ring at 0.3 AU, 0°.
@@ -649,7 +655,7 @@ test "an undo that brings a freeze nearer waits for yes, which isn't a step" wit
   with_tool(() => {
     opening: List<Str> = ["build 0.3 0", "yes", "next 5"]
     warned = opening + ["split 30 20 50", "undo"]
-    expect play(warned).contains("that order freezes home in 2270 instead of 2280.\n")
+    expect output_of(warned).contains("that order freezes home in 2270 instead of 2280.\n")
     expect reply_to(warned, "yes")
       == "Taken back:\n# 2150\nsplit 30 20 50\n\n{reply_to(opening, "status")}"
     expect reply_to(warned + ["yes"], "history") == reply_to(opening, "history")
@@ -689,7 +695,7 @@ test "going back into a wait leaves its earlier decades as one step" with scenar
       == "Taken back:\n# 2200\nnext 4\n# 2240\n\n{reply_to(["build 0.3 90", "next 10"], "status")}"
 
     resumed = opening + ["back 2200", "send mercury venus 30"]
-    expect play(resumed + ["ahead 4", "history"]).ends_with("""
+    expect output_of(resumed + ["ahead 4", "history"]).ends_with("""
       Year   Caught  Spent     Home
       2210  0.0582%  40.8%  14.9 °C
       2220   0.139%  46.4%  14.9 °C
@@ -724,7 +730,7 @@ test "back returns to a year's start, before its orders, and only to one that's 
     expect reply_to(ordered, each("back 2115", "back", "back 2140"))
       == "Give a year that you've reached, as in `back 2100`.\n\n"
     expect reply_to(ordered, "back 2100")
-      == "Taken back:\n{reply_to(ordered, "history")}{play(["status"])}"
+      == "Taken back:\n{reply_to(ordered, "history")}{output_of(["status"])}"
   })
 }
 
@@ -748,7 +754,7 @@ test "a frozen home counts with its year, so going back to an earlier freeze is 
     )
 
     lost = freeze_accepted + ["next 5", "split 30 20 50", "next 50\nyes\n".repeat(6)]
-    expect play(lost).contains("YOU LOSE. In 2280 ")
+    expect output_of(lost).contains("YOU LOSE. In 2280 ")
     expect reply_to(lost, "back 2150") == """
       WARNING: Left to run, that order freezes home in 2270 instead of 2280.
       The worst shade comes from the ring at 0.3 AU, 0°.
@@ -775,12 +781,14 @@ test "play resumes after a win, or when time was up" with scenarios {
 
 test "help lists the commands that look ahead and go back" with scenarios {
   with_tool(() => {
-    expect play(["help"]).contains("\n  {each("ahead", "history", "undo", "back YEAR")}  ")
+    expect output_of(["help"]).contains("\n  {each("ahead", "history", "undo", "back YEAR")}  ")
   })
 }
 
 test "help lists until below next" with scenarios {
-  with_tool(() => { expect play(["help"]).contains(" next 3\n  until YEAR  ") })
+  with_tool(() => {
+    expect output_of(["help"]).contains(" next 3\n  until YEAR  ")
+  })
 }
 
 test "until prints what next would, and is one step that's written as next" with scenarios {
@@ -829,16 +837,16 @@ test "until stops at a warning as next does, and yes plays one decade" with scen
   with_tool(() => {
     opening: List<Str> = ["split 26 32 42", "build 0.3 0", "yes"]
     expect reply_to(opening, "until 2600").contains("\n\nWARNING: After this decade, ")
-    expect play(opening + ["until 2600", "until 2230", "yes", "history"])
-      == play(opening + ["next 50", "next", "yes", "history"])
+    expect output_of(opening + ["until 2600", "until 2230", "yes", "history"])
+      == output_of(opening + ["next 50", "next", "yes", "history"])
   })
 }
 
 test "until stops at a win, and then refuses any year of the game" with scenarios {
   with_tool(() => {
     won = last_kind_orders + ["until 2600"]
-    expect play(won).contains("  * Jupiter is gone.\n\n=== 2570, ")
-    expect play(won).ends_with("home was 11.6 °C. A better game is quicker, or kinder.\n\n")
+    expect output_of(won).contains("  * Jupiter is gone.\n\n=== 2570, ")
+    expect output_of(won).ends_with("home was 11.6 °C. A better game is quicker, or kinder.\n\n")
     expect reply_to(won, each("until 2100", "until 2200", "until 2570", "until 2600"))
       == "The game is over. You can still read the reports, go `back`, or `quit`.\n\n"
     expect reply_to(won, "until 2605") == until_usage
@@ -893,7 +901,7 @@ test "going back into an until leaves its earlier decades as one step" with scen
 
 test "the advice names the plan to stop, even when another ring is blamed" with scenarios {
   with_tool(() => {
-    expect play(one_ring_too_many).ends_with("""
+    expect output_of(one_ring_too_many).ends_with("""
       WARNING: After this decade, home freezes in 2400 even if you launch no more.
       The worst shade comes from the ring at 0.3 AU, 60°.
       To save home, `stop 0.5 0`. Type `yes` to go on anyway.
@@ -908,7 +916,8 @@ test "the advice names the plan to stop, even when another ring is blamed" with 
 test "if stopping either of two plans would save home, the last in line is named" with scenarios {
   with_tool(() => {
     warned: List<Str> = ["build 0.3 0 12", "build 0.2 150 60", "yes", "until 2600"]
-    expect play(warned).ends_with("To save home, `stop 0.2 150`. Type `yes` to go on anyway.\n\n")
+    expect output_of(warned)
+      .ends_with("To save home, `stop 0.2 150`. Type `yes` to go on anyway.\n\n")
     expect reply_to(warned + [each("stop 0.3 0", "stop 0.2 150")], "home")
       .ends_with("the game ends with home unfrozen.\n\n")
   })
@@ -917,7 +926,7 @@ test "if stopping either of two plans would save home, the last in line is named
 test "if stopping no one plan would save home, the advice is to stop all" with scenarios {
   with_tool(() => {
     warned: List<Str> = ["build 0.3 0", "yes", "build 0.2 0", "until 2600"]
-    expect play(warned).ends_with("To save home, `stop all`. Type `yes` to go on anyway.\n\n")
+    expect output_of(warned).ends_with("To save home, `stop all`. Type `yes` to go on anyway.\n\n")
     expect reply_to(warned + ["stop 0.3 0"], "next")
       .ends_with("To save home, `stop 0.2 0`. Type `yes` to go on anyway.\n\n")
     expect reply_to(warned + [each("stop all", "stop 0.3 0\nstop 0.2 0")], "home")
@@ -935,12 +944,12 @@ const keep_scrapping = """
 test "the advice is to keep scrapping while the shade is still in transit" with scenarios {
   with_tool(() => {
     warned = leaving_mercury + ["build 0.3 0", "yes", "until 2600", "yes", "next"]
-    expect play(warned).ends_with("from the ring at 0.3 AU, 0°.\n{keep_scrapping}")
+    expect output_of(warned).ends_with("from the ring at 0.3 AU, 0°.\n{keep_scrapping}")
     expect reply_to(warned, "scrap 0.3 0") == "That ring has no collectors to scrap.\n\n"
     expect reply_to(warned + ["stop all"], "next").ends_with(keep_scrapping)
 
     landed = warned + ["stop all", "next", "yes", "next"]
-    expect play(landed).ends_with(
+    expect output_of(landed).ends_with(
       "To save home, `stop all` and `scrap` what shades it. Type `yes` to go on anyway.\n\n"
     )
     expect reply_to(landed + ["scrap 0.3 0"], "ahead 1")
@@ -951,7 +960,7 @@ test "the advice is to keep scrapping while the shade is still in transit" with 
 test "factories that are still working off their ore aren't sent on yet" with scenarios {
   with_tool(() => {
     opening = six_outer_rings + ["split 32 20 48", "until 2550"]
-    expect play(opening).ends_with("""
+    expect output_of(opening).ends_with("""
       Hint: Factories on Mercury have nothing left to mine. `send` them on.
       Hint: Factories on Venus have nothing left to mine. `send` them on.
       Hint: Factories on Jupiter have only ore left. `send` them on when it runs low.
