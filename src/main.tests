@@ -1,9 +1,9 @@
-// These tests run the real main on a simulated machine.
+// These tests run the real main on a simulated machine. So do those in end_to_end/, by these
+// helpers.
 import server/scenarios { becomes_true, run_command, start_command }
 import ./end_to_end/openings {
   about_to_freeze, five_outer_rings, freeze_accepted, frozen_in_2270, kind_win, last_kind_orders,
-  leaving_mercury, nearly_won, one_ring_too_many, quick_win, ready_to_launch, six_outer_rings,
-  two_decades_left, win_put_off,
+  nearly_won, quick_win, six_outer_rings, two_decades_left, win_put_off,
 }
 
 pub fn with_tool(scene: fn()) { scenarios.run(main, autostart: false, scene) }
@@ -19,6 +19,8 @@ pub fn output_of(lines: [Str]) -> Text {
 pub fn reply_to(opening: [Str], line: Str) -> Text {
   output_of(opening + [line]).strip_prefix(output_of(opening)) else panic("it begins the same")
 }
+
+const until_usage = "Give a year that's still to come, as in `until 2600`.\n\n"
 
 test "it answers each line as it's typed, until quit" with scenarios {
   with_tool(() => {
@@ -51,110 +53,6 @@ test "a mistake gets a reply, and play goes on" with scenarios {
 test "a comment is ignored, like a blank line" with scenarios {
   with_tool(() => {
     expect output_of(["# 2100", "  # quit", "#next", "transit"]) == "Nothing is in transit.\n\n"
-  })
-}
-
-test "an order that would freeze home is warned of, and no drops it" with scenarios {
-  with_tool(() => {
-    output = output_of(["build 0.3 0", "no", "yes", "next 50"])
-    expect output.starts_with("WARNING: Left to run, that order freezes home in ")
-    expect output.contains("Dropped. Nothing has changed.\n\nThere's no warning to answer.")
-    expect output.contains("TIME IS UP. In 2600 the rings catch 0% ")
-  })
-}
-
-test "an order that brings a freeze nearer says by how much" with scenarios {
-  with_tool(() => {
-    expect output_of(["build 0.3 0", "yes", "split 26 32 42"]).ends_with("""
-      WARNING: Left to run, that order freezes home in 2250 instead of 2270.
-      The worst shade comes from the ring at 0.3 AU, 0°.
-      Type `yes` to give the order anyway, or `no` to drop it.
-
-
-      """)
-  })
-}
-
-test "a long wait stops for news and for warnings, and home freezes only after yes" with scenarios {
-  with_tool(() => {
-    opening: List<Str> = ["build 0.3 0", "status", "yes", "next 50", "next 50"]
-    warned = output_of(opening)
-    expect warned.contains("More than half of Mercury is gone.\nPaused early")
-    expect warned.contains("DANGER: On your present orders")
-    expect warned.ends_with("Type `yes` to go on anyway.\n\n")
-    expect not warned.contains("YOU LOSE")
-
-    lost = output_of(opening + ["yes", "next", "yes", "next", "yes", "next"])
-    expect lost.contains("YOU LOSE")
-    expect lost.ends_with(
-      "The game is over. You can still read the reports, go `back`, or `quit`.\n\n"
-    )
-  })
-}
-
-test "a warning waits through reports and typing mistakes" with scenarios {
-  with_tool(() => {
-    between = each(
-      "help",
-      "light",
-      "fly",
-      "build 0.3 45",
-      "next 0",
-      "yes please",
-      "",
-      "# no",
-      "ahead",
-      "ahead 0",
-      "history",
-      "back",
-      "back 2110",
-      "until",
-      "until 2100",
-      "until 2115",
-    )
-    expect output_of(["build 0.3 0", between, "yes"]).ends_with("""
-      Building 0.3 AU, 0° to 100% full, which takes 558 Et. It's number 1 in line.
-      DANGER: On your present orders, home freezes in 2270.
-
-
-      """)
-  })
-}
-
-test "another order drops a warning, even if it's refused, and so do next, until and back"
-    with scenarios {
-  with_tool(() => {
-    between = each("split 20 30 50", "stop 0.3 90", "next", "until 2110", "back 2100")
-    output = output_of(["build 0.3 0", between, "yes"])
-    expect output.ends_with("There's no warning to answer.\n\n") and not output.contains("Building")
-  })
-}
-
-test "yes to a long wait plays one decade, and the warning's year comes true" with scenarios {
-  with_tool(() => {
-    opening: List<Str> = ["build 0.3 0", "yes", "next 50", "next 50"]
-    expect output_of(opening).ends_with("""
-      WARNING: After this decade, home freezes in 2270 even if you launch no more.
-      The worst shade comes from the ring at 0.3 AU, 0°.
-      To save home, `stop 0.3 0`. Type `yes` to go on anyway.
-
-
-      """)
-
-    confirmed = output_of(opening + ["yes"])
-    expect confirmed.contains("=== 2250, ") and not confirmed.contains("2250s: ")
-
-    lost = output_of(opening + ["yes", "next", "yes", "next", "yes"])
-    expect lost.contains("YOU LOSE. In 2270 ")
-  })
-}
-
-test "a warning in the middle of a wait comes last, after how things stand" with scenarios {
-  with_tool(() => {
-    output = output_of(["build 0.3 0", "yes", "split 26 32 42", "yes", "next 50"])
-    expect output.contains("launched 62.8 Et.\n\n=== 2220, ")
-    expect output.contains("home freezes in 2250.\n\nWARNING: After this decade, ")
-    expect output.ends_with("Type `yes` to go on anyway.\n\n")
   })
 }
 
@@ -225,58 +123,6 @@ test "each order is answered with what it did" with scenarios {
   })
 }
 
-test "a last warning blames the ring that freezes home, not one that's barely begun"
-    with scenarios {
-  with_tool(() => {
-    output = output_of([
-      "split 26 32 42",
-      "send mercury venus 50",
-      "build 0.3 90 10",
-      "build 0.5 0 20",
-      "yes",
-      "build 0.8 0",
-      "yes",
-      "next 50",
-      "next 50",
-      "next",
-    ])
-
-    expect output.ends_with("""
-      WARNING: After this decade, home freezes in 2280 even if you launch no more.
-      The worst shade comes from the ring at 0.5 AU, 0°.
-      To save home, `stop all`. Type `yes` to go on anyway.
-
-
-      """)
-  })
-}
-
-test "home gives the year of a freeze that would come after the game has ended" with scenarios {
-  with_tool(() => {
-    output = output_of(["next 35", "build 0.3 0", "yes", "next 13", "next", "yes", "home"])
-    expect output.contains("In this light it settles at -2.1 °C")
-    expect not output.contains("never freezes")
-    expect output.ends_with("DANGER: On your present orders, home freezes in 2610.\n\n")
-  })
-}
-
-test "once it's too late to stop, a warning doesn't say that stopping saves home" with scenarios {
-  with_tool(() => {
-    output = output_of(["build 0.3 0", "yes", "next 50", "next 50", "yes", "stop all", "next"])
-    expect output.ends_with("""
-      No more launches. What's in transit will still arrive.
-      DANGER: On your present orders, home freezes in 2270.
-
-      WARNING: After this decade, home freezes in 2270 even if you launch no more.
-      The worst shade comes from the ring at 0.3 AU, 0°.
-      To save home, `stop all`, and `scrap` what shades it now and every decade,
-      since collectors can't be scrapped until they land. Type `yes` to go on anyway.
-
-
-      """)
-  })
-}
-
 test "rings that catch over 90% aren't said to be short of the goal" with scenarios {
   with_tool(() => {
     // The quick win, begun late and with one more ring in front of home.
@@ -287,21 +133,6 @@ test "rings that catch over 90% aren't said to be short of the goal" with scenar
 
 
       """)
-  })
-}
-
-test "an order whose collectors would land after the win, and freeze home, is warned of"
-    with scenarios {
-  with_tool(() => {
-    output = output_of(nearly_won + ["build 0.5 0", "no", "next 5"])
-    expect output.contains("""
-      WARNING: Left to run, that order freezes home in 2450.
-      The worst shade comes from the ring at 0.5 AU, 0°.
-      Type `yes` to give the order anyway, or `no` to drop it.
-
-      Dropped. Nothing has changed.
-      """)
-    expect output.contains("YOU WIN. In 2420 the shell catches 94.8% ")
   })
 }
 
@@ -336,41 +167,6 @@ test "a win waits until the collectors that would freeze home are scrapped" with
   })
 }
 
-test "an order that would freeze home after 2600 is warned of, and can still be stopped"
-    with scenarios {
-  with_tool(() => {
-    output =
-      output_of(two_decades_left + ["build 0.3 0", "yes", "home", "next", "stop 0.3 0", "next 2"])
-    expect output.contains("""
-      WARNING: Left to run, that order freezes home in 2610.
-      The worst shade comes from the ring at 0.3 AU, 0°.
-      Type `yes` to give the order anyway, or `no` to drop it.
-
-      Building 0.3 AU, 0° to 100% full, which takes 558 Et. It's number 2 in line.
-      DANGER: On your present orders, home freezes in 2610.
-      """)
-    expect output.contains("""
-      0.3 AU, 90°           1.81%
-
-      DANGER: On your present orders, home freezes in 2610.
-
-      WARNING: After this decade, home freezes in 2610 even if you launch no more.
-      The worst shade comes from the ring at 0.3 AU, 0°.
-      To save home, `stop 0.3 0`. Type `yes` to go on anyway.
-
-      No more launches to 0.3 AU, 0°. What's in transit will still arrive.
-
-      2580s:
-      """)
-    expect output.ends_with("""
-      TIME IS UP. In 2600 the rings catch 2.2% of the sun's light, short of the goal.
-      Home is still alive, and somebody else will finish the shell.
-
-
-      """)
-  })
-}
-
 test "when time is up, a home that's left to freeze isn't said to be alive" with scenarios {
   with_tool(() => {
     expect output_of(two_decades_left + ["build 0.3 0", "yes", "next", "yes", "next", "yes"])
@@ -383,49 +179,12 @@ test "when time is up, a home that's left to freeze isn't said to be alive" with
   })
 }
 
-test "shade that wears away before home freezes draws no warning" with scenarios {
-  with_tool(() => {
-    expect output_of(two_decades_left + ["build 0.2 0 25"])
-      .contains("WARNING: Left to run, that order freezes home in 2620.")
-
-    output = output_of(two_decades_left + ["build 0.2 0 22", "home", "next 2", "home"])
-    expect not output.contains("WARNING") and not output.contains("DANGER")
-    expect output.contains("On your present orders, the game ends with home unfrozen.")
-    expect output.contains("Home is still alive") and output.contains("it settles at -3.6 °C")
-  })
-}
-
-test "it's too late to save home once the shade would land when nothing can be scrapped"
-    with scenarios {
-  with_tool(() => {
-    expect output_of(two_decades_left + ["build 0.3 0", "yes", "next", "yes", "next"]).ends_with("""
-      WARNING: After this decade, home freezes in 2610 even if you launch no more.
-      The worst shade comes from the ring at 0.3 AU, 0°.
-      It's too late to save home. Type `yes` to go on anyway.
-
-
-      """)
-  })
-}
-
 test "copying more isn't advised when the factories are stranded, or it's at 100%" with scenarios {
   with_tool(() => {
     expect output_of(["build 0.3 90", "next 50", "next 50"])
       .ends_with("Hint: 42.6% of your energy went unused for want of factories.\n\n")
     expect output_of(["build 0.3 90", "next 5", "split 0 100 0", "next"])
       .ends_with("Hint: 41.1% of your energy went unused for want of factories.\n\n")
-  })
-}
-
-test "stopping and scrapping, as a warning advises, saves a home that scrapping alone would lose"
-    with scenarios {
-  with_tool(() => {
-    warned = ready_to_launch + ["next 35", "build 0.2 0", "yes", "next", "yes", "next"]
-    expect output_of(warned).ends_with(keep_scrapping)
-
-    scrapping = "scrap 0.2 0\nnext\nyes\n".repeat(2)
-    expect output_of(warned + ["stop all", scrapping]).contains("Home is still alive")
-    expect output_of(warned + [scrapping]).contains("Home freezes in 2610, ")
   })
 }
 
@@ -824,8 +583,6 @@ test "until prints a planet's news and plays on, where next still pauses" with s
   })
 }
 
-const until_usage = "Give a year that's still to come, as in `until 2600`.\n\n"
-
 test "until takes only a year that's still to come" with scenarios {
   with_tool(() => {
     year = each("", "2100", "2110", "2120", "2135", "2610", "soon", "2130 2140")
@@ -896,64 +653,6 @@ test "going back into an until leaves its earlier decades as one step" with scen
       ["build 0.3 0", "until 2110", "yes", "build 0.3 90", "until 2150", "back 2130"],
       "history",
     ) == "# 2100\nnext 1\n# 2110\nbuild 0.3 90 100\nnext 2\n# 2130\n\n"
-  })
-}
-
-test "the advice names the plan to stop, even when another ring is blamed" with scenarios {
-  with_tool(() => {
-    expect output_of(one_ring_too_many).ends_with("""
-      WARNING: After this decade, home freezes in 2400 even if you launch no more.
-      The worst shade comes from the ring at 0.3 AU, 60°.
-      To save home, `stop 0.5 0`. Type `yes` to go on anyway.
-
-
-      """)
-    expect reply_to(one_ring_too_many + ["stop 0.5 0"], "ahead 1")
-      .ends_with("Left to run, time is up in 2600 with 54% caught.\n\n")
-  })
-}
-
-test "if stopping either of two plans would save home, the last in line is named" with scenarios {
-  with_tool(() => {
-    warned: List<Str> = ["build 0.3 0 12", "build 0.2 150 60", "yes", "until 2600"]
-    expect output_of(warned)
-      .ends_with("To save home, `stop 0.2 150`. Type `yes` to go on anyway.\n\n")
-    expect reply_to(warned + [each("stop 0.3 0", "stop 0.2 150")], "home")
-      .ends_with("the game ends with home unfrozen.\n\n")
-  })
-}
-
-test "if stopping no one plan would save home, the advice is to stop all" with scenarios {
-  with_tool(() => {
-    warned: List<Str> = ["build 0.3 0", "yes", "build 0.2 0", "until 2600"]
-    expect output_of(warned).ends_with("To save home, `stop all`. Type `yes` to go on anyway.\n\n")
-    expect reply_to(warned + ["stop 0.3 0"], "next")
-      .ends_with("To save home, `stop 0.2 0`. Type `yes` to go on anyway.\n\n")
-    expect reply_to(warned + [each("stop all", "stop 0.3 0\nstop 0.2 0")], "home")
-      .ends_with("the game ends with home unfrozen.\n\n")
-  })
-}
-
-const keep_scrapping = """
-  To save home, `stop all`, and `scrap` what shades it now and every decade,
-  since collectors can't be scrapped until they land. Type `yes` to go on anyway.
-
-
-  """
-
-test "the advice is to keep scrapping while the shade is still in transit" with scenarios {
-  with_tool(() => {
-    warned = leaving_mercury + ["build 0.3 0", "yes", "until 2600", "yes", "next"]
-    expect output_of(warned).ends_with("from the ring at 0.3 AU, 0°.\n{keep_scrapping}")
-    expect reply_to(warned, "scrap 0.3 0") == "That ring has no collectors to scrap.\n\n"
-    expect reply_to(warned + ["stop all"], "next").ends_with(keep_scrapping)
-
-    landed = warned + ["stop all", "next", "yes", "next"]
-    expect output_of(landed).ends_with(
-      "To save home, `stop all` and `scrap` what shades it. Type `yes` to go on anyway.\n\n"
-    )
-    expect reply_to(landed + ["scrap 0.3 0"], "ahead 1")
-      .ends_with("Left to run, time is up in 2600 with 0.0139% caught.\n\n")
   })
 }
 
