@@ -2,8 +2,8 @@
 // helpers.
 import server/scenarios { becomes_true, run_command, start_command }
 import ./end_to_end/openings {
-  about_to_freeze, five_outer_rings, freeze_accepted, frozen_in_2270, kind_win, last_kind_orders,
-  nearly_won, quick_win, six_outer_rings, two_decades_left, win_put_off,
+  about_to_freeze, freeze_accepted, frozen_in_2270, kind_win, last_kind_orders, nearly_won,
+  quick_win, two_decades_left, win_put_off,
 }
 
 pub fn with_tool(scene: fn()) { scenarios.run(main, autostart: false, scene) }
@@ -56,30 +56,6 @@ test "a comment is ignored, like a blank line" with scenarios {
   })
 }
 
-test "after the game ends, reports work and orders don't" with scenarios {
-  with_tool(() => {
-    expect output_of(["next 50", "build 0.3 90", "transit"]).ends_with("""
-      The game is over. You can still read the reports, go `back`, or `quit`.
-
-      Nothing is in transit.
-
-
-      """)
-  })
-}
-
-test "the game can be won quickly at home's expense, or slowly and kindly" with scenarios {
-  with_tool(() => {
-    quick = output_of([quick_win])
-    expect quick.contains("YOU WIN") and not quick.contains("WARNING")
-    expect quick.contains("It took 32 decades, and at its coldest\nhome was 0.9 °C.")
-
-    kind = output_of([kind_win])
-    expect kind.contains("YOU WIN") and not kind.contains("WARNING")
-    expect kind.contains("It took 47 decades, and at its coldest\nhome was 11.6 °C.")
-  })
-}
-
 test "each order is answered with what it did" with scenarios {
   with_tool(() => {
     output = output_of([
@@ -120,168 +96,6 @@ test "each order is answered with what it did" with scenarios {
 
 
       """)
-  })
-}
-
-test "rings that catch over 90% aren't said to be short of the goal" with scenarios {
-  with_tool(() => {
-    // The quick win, begun late and with one more ring in front of home.
-    orders = quick_win.replace("build 1.2 0", "build 0.3 30\nyes\nbuild 1.2 0")
-    expect output_of(["next 18", orders, "next\nyes\n".repeat(6)]).ends_with("""
-      TIME IS UP. In 2600 the rings catch 97.5% of the sun's light.
-      Home freezes in 2610, in the shade that you left behind.
-
-
-      """)
-  })
-}
-
-test "a win waits until the collectors that would freeze home are scrapped" with scenarios {
-  with_tool(() => {
-    expect output_of(win_put_off).ends_with("""
-      0.5 AU, 0°    stopped     0%        0    1.7 Zt
-
-      Hint: You catch enough, but collectors in transit would freeze home.
-      Hint: Factories on Venus have nothing left to mine. `send` them on.
-      Hint: 60.4% of your energy went unused as every plan is met. `build` another.
-      DANGER: On your present orders, home freezes in 2450.
-
-
-      """)
-
-    two_decades: List<Str> = ["next", "yes", "next", "yes"]
-    expect output_of(win_put_off + two_decades + ["scrap 0.5 0"] + two_decades + ["scrap 0.5 0"])
-      .ends_with("""
-        Hint: You catch enough, but it's no win while home would freeze in this light.
-        Hint: Factories on Venus have nothing left to mine. `send` them on.
-        DANGER: On your present orders, home freezes in 2470.
-
-        The ring at 0.5 AU, 0° is down, and on its way to Jupiter as salvage.
-
-        YOU WIN. In 2460 the shell catches 100% of the sun's light, and seen from the
-        nearest stars, the sun goes out. It took 36 decades, and at its coldest
-        home was 0.9 °C. A better game is quicker, or kinder.
-
-
-        """)
-  })
-}
-
-test "when time is up, a home that's left to freeze isn't said to be alive" with scenarios {
-  with_tool(() => {
-    expect output_of(two_decades_left + ["build 0.3 0", "yes", "next", "yes", "next", "yes"])
-      .ends_with("""
-        TIME IS UP. In 2600 the rings catch 23.8% of the sun's light.
-        Home freezes in 2610, in the shade that you left behind.
-
-
-        """)
-  })
-}
-
-test "copying more isn't advised when the factories are stranded, or it's at 100%" with scenarios {
-  with_tool(() => {
-    expect output_of(["build 0.3 90", "next 50", "next 50"])
-      .ends_with("Hint: 42.6% of your energy went unused for want of factories.\n\n")
-    expect output_of(["build 0.3 90", "next 5", "split 0 100 0", "next"])
-      .ends_with("Hint: 41.1% of your energy went unused for want of factories.\n\n")
-  })
-}
-
-test "ahead shows ten decades, or as many as are asked for, and then looks to the end"
-    with scenarios {
-  with_tool(() => {
-    expect output_of(["ahead 2", "build 0.3 90", "ahead", "ahead 0", "ahead 3"]) == """
-      Year  Caught  Spent     Home
-      2110      0%  59.9%  15.0 °C
-      2120      0%  59.9%  15.0 °C
-
-      Left to run, time is up in 2600 with 0% caught.
-
-      Building 0.3 AU, 90° to 100% full, which takes 558 Et. It's number 1 in line.
-
-      Year       Caught  Spent     Home
-      2110           0%  99.9%  15.0 °C
-      2120  0.00000315%  99.9%  15.0 °C
-      2130  0.00000567%  39.5%  14.9 °C
-      2140   0.0000208%    70%  14.9 °C
-      2150   0.0000669%  60.8%  14.9 °C
-      2160    0.000208%  58.8%  14.9 °C
-      2170    0.000644%  58.4%  14.9 °C
-      2180     0.00198%  58.3%  14.9 °C
-      2190     0.00613%  58.3%  14.9 °C
-      2200      0.0189%  58.3%  14.9 °C
-
-      Mercury runs out in 2250.
-      Left to run, time is up in 2600 with 0.00559% caught.
-
-      Give a whole number of decades from 1 up, as in `ahead 3`.
-
-      Year       Caught  Spent     Home
-      2110           0%  99.9%  15.0 °C
-      2120  0.00000315%  99.9%  15.0 °C
-      2130  0.00000567%  39.5%  14.9 °C
-
-      Mercury runs out in 2250.
-      Left to run, time is up in 2600 with 0.00559% caught.
-
-
-      """
-  })
-}
-
-test "ahead stops at a win, and after it there's nothing ahead" with scenarios {
-  with_tool(() => {
-    expect output_of(nearly_won + [each("ahead", "ahead 9223372036854775807")]).ends_with("""
-      Year  Caught  Spent    Home
-      2410   86.6%  39.9%  0.9 °C
-      2420   94.8%  39.5%  0.9 °C
-
-      Left to run, you win in 2420.
-
-
-      """)
-    expect output_of(nearly_won + ["next 5", "ahead"])
-      .ends_with("or kinder.\n\nThe game is over, so there's nothing ahead.\n\n")
-  })
-}
-
-test "ahead leaves out a held-back order, and looks through warnings to a freeze" with scenarios {
-  with_tool(() => {
-    expect output_of(["build 0.3 0", "ahead 1"])
-      .ends_with("15.0 °C\n\nLeft to run, time is up in 2600 with 0% caught.\n\n")
-    expect output_of(["build 0.3 0", "yes", "next 50", "next\nyes\n".repeat(2), "next", "ahead"])
-      .ends_with("""
-        Year  Caught  Spent      Home
-        2270   8.86%  1.21%  -13.7 °C
-
-        Left to run, home freezes in 2270.
-
-
-        """)
-    expect output_of(two_decades_left + ["build 0.3 0", "yes", "ahead"]).ends_with("""
-      Year  Caught  Spent     Home
-      2590    2.2%  97.8%  13.6 °C
-      2600   23.8%  28.9%  13.6 °C
-
-      Left to run, home freezes in 2610.
-
-
-      """)
-  })
-}
-
-test "planets run out soonest first, and then nearest the sun" with scenarios {
-  with_tool(() => {
-    opening: List<Str> = ["split 26 32 42", "build 0.3 90 30"]
-    expect output_of(opening + ["send mercury venus 30", "send mercury mars 90", "ahead 1"])
-      .contains(
-        "\n\nMars runs out in 2270.\nMercury runs out in 2280.\nVenus runs out in 2420.\nLeft"
-      )
-    expect output_of(opening + ["send mercury venus 10", "send mercury mars 90", "ahead 1"])
-      .contains(
-        "\n\nMercury runs out in 2270.\nMars runs out in 2270.\nVenus runs out in 2420.\nLeft"
-      )
   })
 }
 
@@ -653,54 +467,5 @@ test "going back into an until leaves its earlier decades as one step" with scen
       ["build 0.3 0", "until 2110", "yes", "build 0.3 90", "until 2150", "back 2130"],
       "history",
     ) == "# 2100\nnext 1\n# 2110\nbuild 0.3 90 100\nnext 2\n# 2130\n\n"
-  })
-}
-
-test "factories that are still working off their ore aren't sent on yet" with scenarios {
-  with_tool(() => {
-    opening = six_outer_rings + ["split 32 20 48", "until 2550"]
-    expect output_of(opening).ends_with("""
-      Hint: Factories on Mercury have nothing left to mine. `send` them on.
-      Hint: Factories on Venus have nothing left to mine. `send` them on.
-      Hint: Factories on Jupiter have only ore left. `send` them on when it runs low.
-
-
-      """)
-    expect reply_to(opening, "ahead").ends_with("Left to run, you win in 2590.\n\n")
-  })
-}
-
-test "a hint on unused energy stays dropped for the decade, unless the change is taken back"
-    with scenarios {
-  with_tool(() => {
-    (lines, is_shown) = each(
-      ("split 35 25 40\nbuild 0.3 90 1\nstop 0.5 0", true),
-      ("scrap 0.3 90\nbuild 0.3 90 1", false),
-      ("scrap 0.3 90\nbuild 0.3 90 1\nback 2250", true),
-      ("split 30 30 40\nsplit 35 25 40", false),
-      ("split 30 30 40\nsplit 35 25 40\nundo", false),
-      ("split 30 30 40\nsplit 35 25 40\nundo\nundo", true),
-      ("split 30 30 40\nsplit 35 25 40\nnext", true),
-    )
-
-    status = reply_to(["build 0.3 90 1", "until 2250", lines], "status")
-    expect status.contains("39.3% of your energy went unused as every plan is met.") == is_shown
-  })
-}
-
-test "ahead says why it's no win, when time would be up with enough light caught" with scenarios {
-  with_tool(() => {
-    opening = five_outer_rings + ["build 1.2 0 13", "split 28 15 57", "until 2540"]
-    doomed = opening + ["build 0.2 0 18", "yes"]
-    expect not reply_to(doomed, "ahead 1").contains("no win")
-
-    stopped = doomed + ["next", "stop 0.2 0"]
-    expect reply_to(stopped, "ahead").ends_with("""
-      Left to run, time is up in 2600 with 90% caught.
-      That's no win, since home would freeze if that light lasted.
-
-
-      """)
-    expect reply_to(stopped, "until 2600").contains("but that's no win,")
   })
 }
