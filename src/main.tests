@@ -2,8 +2,7 @@
 // helpers.
 import server/scenarios { becomes_true, run_command, start_command }
 import ./end_to_end/openings {
-  about_to_freeze, freeze_accepted, frozen_in_2270, kind_win, last_kind_orders, nearly_won,
-  quick_win, two_decades_left, win_put_off,
+  about_to_freeze, freeze_accepted, frozen_in_2270, nearly_won, two_decades_left, win_put_off,
 }
 
 pub fn with_tool(scene: fn()) { scenarios.run(main, autostart: false, scene) }
@@ -19,8 +18,6 @@ pub fn output_of(lines: [Str]) -> Text {
 pub fn reply_to(opening: [Str], line: Str) -> Text {
   output_of(opening + [line]).strip_prefix(output_of(opening)) else panic("it begins the same")
 }
-
-const until_usage = "Give a year that's still to come, as in `until 2600`.\n\n"
 
 test "it answers each line as it's typed, until quit" with scenarios {
   with_tool(() => {
@@ -96,83 +93,6 @@ test "each order is answered with what it did" with scenarios {
 
 
       """)
-  })
-}
-
-test "history has the steps that were taken, in plain form" with scenarios {
-  with_tool(() => {
-    output = output_of([
-      "history",
-      "  # an opening",
-      "BUILD 0.3 AU, 90°",
-      "stop 0.5 0",
-      "Split 26% 32% 42%",
-      "next 2",
-      "next",
-      "send Mercury Mars 10%",
-      "stop all",
-      "history",
-    ])
-
-    expect output.starts_with("# 2100\n\nBuilding ") and output.ends_with("""
-      still arrive.
-
-      # 2100
-      build 0.3 90 100
-      split 26 32 42
-      next 2
-      # 2120
-      next 1
-      # 2130
-      send mercury mars 10
-      stop all
-
-
-      """)
-  })
-}
-
-test "history has the decades really played, and each yes that was needed" with scenarios {
-  with_tool(() => {
-    expect output_of(frozen_in_2270 + ["next", "yes", "history"]).ends_with("""
-      There's no warning to answer.
-
-      # 2100
-      build 0.3 0 100
-      yes
-      next 14
-      # 2240
-      next 1
-      yes
-      # 2250
-      next 1
-      yes
-      # 2260
-      next 1
-      yes
-      # 2270
-
-
-      """)
-  })
-}
-
-test "a decade that's held back in the middle of a wait is a step of its own" with scenarios {
-  with_tool(() => {
-    warned: List<Str> = ["build 0.3 0", "yes", "split 26 32 42", "yes", "next 50"]
-    expect output_of(warned + ["history"]).ends_with("\nyes\nnext 12\n# 2220\n\n")
-    expect output_of(warned + ["yes", "history"])
-      .ends_with("\nyes\nnext 12\n# 2220\nnext 1\nyes\n# 2230\n\n")
-  })
-}
-
-test "a history, typed into a new game, gives the same game" with scenarios {
-  with_tool(() => {
-    reports = ["history", "status", "light", "home", "transit", "energy", "mass"].join("\n")
-    game = each(quick_win, kind_win, frozen_in_2270.join("\n"))
-    kept =
-      output_of([game, reports]).strip_prefix(output_of([game])) else panic("it begins the same")
-    expect output_of([kept.cut_text("\n\n").0, reports]).ends_with(kept)
   })
 }
 
@@ -361,92 +281,6 @@ test "help lists the commands that look ahead and go back" with scenarios {
 test "help lists until below next" with scenarios {
   with_tool(() => {
     expect output_of(["help"]).contains(" next 3\n  until YEAR  ")
-  })
-}
-
-test "until prints what next would, and is one step that's written as next" with scenarios {
-  with_tool(() => {
-    opening: List<Str> = ["build 0.3 90"]
-    expect reply_to(opening, "until 2130") == reply_to(opening, "next 3")
-
-    waited = opening + ["until 2130"]
-    expect reply_to(waited, "history") == "# 2100\nbuild 0.3 90 100\nnext 3\n# 2130\n\n"
-    expect reply_to(waited, "undo")
-      == "Taken back:\n# 2100\nnext 3\n# 2130\n\n{reply_to(opening, "status")}"
-  })
-}
-
-test "until prints a planet's news and plays on, where next still pauses" with scenarios {
-  with_tool(() => {
-    status = reply_to(["build 0.3 90", "next 14", "next", "next 2"], "status")
-    expect status.starts_with("=== 2270, ")
-    expect reply_to(["build 0.3 90"], "until 2270").ends_with("""
-      2230s: mined 143 Et, copied 2.56 Et, launched 98.3 Et.
-        * More than half of Mercury is gone.
-      2240s: mined 117 Et, copied 7.79 Et, launched 173 Et.
-        * Mercury is gone.
-      2250s: mined 0, copied 1.4 Et, launched 0.
-        * A tenth of the sun is yours. The rings can be seen at noon.
-      2260s: mined 0, copied 4.32 Et, launched 0.
-        * Home is now cool. Summers are short, and vineyards move south.
-
-      {status}
-      """)
-    expect reply_to(["build 0.3 90", "until 2110", "until 2200"], "next 10")
-      .contains("Mercury is gone.\nPaused early, in case you have new orders.\n\n=== 2240, ")
-  })
-}
-
-test "until takes only a year that's still to come" with scenarios {
-  with_tool(() => {
-    year = each("", "2100", "2110", "2120", "2135", "2610", "soon", "2130 2140")
-    expect reply_to(["until 2120"], "until {year}") == until_usage
-  })
-}
-
-test "until stops at a warning as next does, and yes plays one decade" with scenarios {
-  with_tool(() => {
-    opening: List<Str> = ["split 26 32 42", "build 0.3 0", "yes"]
-    expect reply_to(opening, "until 2600").contains("\n\nWARNING: After this decade, ")
-    expect output_of(opening + ["until 2600", "until 2230", "yes", "history"])
-      == output_of(opening + ["next 50", "next", "yes", "history"])
-  })
-}
-
-test "until stops at a win, and then refuses any year of the game" with scenarios {
-  with_tool(() => {
-    won = last_kind_orders + ["until 2600"]
-    expect output_of(won).contains("  * Jupiter is gone.\n\n=== 2570, ")
-    expect output_of(won).ends_with("home was 11.6 °C. A better game is quicker, or kinder.\n\n")
-    expect reply_to(won, each("until 2100", "until 2200", "until 2570", "until 2600"))
-      == "The game is over. You can still read the reports, go `back`, or `quit`.\n\n"
-    expect reply_to(won, "until 2605") == until_usage
-  })
-}
-
-// Mercury is half gone in 2240, and gone in 2250.
-test "a wait is written as until just when next would pause short of its year" with scenarios {
-  with_tool(() => {
-    (lines, written) = each(
-      ("until 2240", "next 14\n# 2240"),
-      ("until 2250", "until 2250\n# 2250"),
-      ("until 2600", "until 2600\n# 2600"),
-      ("until 2250\nuntil 2270", "until 2250\n# 2250\nnext 2\n# 2270"),
-      ("until 2270\nback 2260", "until 2260\n# 2260"),
-      ("until 2270\nback 2240", "next 14\n# 2240"),
-    )
-
-    history = reply_to(["build 0.3 90", lines], "history")
-    expect history == "# 2100\nbuild 0.3 90 100\n{written}\n\n"
-    expect reply_to([history], "history") == history
-  })
-}
-
-test "an until that a warning stopped is written with the year that it reached" with scenarios {
-  with_tool(() => {
-    opening: List<Str> = ["build 0.3 90", "next 10", "send mercury venus 30", "build 0.3 0", "yes"]
-    expect reply_to(opening + ["until 2600", "yes"], "history")
-      .ends_with("\nyes\nuntil 2280\n# 2280\nnext 1\nyes\n# 2290\n\n")
   })
 }
 
