@@ -16,6 +16,27 @@ pub fn reply_to(opening: [Str], line: Str) -> Text {
   output_of(opening + [line]).strip_prefix(output_of(opening)) else panic("it begins the same")
 }
 
+test "it opens with the story, and how things stand" {
+  expect Dialog.new().greeting() == """
+    A SHELL FOR THE SUN
+
+    It's 2100, and your first self-copying factories have landed on Mercury. You
+    have 50 decades to take the planets apart and catch 90% of the sun's light.
+    Close rings give the most power, but they wear fast and shade everything
+    behind them. If home freezes, you lose.
+
+    To begin, type `build 0.3 90` and then `next`. `help` lists the commands.
+
+    === 2100, with 50 decades left ===
+    Sun     [....................] 0% caught, of a goal of 90%
+    Energy  1 EW: 35% to mining, 25% to copying and 40% to launching
+    Home    15.0 °C and mild, in 100% of its daylight
+
+    Planet   Rock left  Ore  Factories  Arriving  Daylight
+    Mercury      99.9%    0       1 Tt         0      100%
+    """
+}
+
 test "it answers each line as it's typed, until quit" with scenarios {
   with_tool(() => {
     process = start_command("", has_terminal: true)
