@@ -19,27 +19,23 @@ pub const leaving_mercury: List<Str> = [
   "send mercury venus",
 ]
 
+// The quick win in 2250, with three inner rings planned and factories bound for the giants.
+pub const leaving_venus: List<Str> = leaving_mercury
+  + ["build 0.3 60", "build 0.3 120", "next 3", "send venus jupiter 30", "send venus saturn 30"]
+
 // The quick win in 2280. Its three inner rings leave home almost no daylight to spare.
-const inner_rings_full: List<Str> = leaving_mercury + [
-  "build 0.3 60",
-  "build 0.3 120",
-  "next 3",
-  "send venus jupiter 30",
-  "send venus saturn 30",
-  "next 2",
-  "split 26 9 65",
-  "next 2",
-]
+const inner_rings_full: List<Str> = leaving_venus + ["next 2", "split 26 9 65", "next 2"]
 
 // That game in 2350, with a warning waiting on a ring whose shade is more than home can spare.
 pub const one_ring_too_many: List<Str> =
   inner_rings_full + ["until 2340", "build 0.5 0 5", "yes", "next 9"]
 
-const outer_rings_begun: List<Str> =
-  inner_rings_full + ["build 1.2 30", "build 1.2 150", "build 1.2 0", "next 3", "next 3", "next 3"]
+// The quick win in 2280, once it has planned the three outer rings that finish the shell.
+pub const outer_rings_planned: List<Str> =
+  inner_rings_full + ["build 1.2 30", "build 1.2 150", "build 1.2 0"]
 
 // The quick win in 2400, two decades before it's won.
-pub const nearly_won: List<Str> = outer_rings_begun + ["next 3"]
+pub const nearly_won: List<Str> = outer_rings_planned + ["next 3", "next 3", "next 3", "next 3"]
 
 // That game in 2420, when it would have been won, but with a deadly ring on its way.
 pub const win_put_off: List<Str> =
@@ -85,7 +81,7 @@ pub const about_to_freeze: List<Str> =
 pub const frozen_in_2270: List<Str> = about_to_freeze + ["next", "yes"]
 
 test "the openings that are taken from the recorded wins still match them" {
-  expect quick_win.starts_with(outer_rings_begun.join("\n"))
+  expect quick_win.starts_with(nearly_won.join("\n"))
   expect kind_win.starts_with(last_kind_orders.join("\n"))
 }
 
@@ -93,6 +89,7 @@ test "each opening reaches the year that it's said to" with scenarios {
   with_tool(() => {
     (opening, year) = each(
       (leaving_mercury, 2220),
+      (leaving_venus, 2250),
       (inner_rings_full, 2280),
       (one_ring_too_many, 2350),
       (nearly_won, 2400),
