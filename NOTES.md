@@ -35,25 +35,24 @@ None.
 
 ### Endings
 - The *aftermath* is the twenty decades in which nothing more is launched or scrapped, while collectors in transit land, panels wear and home's temperature follows, all as in play. It includes the launches of the 2590s. A forecast that reaches 2600 goes on through it, and a freeze there counts like any other, with its real year.
-- A game is won when the rings catch 90% of the sunlight, home can stay above freezing in that light, and it doesn't freeze in the aftermath. If only the aftermath stands in the way, play goes on, and the first hint says so. It's lost when home freezes, and time is up in 2600. If time is up with a freeze to come, the ending gives its year, however much light is caught.
-- After the game ends, the reports still work, with no hints or forecast and nothing `ahead`, and orders don't. `undo` and `back` work after any ending, and play resumes.
+- A game that catches 90% is won only if home can stay above freezing in that light, and doesn't freeze in the aftermath. Until then play goes on, and the first hint says why. If time is up with a freeze to come, the ending gives its year, however much light is caught.
+- After the game ends, the reports still work, with no hints or forecast and nothing `ahead`, and orders don't.
 
 ### Warnings
 - An order, `undo` or `back` draws a warning if the game that it leads to has a freeze coming, and this one has none or a later one. A frozen home counts with its year, and an earlier `yes` excuses nothing. A decade draws one if, after it, launching nothing more would no longer avoid the freeze. Either kind blames the ring that takes the most of home's daylight in the decade that freezes it. A decade's warning supposes no more launches, for both its year and its ring.
 - A decade's warning advises the first of these that leaves no freeze coming:
   1. `stop` for one plan, the last in line that would do. That needn't be the ring that it blames.
   2. `stop all`.
-  3. `stop all` and "`scrap` what shades it". That's advised when scrapping every ring now would do, and it means scrapping until `home` lists no ring or the DANGER line goes.
+  3. `stop all` and "`scrap` what shades it". That's advised when scrapping every ring now would do. README.md says how to follow it.
   4. The same, now and every decade. The last turn is in 2590. If even this wouldn't do, the warning says that it's too late.
 - A warning waits through reports and typing mistakes. `no`, another order, `next`, `until` or `back` drops it, even one that's refused or has nothing to take back. While it waits, `undo` is just `no`. `yes` to a `next` or an `until` plays one decade.
 
 ### Playing on and going back
-- `next N` stops early at a warning, at the end of the game, and when a planet becomes half gone or all gone. One that does both in a decade is only said to be gone.
-- `until YEAR` plays until that year begins. It prints, warns and stops as `next` does, but never pauses for a planet. A year that isn't a decade's start, later than now and no later than 2600, is a typing mistake. In a finished game, though, any decade's start from 2100 to 2600 is refused as `next` is.
+- `next N` also stops early at a warning and at the end of the game. A planet that becomes both half gone and all gone in one decade is only said to be gone.
+- `until YEAR` prints and warns as `next` does. A year that isn't a decade's start, later than now and no later than 2600, is a typing mistake. In a finished game, though, any decade's start from 2100 to 2600 is refused as `next` is.
 - `ahead` plays the present orders on through any pause or warning, and leaves out a held-back step. It has a row for each decade's end, ten by default, stopping where the game would end. The lines below always look to the end: the planets that would run out, soonest first and then nearest the sun, and then the ending, counting the aftermath. If time would be up with 90% caught and no freeze coming, one more line says why that's no win.
 - A *step* is an order carried out, the decades that one `next` or `until` played, or a decade played by `yes`. `history` and "Taken back" print each in lower case, without units, with a default 100 written out, and then `yes` if it needed one. Decades are written as `next` with the count really played, unless that `next` would pause before its last decade, and then as `until` with the year really reached. The year comes first, and after each step that passes time.
-- `undo` takes back the last step. `back YEAR` returns to that year's start, before any orders given in it, and if that's inside a `next` or an `until`, its earlier decades remain as one step. Neither is a step, and neither can be undone. A year that isn't a decade's start, from 2100 to now, is a typing mistake.
-- A line whose first non-blank character is `#` is ignored, like a blank one.
+- Neither `undo` nor `back` is a step, and neither can be undone. If `back` returns to a year inside a `next` or an `until`, its earlier decades remain as one step. A year that isn't a decade's start, from 2100 to now, is a typing mistake.
 
 ### Hints and reports
 - While some planet has rock, each mined-out one with factories gets a hint to `send` them on. If it has any ore, the hint says to wait until that runs low.

@@ -1,116 +1,82 @@
 # A Shell for the Sun
 
-A game of runaway growth, played a line at a time in a terminal. You take the planets apart to build rings of solar collectors, and have 50 decades to catch 90% of the sun's light while leaving home enough to stay above freezing. Close rings give the most power, but they wear fast, and they shade your factories and your home. If home freezes, you lose. What you leave behind counts too: there's no win while collectors in transit would freeze home, and you're warned of a freeze that would come after 2600.
+This is a game of runaway growth that you play in a terminal, a line at a time. You take the planets apart to build rings of solar collectors, which power the factories that build more. Close rings give the most power, but they wear fast, and they shade your factories and your home world.
 
-## Playing
+The game begins in 2100, and each turn is a decade. You win when your rings catch 90% of the sun's light and home can stay above freezing in their shade. You lose if home freezes, and time is up in 2600. What you leave behind counts too, so there's no win while collectors that you've already launched would freeze home later.
+
+## Trying it
+
+Build the game, and give it three orders:
 
     stet release -o out/sunshell
-    out/sunshell
+    printf '%s\n' 'build 0.3 90' 'split 26 32 42' 'next 2' | out/sunshell
 
-A first few moves:
+The first order starts a ring 0.3 AU from the sun, tilted 90° so that home can live with its shade. The second gives 26% of your energy to mining, 32% to copying factories and 42% to launching collectors. The third lets two decades pass, and its reply begins:
 
-    build 0.3 90
-    split 26 32 42
-    next 10
-    send mercury venus 30
-    next 2
-    light
+    2100s: mined 86.6 Tt, copied 2.66 Tt, launched 84 Tt.
+    2110s: mined 86.6 Tt, copied 2.66 Tt, launched 84 Tt.
+      * First light: your collectors have begun to send power.
 
-That starts a ring at 0.3 AU, tilted 90° so that home can live with its shade. It gives 26% of the energy to mining, 32% to copying factories and 42% to launching, and sends factories on to Venus before Mercury runs out.
+    === 2120, with 48 decades left ===
+    Sun     [....................] 0.00000331% caught, of a goal of 90%
+    Energy  13.6 EW: 26% to mining, 32% to copying and 42% to launching
+    Home    15.0 °C and mild, in 99.9% of its daylight
 
-`help` lists the orders, and `atlas` has all the costs. The other reports are `status`, `light`, `home`, `transit`, `energy` and `mass`.
+To play for yourself, run `out/sunshell` and type your orders.
 
-`ahead` shows where your present orders lead, and `until 2570` plays on to that year, without pausing for planets that run out. `undo` takes back a step, and `back 2200` returns to the start of that year, even after the game has ended.
+## How to play
 
-There's no luck in it, so a file of commands replays a game, and a line that begins with `#` is ignored. The program saves nothing itself. To keep a game, copy what `history` prints into a file, and to go on with it:
+`help` lists every command, and `atlas` gives the costs. The reports `status`, `light`, `home`, `transit`, `energy` and `mass` show how things stand, and `ahead` shows where your present orders lead.
 
-    cat kept.txt - | out/sunshell
+`next 10` plays ten decades, but pauses when a planet becomes half gone or all gone. Move your factories on before it runs out, as in `send mercury venus 30`. `until 2570` plays on to the start of that year without those pauses.
 
-Two wins are in test/games/, if you want them spoiled. One takes 32 decades and leaves home at 0.9 °C, and the other takes 47 and keeps it above 11 °C.
+An order that would freeze home draws a warning, and does nothing unless you type `yes`. If you do, a DANGER line gives the year of the freeze, and you're warned again before it's too late to stop launching. That warning says what would still save home.
+
+If the warning says to "`scrap` what shades it", look at the rings that `home` lists. One ring can hide another there, because a ring isn't listed while others take its light first. So scrap the listed rings and look again, until `home` lists none or the DANGER line goes.
+
+`undo` takes back your last step, and `back 2200` returns to the start of that year, before any orders that you gave in it. Both work after the game has ended, and play then resumes.
+
+### Keeping a game
+
+The program saves nothing, but there's no luck in the game, so the same lines always give the same result. It ignores blank lines, and those whose first non-blank character is `#`. To keep a game, copy what `history` prints into a file such as kept.txt. This goes on from there, whether or not the file ends with a newline:
+
+    (cat kept.txt; echo; cat) | out/sunshell
+
+There are two wins in test/games/, if you don't mind having them spoiled. The quick one takes 32 decades and leaves home at 0.9 °C. The kind one takes 47 and keeps home above 11 °C.
 
     out/sunshell < test/games/quick.txt
 
-## What's proved
+## What's proved, and what's only tested
 
-`stet prove` checks these rules for every game that can be played. They're about the game's own state and numbers. Reading what you type, and the words and figures that are printed, are only tested. Any other gap is named beside its rule.
+Stet's prover checks the rules below for every game that can be played. The proofs are about the game's own numbers, and they don't rule out a crash or a hang. Reading what you type, passing it on to the game and the words that are printed are only tested, and so is anything that isn't named here.
 
-The proofs don't rule out a crash. They assume that the game's main calculations finish, and some overflows, indexes and ranges are only checked as it runs.
+- **No sunlight is collected twice,** and captured plus escaping light equals the sun's output. Each world is shaded by just the rings that are nearer the sun. The shapes and sizes of the rings, and the temperature that a given light leads to, are only tested.
+- **Every ton that you build comes from a mined planet or from salvage.** No ton appears or goes missing, and nothing crosses space faster than its trip allows. Which orders are refused, how fast panels wear and where the salvage goes are only tested.
+- **Your factories never spend more energy than you have,** or more on a job than its share. The costs, and how the energy and launches are divided among planets and rings, are only tested.
+- **Nothing freezes home, brings on a freeze or brings one nearer unless you say `yes` to a warning.** The warning has the year in which home really would freeze. Once a freeze is coming, an order that brings it no nearer draws no new warning. It's only tested that a new game has no freeze coming, and that a warning blames the right ring.
+- **What a warning says will save home does so,** if you give no other orders. The proof takes the advice to scrap to mean every ring. It's only tested that scrapping what `home` lists does as well, and that nothing saves home once a warning says that it's too late.
+- **You win, lose or run out of time just as the top of this page says.** To see what you leave behind, the endings and the warnings look twenty decades past the end of the game. It's only tested that those decades follow the rules of play, and that twenty are enough.
+- **The forecast behind `ahead` is what really happens** if you give no more orders, and `until` plays just what single decades would. How many decades `next` plays, and when it pauses, are only tested.
+- **Going back gives exactly a game that you had before,** and the moves that are kept for `history` give exactly your game in a new one. How far `undo` goes, where `back` lands after a `yes`, and that the printed history reads back the same are only tested.
+- **There's no hint on unused energy once you've changed your split of the energy or the rings that you're building,** until another decade is played. All else about the hints is only tested.
 
-### Light
-- **No sunlight is collected twice.** Light meets the nearer rings first, and each takes the fraction that it covers from what's left in its band of the sky.
-- **Captured plus escaping light equals the sun's output,** to the gigawatt.
-- **Each world is shaded by the rings nearer the sun than it is, and by no others.**
-- **Each decade, home's temperature goes half way to where its daylight would settle it.**
-
-Only tested: the shape of the bands, the size of a full ring, and the formula for where the temperature settles.
-
-### Matter
-- **Every ton built comes from a mined body or salvage.** Factories and collectors are made only from ore, and ore only from rock, salvage or scrapped factories.
-- **No ton appears or goes missing,** counting what's in transit and what's worn to dust. No planet grows back.
-- **Nothing crosses space at once.** Each shipment takes the time that its distance calls for, and lands where it was sent. Only factories go from one planet to another.
-- **An order moves just the matter that it names.** One that's refused leaves the game as it was.
-- **Wear takes its orbit's percentage from a ring.**
-
-Only tested: which orders are refused, and what orders other than `stop all` do to your split and plans. For wear, so are the percentages, that it's taken once a decade, that half of it is salvaged, and which planet gets the salvage.
-
-### Energy
-- **A decade's power is the light that the rings catch as it begins,** plus the reactors' 1 EW.
-- **The planets get all of that power, or else all that they can use.** No planet gets more, or does more work, than its factories can manage in its own daylight.
-- **No job spends more than its share,** counting the full cost of every ton that's really mined, copied or launched.
-- **Mining and copying stop only when their energy or their material runs out.**
-- **Launches go only to rings that you've planned.**
-
-Only tested: the costs themselves, how the power is divided among the planets, that each job is handed its whole share, and how much is launched to each ring, including that it never goes past its plan.
-
-### Forecasts and warnings
-The *aftermath* is the twenty decades after the game ends, in which nothing more is launched or scrapped.
-
-- **The forecast is right.** It gives the decade in which home would freeze if you gave no more orders, during the game or in its aftermath. If home wouldn't freeze, it gives none.
-- **An order, `undo` or `back` draws a warning just when it would bring on a freeze, or bring one nearer.** So once a freeze is coming, an order that would freeze home no sooner draws none.
-- **A decade draws a warning just when, after it, home would freeze both on your present orders and with no more launches.**
-- **What that warning says will save home does so,** during the game and in its aftermath, if you give no other orders. That's stopping one ring, `stop all`, `stop all` with every ring scrapped now, or the same at every turn that's left.
-- **It asks for the first of those that's enough.** The ring that it names is the last in line whose `stop` would do. It says that it's too late just when neither `stop all` nor scrapping at every turn would save home.
-- **A warning is always printed, and what it holds back happens only if you say `yes`.** Nothing else can freeze home, bring on a freeze or bring one nearer. Reports leave a warning waiting, and `no` drops it.
-
-Only tested: that a new game has no freeze coming, which ring a warning blames, that scrapping just the rings that `home` lists, until it lists none, does as well as scrapping them all, and that no other play saves home once it's said to be too late. So is most of the aftermath, which the endings rely on too: that it starts from the game as you left it, that panels wear and collectors land as in play, and that twenty decades are enough.
-
-### Playing on and going back
-- **`ahead` follows the real game,** decade by decade to the end, with no more orders.
-- **`until` plays just what one decade at a time would.** It reaches its year unless a warning or the end of the game comes first, and never goes past any of the three. Given a year that has come already, it plays nothing.
-- **The moves that are recorded for `history` give exactly this game in a new one.** None would be refused there, and each has a `yes` just if it would draw a warning.
-- **Going back gives exactly a game that you had before,** and you can play on from it. When `back` draws no warning, it lands at the start of its year, before any order.
-
-Only tested: that the order you give is the one that's passed to the game, how many decades `next` plays and when it pauses, and where `back` lands after a `yes`. So are how moves are grouped into steps, that `undo` takes back just one step, and that the lines which `history` prints are read back as the same steps.
-
-### Hints
-- **There's no hint on unused energy once an order has changed your split or plans,** until another decade is played. That holds even if later orders restore them.
-
-Only tested: that the hint is shown when it should be, and all the other hints.
-
-### Endings
-- **You lose just when home is below 0 °C.**
-- **You win just when 90% of the light is caught, and home is unfrozen and would stay so,** both in that light and in the aftermath.
-- **Otherwise time is up after 50 decades.** That has an ending of its own just when home freezes in the aftermath.
-
-## How it's tested
-
-The tests cover the gaps named above, and the news.
-
-src/model.tests has a second, plain version of the game with its own numbers. It's played beside the real one under random orders, and the two have to agree on every ton and every shipment, after each order and each decade. It also plays on past a win and past 2600, to check the wins, the last decades' warnings, advice and endings, and the warnings on going back. It shares the climate's formula with the game, so that is tested apart, against the fourth-power law in floats.
-
-src/dialog.tests follows each warning's advice by the orders that it quotes. It checks `ahead` against the replies of the game played out, `until` against its decades played one at a time, and `undo` and `back` against copies kept from before each step, and then types the `history` into a new game. test/run.sh plays the built program on bad input and on the busiest game, which it also replays and takes back.
+The tests play random orders in both the game and a second, plain version of it in src/model.tests, and the two have to agree on every ton. Others follow each warning's advice, type whole games into the program, and give the built program bad input and its busiest game. These commands run the proofs and the tests:
 
     stet prove --thorough
     stet test --thorough --scripts
 
 ## The code
 
+NOTES.md has the finer rules of the game.
+
 | In src/ | What it does |
 |-|-|
 | solar, light, climate | The planets and orbits, the path of the sunlight, and home's temperature |
 | matter, transport | The books on every ton, and wear, salvage and travel |
 | jobs, works | Mining, copying and launching, and how energy is divided among them |
-| game, aftermath, session | Orders and decades, what follows the last of them, the forecast and warnings that guard them, and going back |
-| history | A game's steps, and the lines that replay them |
+| game, aftermath, depletion | Orders, decades and endings, what follows the end, and when a planet is running out |
+| forecast, warnings, remedies | Where a game leads, when that calls for a warning, and what would save home |
+| session, moves, history | Holding back what's warned of, going back, and the lines that replay a game |
 | commands, dialog, main | Reading a line, and answering it |
-| reports, news, story, units | All that's printed |
+| reports, news, hints, story, units | All that's printed |
+| fixtures.tests, end_to_end/ | What the tests share, and the tests that type into the whole program, by subject |

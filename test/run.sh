@@ -15,6 +15,11 @@ expect_text usage
 expect_text "That isn't a command"
 expect_text '=== 2120, with 48 decades left ==='
 
+# A kept game goes on as README.md says, even if its file has no final newline.
+printf 'build 0.3 90' > kept.txt
+echo history | (cat kept.txt; echo; cat) | "$PROGRAM" > out
+expect_text 'build 0.3 90 100'
+
 # The busiest game: all 30 rings, all five planets, and every report in every decade.
 {
   echo 'split 30 25 45'
