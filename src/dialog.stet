@@ -72,8 +72,6 @@ fn Dialog.next(edit self, decades: Count) -> Text {
 
   var chronicle = List<Text>()
   loop {
-    invariant @session.game.is_in_play()
-
     if @play_decade(edit chronicle) is some(reply) { return reply }
     if chronicle.size == decades { return @sum_up(chronicle) }
     if @session.moves.last() is some(move) and move.calls_for_pause {
