@@ -79,4 +79,5 @@ NOTES.md has the finer rules of the game.
 | session, moves, history | Holding back what's warned of, going back, and the lines that replay a game |
 | commands, dialog, main | Reading a line, and answering it |
 | reports, news, hints, story, units | All that's printed |
-| fixtures.tests, end_to_end/ | What the tests share, and the tests that type into the whole program, by subject |
+| main.tests, main_*.tests | The tests that type into the whole program, by subject |
+| fixtures.tests, openings.tests | The helpers and the named games that the tests share |

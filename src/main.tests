@@ -1,4 +1,4 @@
-// These tests run the real main on a simulated machine. So do those in end_to_end/, by these
+// These tests run the real main on a simulated machine. So do those in main_*.tests, by these
 // helpers.
 import server/scenarios { becomes_true, run_command, start_command }
 

@@ -1,9 +1,9 @@
 // The games that the end-to-end tests start from, as the lines that are typed.
 import server/scenarios
-import ../main { reply_to, with_tool }
+import ./main { reply_to, with_tool }
 
-const quick_file: [u8] = embed "../../test/games/quick.txt"
-const kind_file: [u8] = embed "../../test/games/kind.txt"
+const quick_file: [u8] = embed "../test/games/quick.txt"
+const kind_file: [u8] = embed "../test/games/kind.txt"
 
 // The two recorded wins, in 2420 and in 2570.
 pub const quick_win: Text = quick_file.utf8_lossy()

@@ -1,6 +1,6 @@
 // Winning, running out of time, and what works after the end.
 import server/scenarios
-import ../main { output_of, with_tool }
+import ./main { output_of, with_tool }
 import ./openings { kind_win, quick_win, two_decades_left, win_put_off }
 
 test "the game can be won quickly at home's expense, or slowly and kindly" with scenarios {

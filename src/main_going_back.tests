@@ -1,6 +1,6 @@
 // Going back, by `undo` and `back`.
 import server/scenarios
-import ../main { output_of, reply_to, with_tool }
+import ./main { output_of, reply_to, with_tool }
 import ./openings {
   about_to_freeze, freeze_accepted, frozen_in_2270, nearly_won, two_decades_left, win_put_off,
 }

@@ -1,6 +1,6 @@
 // What a warning says will save home, and that following it does.
 import server/scenarios
-import ../main { output_of, reply_to, with_tool }
+import ./main { output_of, reply_to, with_tool }
 import ./openings { leaving_mercury, one_ring_too_many, ready_to_launch, two_decades_left }
 
 const keep_scrapping = """

@@ -1,6 +1,6 @@
 // The lines that `history` prints, and replaying them.
 import server/scenarios
-import ../main { output_of, reply_to, with_tool }
+import ./main { output_of, reply_to, with_tool }
 import ./openings { frozen_in_2270, kind_win, quick_win }
 
 test "history has the steps that were taken, in plain form" with scenarios {

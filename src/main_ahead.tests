@@ -1,6 +1,6 @@
 // Looking ahead.
 import server/scenarios
-import ../main { output_of, reply_to, with_tool }
+import ./main { output_of, reply_to, with_tool }
 import ./openings { five_outer_rings, nearly_won, two_decades_left }
 
 test "ahead shows ten decades, or as many as are asked for, and then looks to the end"

@@ -1,6 +1,6 @@
 // When a warning is given, what it says, and how it's answered.
 import server/scenarios
-import ../main { output_of, with_tool }
+import ./main { output_of, with_tool }
 import ./openings { nearly_won, two_decades_left }
 
 test "an order that would freeze home is warned of, and no drops it" with scenarios {

@@ -1,6 +1,6 @@
 // Playing on to a year.
 import server/scenarios
-import ../main { output_of, reply_to, with_tool }
+import ./main { output_of, reply_to, with_tool }
 import ./openings { last_kind_orders }
 
 const until_usage = "Give a year that's still to come, as in `until 2600`.\n\n"

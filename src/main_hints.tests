@@ -1,6 +1,6 @@
 // The hints that end the status.
 import server/scenarios
-import ../main { output_of, reply_to, with_tool }
+import ./main { output_of, reply_to, with_tool }
 import ./openings { six_outer_rings }
 
 test "copying more isn't advised when the factories are stranded, or it's at 100%" with scenarios {
